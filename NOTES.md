@@ -1,0 +1,20 @@
+# Notes
+
+## Open questions about the spec
+- **What may a designer describe?** The spec names ducking, packing, throwing and stamina, and no
+  format. Here a text file sets the limits, and lists actions by what they cost, gain and hit for.
+  Both players have the same actions and the same start, and nothing is left to chance.
+- **When is an action useless?** Here it's when a perfect player never needs it: in no position that
+  a duel can reach would they do worse without it. The table may still pick it where it's as good as
+  the best. Each action is judged alone, so two that can stand in for each other are both named.
+- **What does "commits" promise?** Here the computer draws its action, and prints a hash that seals
+  it, before it reads anything. So the player needn't take its word.
+
+## Rules that must always hold
+1. Each stored mix adds up to exactly 256.
+2. No mix gives anything to an action that its player can't afford.
+3. The computer has made its choice before it reads mine, and it plays the choice that it made.
+4. Every position has a number of its own, and no number is left unused.
+5. A perfect opponent can gain what the report says from the rounding, and no more.
+6. An action is called useless just when I could do as well without it.
+7. A damaged table is refused, and a failed save never spoils the table that I had.
