@@ -1,0 +1,149 @@
+// A mixed strategy, rounded to 256ths, and the few bytes that it's stored in.
+
+// A byte has a bit for each action, and a mix for this many packs into seven bytes.
+pub const max_actions = 8
+
+// What the weights of a mix add up to.
+pub const whole = 256
+
+// An action's place in the designer's list.
+pub type ActionId = Int where 0 <= it < max_actions
+
+// A set of actions, in which action i is bit i.
+pub type ActionSet = u8
+
+pub inline fn has(set: ActionSet, action: ActionId) -> Bool { (set >> action) & 1 == 1 }
+
+pub inline fn only(action: ActionId) -> ActionSet { u8(1) << action }
+
+pub type Weight = Int where 0 <= it <= whole
+
+// How often to pick each action, out of 256.
+pub type Mix { pub readonly weights: [Weight; max_actions] }
+  claim @weights.sum() == whole
+
+pub fn Mix.always(action: ActionId) -> Mix {
+  claim result.weights[action] == whole
+
+  var weights: [Weight; max_actions] = [0; max_actions]
+  weights[action] = whole
+  Mix { weights }
+}
+
+// The actions that the mix ever picks.
+pub fn Mix.support(self) -> ActionSet {
+  claim every action in 0..max_actions { has(result, action) == (@weights[action] > 0) }
+
+  var set: ActionSet = 0
+  for action in 0..max_actions { set |= u8(@weights[action] > 0) << action }
+  set
+}
+
+// Returns the action that a roll of a 256-sided die picks. Each action has a run of as many faces
+// as its weight.
+pub fn Mix.pick(self, roll: u8) -> ActionId {
+  claim @weights[result] > 0
+  claim @weights[..result].sum() <= roll < @weights[..result + 1].sum()
+
+  var faces = 0
+  for action in 0..max_actions {
+    faces += @weights[action]
+    if roll < faces { return action }
+  }
+
+  panic("a mix adds up to 256")
+}
+
+// An action's part of a mix before it's rounded. Only the ratios between shares matter.
+pub type Share = Int where 0 <= it <= 1 << 40
+
+// Rounds each share down to 256ths, and gives what's left to those that lost the most by that.
+pub fn Mix.rounded(shares: [Share; max_actions]) -> Mix {
+  require shares.sum() > 0
+  claim every action in 0..max_actions {
+    if shares[action] == 0 { result.weights[action] == 0 }
+  }
+
+  total = shares.sum()
+  var weights: [Weight; max_actions] = [0; max_actions], lost = [0; max_actions], given = 0
+  for action in 0..max_actions {
+    invariant given == weights.sum()
+    invariant lost.sum() == shares[..action].sum() * whole - given * total
+    invariant every i in 0..max_actions { 0 <= lost[i] < total }
+    invariant every i in 0..max_actions {
+      if i >= action or shares[i] == 0 { weights[i] == 0 and lost[i] == 0 }
+    }
+
+    if shares[action] == 0 { continue }
+    weights[action] = shares[action] * whole / total
+    lost[action] = shares[action] * whole - weights[action] * total
+    given += weights[action]
+  }
+
+  while given < whole {
+    invariant given == weights.sum() and given <= whole
+    invariant lost.sum() == (whole - given) * total
+    invariant every i in 0..max_actions {
+      if shares[i] == 0 { weights[i] == 0 and lost[i] == 0 }
+    }
+
+    var neediest = 0
+    for action in 1..max_actions {
+      invariant 0 <= neediest < action
+      invariant every i in 0..action { lost[i] <= lost[neediest] }
+
+      if lost[action] > lost[neediest] { neediest = action }
+    }
+
+    weights[neediest] += 1
+    lost[neediest] -= total
+    given += 1
+  }
+
+  Mix { weights }
+}
+
+// A packed mix has a byte for the weight of each action but the first, which gets what's left. A
+// weight of 256 doesn't fit in a byte, so a mix that always picks action i, other than the first,
+// is written as 255 and i + 1. Those add up to more than 256, so they can't be taken for weights.
+pub type Packed = [u8; max_actions - 1]
+
+// How many bytes of a packed mix can be other than zero, in a duel with this many actions.
+pub fn packed_size(action_count: Int) -> Int { max(action_count - 1, 2) }
+
+pub fn Mix.pack(self) -> Packed {
+  var bytes: Packed = [0; max_actions - 1]
+  for action in 1..max_actions {
+    if @weights[action] == whole { return [255, u8(action + 1), 0, 0, 0, 0, 0] }
+    bytes[action - 1] = u8(@weights[action])
+  }
+
+  bytes
+}
+
+// Returns none for bytes that no mix packs to.
+pub fn Mix.unpack(bytes: Packed) -> Mix? {
+  var weights: [Weight; max_actions] = [0; max_actions], given = 0
+  for action in 1..max_actions {
+    weights[action] = bytes[action - 1]
+    given += weights[action]
+  }
+
+  if given <= whole {
+    weights[0] = whole - given
+    return Mix { weights }
+  }
+
+  [255, mark, 0, 0, 0, 0, 0] = bytes else return none
+  Mix.always(try ActionId.of(Int(mark) - 1))
+}
+
+// A mix reads back as it was written.
+pub proof fn packing_loses_nothing(mix: Mix) { claim Mix.unpack(mix.pack()) == mix }
+
+// A table can leave off the bytes past `packed_size`.
+pub proof fn spare_bytes_are_zero(mix: Mix, action_count: Int) {
+  require 1 <= action_count <= max_actions
+  require every action in action_count..max_actions { mix.weights[action] == 0 }
+  claim every at in packed_size(action_count)..max_actions - 1 { mix.pack()[at] == 0 }
+}
