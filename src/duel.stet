@@ -1,0 +1,121 @@
+// The rules of a duel: what a player may do, what comes of it, and who has won.
+import ./mix { ActionId, ActionSet, max_actions }
+
+pub const max_amount = 65_535
+
+pub type Amount = Int where 0 <= it <= max_amount
+pub type Positive = Int where 1 <= it <= max_amount
+
+pub data Supplies { stamina: Amount = 0, snowballs: Amount = 0 }
+
+pub data Action {
+  name: Text,
+  cost: Supplies = Supplies {},
+  gain: Supplies = Supplies {},
+  // The warmth that it takes from the other player, for each action that they may have chosen.
+  damage: [Amount; max_actions] = [0; max_actions],
+}
+
+pub type Actions = List<Action> where 1 <= it.size <= max_actions
+
+pub data Duel {
+  rounds: Positive,
+  warmth: Positive,
+  capacity: Supplies,
+  starting_snowballs: Amount,
+  actions: Actions,
+} where starting_snowballs <= capacity.snowballs
+
+// The shape that one player is in. With no warmth left, they're out.
+pub data Fighter { warmth: Amount, stamina: Amount, snowballs: Amount }
+
+// A position as the player who's about to choose sees it. The first round is 1.
+pub data Position { round: Int, me: Fighter, rival: Fighter }
+
+pub table Outcome | score: Int {
+  loss            | -1
+  draw            | 0
+  win             | 1
+}
+
+pub fn Fighter.can_afford(self, action: Action) -> Bool {
+  @stamina >= action.cost.stamina and @snowballs >= action.cost.snowballs
+}
+
+// The same position, as the other player sees it.
+pub fn Position.mirrored(self) -> Position { Position { round: @round, me: @rival, rival: @me } }
+
+pub fn Duel.start(self) -> Position {
+  fresh = Fighter { warmth: @warmth, stamina: @capacity.stamina, snowballs: @starting_snowballs }
+  Position { round: 1, me: fresh, rival: fresh }
+}
+
+pub fn Duel.find_action(self, name: Str) -> ActionId? {
+  ActionId(try @actions.find_where(action => action.name == name))
+}
+
+pub fn Duel.legal_actions(self, fighter: Fighter) -> ActionSet {
+  claim every id in 0..max_actions {
+    mix.has(result, id)
+      == (id < @actions.size
+        and @actions[id].cost.stamina <= fighter.stamina
+        and @actions[id].cost.snowballs <= fighter.snowballs)
+  }
+
+  var legal: ActionSet = 0
+  for id in 0..max_actions {
+    if id < @actions.size and fighter.can_afford(@actions[id]) { legal |= mix.only(id) }
+  }
+
+  legal
+}
+
+// The fighter once they've paid for an action and had its gain, of which they keep what fits.
+pub fn Duel.after_acting(self, fighter: Fighter, action: Action) -> Fighter {
+  require fighter.can_afford(action)
+
+  stamina = fighter.stamina - action.cost.stamina + action.gain.stamina
+  snowballs = fighter.snowballs - action.cost.snowballs + action.gain.snowballs
+  Fighter {
+    warmth: fighter.warmth,
+    stamina: min(stamina, @capacity.stamina),
+    snowballs: min(snowballs, @capacity.snowballs),
+  }
+}
+
+// Plays one round, in which both actions happen at once.
+pub fn Duel.advance(self, position: Position, mine: ActionId, theirs: ActionId) -> Position {
+  Position {
+    round: position.round + 1,
+    me: @after_round(position.me, mine, theirs),
+    rival: @after_round(position.rival, theirs, mine),
+  }
+}
+
+fn Duel.after_round(self, fighter: Fighter, own: ActionId, other: ActionId) -> Fighter {
+  warmth = max(fighter.warmth - @actions[other].damage[own], 0)
+  Fighter { ..@after_acting(fighter, @actions[own]), warmth }
+}
+
+// Returns none while the duel goes on. It ends when someone is out or the rounds are used up, and
+// then the warmer player has won.
+pub fn Duel.outcome(self, position: Position) -> Outcome? {
+  mine = position.me.warmth
+  theirs = position.rival.warmth
+  if mine > 0 and theirs > 0 and position.round <= @rounds { return none }
+  if mine > theirs { :win } else if mine < theirs { :loss } else { :draw }
+}
+
+// The rules favor neither player. The solver relies on that to solve a position and its mirror
+// image together.
+pub proof fn rules_are_fair(duel: Duel, position: Position, mine: ActionId, theirs: ActionId) {
+  require mine < duel.actions.size and position.me.can_afford(duel.actions[mine])
+  require theirs < duel.actions.size and position.rival.can_afford(duel.actions[theirs])
+  require position.round <= duel.rounds
+  claim duel.advance(position.mirrored(), theirs, mine)
+    == duel.advance(position, mine, theirs).mirrored()
+}
+
+pub proof fn one_wins_what_the_other_loses(duel: Duel, position: Position) {
+  claim duel.outcome(position.mirrored())?.score == duel.outcome(position).map(end => -end.score)
+}
