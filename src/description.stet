@@ -1,0 +1,163 @@
+// Reads the text in which a designer describes a duel. README.md has the format.
+import ./duel { Action, Amount, Duel, Supplies, max_amount }
+import ./mix { max_actions }
+
+// A mistake in a description. It has no line if it's about the whole.
+pub data Mistake { line: Int?, message: Text }
+
+table Setting        | least: Amount | is_required: Bool {
+  rounds             | 1             | true
+  warmth             | 1             | true
+  stamina            | 0             | true
+  snowballs          | 0             | true
+  starting_snowballs | 0             | false
+}
+
+type Supply = stamina | snowballs
+
+// A `hits` line. With no target, it's for every action that has no line of its own.
+data Hit { line: Int, target: Text?, damage: Amount }
+
+// An action whose hits may name actions that haven't been read yet.
+data Draft {
+  name: Text,
+  costs: Map<Supply, Amount> = Map(),
+  gains: Map<Supply, Amount> = Map(),
+  hits: List<Hit> = [],
+}
+
+type Reader { line: Int = 0, settings: Map<Setting, Amount> = Map(), drafts: List<Draft> = [] }
+
+pub fn parse(text: Str) -> Duel {
+  var reader = Reader {}
+  for line in text.lines() {
+    reader.line += 1
+    reader.read(line.cut('#').0.words().list())
+  }
+
+  reader.finish()
+}
+
+fn Reader.read(edit self, words: [Str]) {
+  match words {
+    [] => {}
+    ["action", name] => @begin_action(name)
+    ["costs", number, supply] => @add_cost(@supply(supply), @amount(number))
+    ["gains", number, supply] => @add_gain(@supply(supply), @amount(number))
+    ["hits", "for", number] => @add_hit(none, @amount(number))
+    ["hits", target, "for", number] => @add_hit(target, @amount(number))
+    ["action", ..] => fail @mistake("expected `action NAME`")
+    ["costs" | "gains", ..] => fail @mistake("expected a number, and then stamina or snowballs")
+    ["hits", ..] => fail @mistake("expected `hits for N` or `hits ACTION for N`")
+    [name, ..] => @set(name, words[1..])
+  }
+}
+
+fn Reader.mistake(self, message: Str) -> Mistake { Mistake { line: @line, message } }
+
+fn Reader.amount(self, word: Str, least: Amount = 0) -> Amount {
+  if word.parse_digits(10) is some(number) and least <= number <= max_amount {
+    return Amount(number)
+  }
+
+  fail @mistake("expected a number from {least} to {max_amount}, but found `{word}`")
+}
+
+fn Reader.supply(self, word: Str) -> Supply {
+  if word == "snowball" { return :snowballs }
+  Supply.from_name(word) else fail @mistake("expected stamina or snowballs, but found `{word}`")
+}
+
+fn Reader.set(edit self, name: Str, rest: [Str]) {
+  setting = Setting.from_name(name) else fail @mistake("`{name}` isn't a known word")
+  [number] = rest else fail @mistake("expected `{name} N`")
+  if @settings.has(setting) { fail @mistake("{name} is set twice") }
+  @settings[setting] = @amount(number, setting.least)
+}
+
+fn Reader.begin_action(edit self, name: Str) {
+  if not name.bytes.all(byte => byte is 'a'..='z' | '_' | '-') {
+    fail @mistake("an action's name can only have the letters a to z, _ and -")
+  }
+
+  if @drafts.any(draft => draft.name == name) {
+    fail @mistake("there are two actions named {name}")
+  }
+
+  if @drafts.size == max_actions {
+    fail @mistake("a duel can have at most {max_actions} actions")
+  }
+
+  @drafts.push(Draft { name })
+}
+
+// Returns the place of the action that the current line is about.
+fn Reader.current(self) -> Size {
+  Size.of(@drafts.size - 1) else fail @mistake("this line has to come after an `action` line")
+}
+
+fn Reader.add_cost(edit self, supply: Supply, amount: Amount) {
+  at = @current()
+  if @drafts[at].costs.has(supply) { fail @mistake("the cost in {supply.name} is given twice") }
+  @drafts[at].costs[supply] = amount
+}
+
+fn Reader.add_gain(edit self, supply: Supply, amount: Amount) {
+  at = @current()
+  if @drafts[at].gains.has(supply) { fail @mistake("the gain in {supply.name} is given twice") }
+  @drafts[at].gains[supply] = amount
+}
+
+fn Reader.add_hit(edit self, take target: Text?, damage: Amount) {
+  at = @current()
+  if @drafts[at].hits.any(hit => hit.target == target) { fail @mistake("this hit is given twice") }
+  @drafts[at].hits.push(Hit { line: @line, target, damage })
+}
+
+fn Reader.finish(self) -> Duel {
+  rounds = @setting(:rounds)
+  warmth = @setting(:warmth)
+  capacity = Supplies { stamina: @setting(:stamina), snowballs: @setting(:snowballs) }
+  starting_snowballs = @setting(:starting_snowballs)
+  if starting_snowballs > capacity.snowballs {
+    fail Mistake { line: none, message: "starting_snowballs is more than a player can hold" }
+  }
+
+  actions = @drafts.map(draft => @action(draft))
+  if not actions.any(action => action.cost == Supplies {}) {
+    fail Mistake {
+      line: none,
+      message: "some action has to cost nothing, or a player may be stuck",
+    }
+  }
+
+  Duel { rounds, warmth, capacity, starting_snowballs, actions }
+}
+
+fn Reader.setting(self, setting: Setting) -> Amount {
+  if @settings.get(setting) is some(amount) { return amount }
+  if setting.is_required {
+    fail Mistake { line: none, message: "{setting.name} isn't set" }
+  }
+
+  0
+}
+
+fn Reader.action(self, draft: Draft) -> Action {
+  usual = draft.hits.first_where(hit => hit.target is none)?.damage else 0
+  var damage: [Amount; max_actions] = [0; max_actions]
+  damage[..@drafts.size].fill(usual)
+  for hit in draft.hits {
+    target = hit.target else continue
+    id = @drafts.find_where(other => other.name == target)
+      else fail Mistake { line: hit.line, message: "there's no action named `{target}`" }
+
+    damage[id] = hit.damage
+  }
+
+  Action { name: draft.name, cost: supplies(draft.costs), gain: supplies(draft.gains), damage }
+}
+
+fn supplies(amounts: Map<Supply, Amount>) -> Supplies {
+  Supplies { stamina: amounts.get(:stamina) else 0, snowballs: amounts.get(:snowballs) else 0 }
+}
