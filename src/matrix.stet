@@ -1,0 +1,186 @@
+// Solves a small zero-sum game. One player picks a row and the other a column, and the cell is what
+// the first wins from the second.
+import ./exact
+import ./mix { max_actions }
+
+// A solution's value is within this of the true one, and neither player could gain more than this
+// by leaving their mix.
+pub const tolerance = 1e-9
+
+// Differences below this are taken to be floating-point noise.
+const noise = 1e-12
+
+// Dividing by less than this would magnify the noise too much.
+const least_pivot = 1e-9
+
+// Far more than a matrix of this size takes, unless the pivots are going around in a cycle.
+const max_pivots = 32
+
+pub type Side = Int where 1 <= it <= max_actions
+pub type Vector = [F64; max_actions]
+
+// The cells that are in use are from -1 to 1, and the rest are ignored.
+pub data Matrix { rows: Side, columns: Side, cells: [Vector; max_actions] }
+
+// The chance of picking each row, and each column.
+pub data Solution { value: F64, rows: Vector, columns: Vector }
+
+pub fn Matrix.solve(self) -> Solution {
+  if @saddle_point() is some(pure) { return pure }
+  if @simplex() is some((rows, columns)) and @checked(rows, columns) is some(mixed) { return mixed }
+
+  // Floating point can go astray when rows or columns are almost the same.
+  (rows, columns) = exact.solve(self)
+  @checked(rows, columns) else panic("exact arithmetic solves every matrix")
+}
+
+// Most matrices need no mixing. Among choices that are equally safe, each player takes the one that
+// does best on average, which gives the other the most room for mistakes.
+fn Matrix.saddle_point(self) -> Solution? {
+  var highest: Vector = [-2.0; max_actions], column_sums: Vector = [0.0; max_actions]
+  var row = 0, floor = -2.0, row_sum = 0.0
+  for i in 0..@rows {
+    var lowest = 2.0, sum = 0.0
+    for j in 0..@columns {
+      cell = @cells[i][j]
+      lowest = lesser(lowest, cell)
+      sum += cell
+      highest[j] = greater(highest[j], cell)
+      column_sums[j] += cell
+    }
+
+    if is_better(lowest, sum, floor, row_sum) { (row, floor, row_sum) = (i, lowest, sum) }
+  }
+
+  var column = 0
+  for j in 1..@columns {
+    if is_better(-highest[j], -column_sums[j], -highest[column], -column_sums[column]) {
+      column = j
+    }
+  }
+
+  if highest[column] - floor > tolerance { return none }
+  var rows: Vector = [0.0; max_actions], columns: Vector = [0.0; max_actions]
+  rows[row] = 1.0
+  columns[column] = 1.0
+  Solution { value: @cells[row][column], rows, columns }
+}
+
+inline fn is_better(worst: F64, sum: F64, other_worst: F64, other_sum: F64) -> Bool {
+  worst > other_worst + noise or (worst >= other_worst - noise and sum > other_sum + noise)
+}
+
+// Moves the cells up to be positive, and maximizes the sum of y, where no row's product with y is
+// over 1. Then y is in proportion to the columns' chances, and the dual solution to the rows'.
+fn Matrix.simplex(self) -> (Vector, Vector)? {
+  var tableau = [[0.0; max_actions]; max_actions], limits: Vector = [1.0; max_actions]
+  var costs: Vector = [0.0; max_actions]
+  costs[..@columns].fill(-1.0)
+  for i in 0..@rows {
+    for j in 0..@columns { tableau[i][j] = @cells[i][j] + 2.0 }
+  }
+
+  var labels = Labels.new()
+  for _ in 0..max_pivots {
+    var column = 0
+    for j in 1..@columns {
+      if costs[j] < costs[column] { column = j }
+    }
+
+    if costs[column] > -noise { return labels.read_off(costs, limits) }
+
+    var row = -1, least_ratio = F64.infinity()
+    for i in 0..@rows {
+      ratio = limits[i] / tableau[i][column]
+      if tableau[i][column] > least_pivot and ratio < least_ratio {
+        (row, least_ratio) = (i, ratio)
+      }
+    }
+
+    if row < 0 { return none }
+    scale = 1.0 / tableau[row][column]
+    var pivot_row = tableau[row]
+    pivot_row[column] = 1.0
+    for j in 0..max_actions { pivot_row[j] *= scale }
+    for i in 0..@rows {
+      limits[i] -= tableau[i][column] * least_ratio
+      eliminate(edit tableau[i], pivot_row, column)
+    }
+
+    eliminate(edit costs, pivot_row, column)
+    tableau[row] = pivot_row
+    limits[row] = least_ratio
+    labels.exchange(row, column)
+  }
+
+  none
+}
+
+inline fn eliminate(edit row: Vector, pivot_row: Vector, column: Int) {
+  factor = replace(edit row[column], 0.0)
+  for j in 0..max_actions { row[j] -= factor * pivot_row[j] }
+}
+
+// Which variable each row and column of a simplex tableau stands for. The game's column j is j, and
+// the slack of its row i is max_actions + i.
+pub type Labels { pub readonly rows: [Int; max_actions], pub readonly columns: [Int; max_actions] }
+
+pub fn Labels.new() -> Labels {
+  Labels { rows: [8, 9, 10, 11, 12, 13, 14, 15], columns: [0, 1, 2, 3, 4, 5, 6, 7] }
+}
+
+pub fn Labels.exchange(edit self, row: Int, column: Int) {
+  swap(edit @rows[row], edit @columns[column])
+}
+
+// Returns the shares of the game's rows and columns, from the edges of a finished tableau.
+pub fn Labels.read_off(self, costs: Vector, limits: Vector) -> (Vector, Vector) {
+  var rows: Vector = [0.0; max_actions], columns: Vector = [0.0; max_actions]
+  for at in 0..max_actions {
+    // Noise can leave a zero slightly negative.
+    if @columns[at] >= max_actions { rows[@columns[at] - max_actions] = greater(costs[at], 0.0) }
+    if @rows[at] < max_actions { columns[@rows[at]] = greater(limits[at], 0.0) }
+  }
+
+  (rows, columns)
+}
+
+// The true value is between what one mix is sure to win and what the other is sure to hold it to.
+// So if those meet, the mixes are right, however they were found.
+fn Matrix.checked(self, row_shares: Vector, column_shares: Vector) -> Solution? {
+  rows = try normalized(row_shares)
+  columns = try normalized(column_shares)
+  var against: Vector = [0.0; max_actions], ceiling = -2.0
+  for i in 0..@rows {
+    var payoff = 0.0
+    for j in 0..@columns {
+      payoff += columns[j] * @cells[i][j]
+      against[j] += rows[i] * @cells[i][j]
+    }
+
+    ceiling = greater(ceiling, payoff)
+  }
+
+  var floor = 2.0
+  for j in 0..@columns { floor = lesser(floor, against[j]) }
+  if ceiling - floor > tolerance { return none }
+  Solution { value: (floor + ceiling) / 2.0, rows, columns }
+}
+
+fn normalized(shares: Vector) -> Vector? {
+  var total = 0.0, chances = shares
+  for share in shares { total += share }
+  if not (0.0 < total < F64.infinity()) { return none }
+  scale = 1.0 / total
+  for edit chance in chances { chance *= scale }
+  chances
+}
+
+// These are one instruction each, since unlike min and max they needn't deal with a NaN.
+pub inline fn lesser(a: F64, b: F64) -> F64 {
+  if a < b { a } else { b }
+}
+
+pub inline fn greater(a: F64, b: F64) -> F64 {
+  if a > b { a } else { b }
+}

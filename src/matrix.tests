@@ -1,0 +1,97 @@
+import random
+
+fn matrix_of(rows: [List<F64>]) -> Matrix {
+  var cells = [[0.0; max_actions]; max_actions]
+  for i, row in rows { cells[i][..row.size].copy_from(row) }
+  Matrix { rows: rows.size, columns: rows[0].size, cells }
+}
+
+fn is_near(found: [F64], expected: [F64]) -> Bool {
+  every i in 0..expected.size { (found[i] - expected[i]).abs() < 1e-12 }
+}
+
+test "rock, paper, scissors, where rock's win counts double" {
+  solution = matrix_of([[0.0, -0.5, 1.0], [0.5, 0.0, -0.5], [-1.0, 0.5, 0.0]]).solve()
+  expect is_near([solution.value], [0.0])
+  expect is_near(solution.rows, [0.25, 0.5, 0.25])
+  expect is_near(solution.columns, [0.25, 0.5, 0.25])
+}
+
+test "an uneven game, with a column that's never worth picking" {
+  solution = matrix_of([[1.0, 1.0, -1.0], [-1.0, 1.0, 0.0]]).solve()
+  expect is_near([solution.value], [-1.0 / 3.0])
+  expect is_near(solution.rows, [1.0 / 3.0, 2.0 / 3.0])
+  expect is_near(solution.columns, [1.0 / 3.0, 0.0, 2.0 / 3.0])
+}
+
+test "of two safe choices, each player takes the one that punishes mistakes" {
+  solution = matrix_of([[0.0, 0.0, 0.0], [0.0, 0.0, 1.0], [0.0, -1.0, 0.0]]).solve()
+  expect is_near(solution.rows, [0.0, 1.0, 0.0])
+  expect is_near(solution.columns, [0.0, 1.0, 0.0])
+}
+
+// The definition of a solution: no row does better than the value, and no column either.
+fn expect_solved(game: Matrix, solution: Solution) {
+  for (chances, count) in [(solution.rows, game.rows), (solution.columns, game.columns)] {
+    var total = 0.0
+    for at, chance in chances {
+      expect if at < count { chance >= 0.0 } else { chance == 0.0 }
+      total += chance
+    }
+
+    expect (total - 1.0).abs() < 1e-12
+  }
+
+  for i in 0..game.rows {
+    var payoff = 0.0
+    for j in 0..game.columns { payoff += solution.columns[j] * game.cells[i][j] }
+    expect payoff <= solution.value + 1e-9
+  }
+
+  for j in 0..game.columns {
+    var payoff = 0.0
+    for i in 0..game.rows { payoff += solution.rows[i] * game.cells[i][j] }
+    expect payoff >= solution.value - 1e-9
+  }
+}
+
+// Ties and near ties are what's hard, so the cells are wins, losses and draws, with some of them
+// moved a little toward a draw.
+fn awkward_matrix(rows: Side, columns: Side, seed: Int) -> Matrix {
+  var rng = random.new(seed), cells = [[0.0; max_actions]; max_actions]
+  nudge = 0.1.powi(rng.below(14))
+  for edit row in cells {
+    for edit cell in row {
+      cell = F64(rng.between(-1, 1))
+      if rng.chance(0.5) { cell *= 1.0 - nudge * rng.float() }
+    }
+  }
+
+  Matrix { rows, columns, cells }
+}
+
+test "any matrix is solved" (rows: Side, columns: Side, seed: Int) {
+  game = awkward_matrix(rows, columns, seed)
+  expect_solved(game, game.solve())
+}
+
+test "exact arithmetic alone solves any matrix" (rows: Side, columns: Side, seed: Int) {
+  game = awkward_matrix(rows, columns, seed)
+  (row_shares, column_shares) = exact.solve(game)
+  expect_solved(game, game.checked(row_shares, column_shares) else panic("it isn't a solution"))
+}
+
+test "floating point seldom fails, and the matrix is solved when it does" {
+  var failures = 0
+  for seed in 0..3000 {
+    game = awkward_matrix(8, 8, seed)
+    expect_solved(game, game.solve())
+    if game.simplex() is some((rows, columns)) and game.checked(rows, columns) is not none {
+      continue
+    }
+
+    failures += 1
+  }
+
+  expect 1 <= failures <= 150
+}
