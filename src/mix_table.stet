@@ -1,0 +1,88 @@
+// The file that holds a solved duel. Its numbers are little-endian.
+//
+//   8 bytes   "DUELMIX1"
+//   8 bytes   the size of the description
+//   …         the description, as the designer wrote it
+//   …         a packed mix for each position, in the order of their numbers
+//   4 bytes   the CRC-32 of all that comes before
+import crc
+import cursor
+import io
+import ./description
+import ./duel { Duel, Position }
+import ./mix { Mix, Packed, max_actions, packed_size }
+import ./numbering { Numbering }
+
+const magic = "DUELMIX1"
+const checksum_size = 4
+
+pub table Unreadable | message: Str {
+  not_a_table        | "it isn't a table of mixes"
+  damaged            | "the table is damaged"
+}
+
+pub type Table { pub readonly duel: Duel, pub readonly numbering: Numbering, mixes: [u8] }
+
+pub fn append_mix(edit mixes: List<u8>, chosen: Mix, action_count: Int) {
+  require 1 <= action_count <= max_actions
+  claim mixes.size == old mixes.size + packed_size(action_count)
+  claim mixes.starts_with(old mixes)
+  claim if every action in action_count..max_actions { chosen.weights[action] == 0 } {
+    read_mix(mixes[old mixes.size..]) == chosen
+  }
+
+  mixes.extend(chosen.pack()[..packed_size(action_count)])
+}
+
+fn read_mix(bytes: [u8]) -> Mix? {
+  require bytes.size < max_actions
+
+  var packed: Packed = [0; max_actions - 1]
+  packed[..bytes.size].copy_from(bytes)
+  Mix.unpack(packed)
+}
+
+// Passes the file to `add` in pieces, so that the mixes needn't be copied.
+pub fn write(text: Str, mixes: [u8], add: fn([u8]) fails io.Error) {
+  header = concat([magic, u64(text.size).le_bytes(), text])
+  add(header)
+  add(mixes)
+  add(crc.crc32(crc.crc32(0, header), mixes).le_bytes())
+}
+
+pub fn Table.read(file: [u8]) -> Table {
+  if not file.starts_with(magic) { fail Unreadable.not_a_table }
+  end = file.size - checksum_size
+  if end < magic.size or file.le32(end) != crc.crc32(0, file[..end]) { fail Unreadable.damaged }
+
+  var input = cursor.new(file[magic.size..end])
+  text_size = Size.of(input.le64() catch _ { fail Unreadable.damaged }) else fail Unreadable.damaged
+  bytes = input.bytes(text_size) catch _ { fail Unreadable.damaged }
+  text = bytes.utf8() else fail Unreadable.damaged
+  rules = description.parse(text) catch _ { fail Unreadable.damaged }
+  numbers = Numbering(rules) catch _ { fail Unreadable.damaged }
+  if input.rest.size != numbers.position_count() * packed_size(rules.actions.size) {
+    fail Unreadable.damaged
+  }
+
+  Table { duel: rules, numbering: numbers, mixes: input.rest }
+}
+
+// Returns the mix of the player who's `me` in the position. A file can have a good checksum and
+// still not be the solver's, so this doesn't take the mix on trust.
+pub fn Table.mix_at(self, position: Position) -> Mix {
+  require @numbering.has(position)
+  claim if succeeds {
+    every id in 0..max_actions {
+      if result.weights[id] > 0 {
+        id < @duel.actions.size and position.me.can_afford(@duel.actions[id])
+      }
+    }
+  }
+
+  size = packed_size(@duel.actions.size)
+  at = @numbering.number(position) * size
+  found = read_mix(@mixes[at..at + size]) else fail Unreadable.damaged
+  if found.support() & ~@duel.legal_actions(position.me) != 0 { fail Unreadable.damaged }
+  found
+}
