@@ -1,0 +1,44 @@
+// Small duels for the tests of several modules.
+import random
+
+// Throwing hits anyone who isn't ducking, and lobbing hits only those who are. There's one
+// snowball each, so the duel is a guessing game.
+pub const guessing = """
+  rounds 2
+  warmth 1
+  stamina 2
+  snowballs 1
+  starting_snowballs 1
+  action throw
+    costs 1 snowball
+    hits for 1
+    hits duck for 0
+  action duck
+    costs 1 stamina
+  action pack
+    gains 1 snowball
+  """
+
+// Describes a duel with up to 8 actions and about 1,000 positions. Each attack misses some actions,
+// so that there's often something to guess.
+pub fn random_duel(seed: Int) -> Text {
+  var rng = random.new(seed)
+  snowballs = rng.between(0, 2)
+  var text = "rounds {rng.between(1, 4)}\nwarmth {rng.between(1, 3)}\nstamina {rng.between(0, 2)}\n"
+  text.add("snowballs {snowballs}\nstarting_snowballs {rng.between(0, snowballs)}\n")
+  names = ["a", "b", "c", "d", "e", "f", "g", "h"].first_items(rng.between(1, 8))
+  free = rng.below(names.size)
+  for id, name in names {
+    text.add("action {name}\n")
+    for supply in ["stamina", "snowballs"] {
+      if id != free and rng.chance(0.4) { text.add("costs {rng.between(1, 2)} {supply}\n") }
+      if rng.chance(0.3) { text.add("gains {rng.between(1, 2)} {supply}\n") }
+    }
+
+    for target in names {
+      if rng.chance(0.4) { text.add("hits {target} for {rng.between(1, 2)}\n") }
+    }
+  }
+
+  text
+}

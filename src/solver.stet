@@ -1,0 +1,145 @@
+// Works back from the last round to the first, and solves a payoff matrix at every position.
+//
+// A win is worth 1, a draw 0 and a loss -1. Only two rounds' worths are kept at a time.
+import parallel
+import ./duel { Duel, Position }
+import ./matrix { Matrix, Vector, lesser }
+import ./mix { ActionSet, Mix, Share, max_actions, packed_size, whole }
+import ./mix_table { append_mix }
+import ./moves { Choices, Moves }
+import ./numbering { FighterId, Numbering, pair_id }
+
+// What a position is worth to the player who's `me` in it.
+pub data Worth {
+  // With perfect play on both sides.
+  value: F64,
+  // When they play the rounded mixes from here on, against a rival who knows them and makes the
+  // most of it.
+  secured: F64,
+}
+
+pub data Solved { mixes: List<u8>, start: Worth }
+
+// One round's work, which all of the threads read.
+type Round { moves: read Moves, later: [Worth], action_count: Int }
+
+pub fn solve(duel: Duel, numbers: Numbering) -> Solved {
+  moves = Moves(duel, numbers)
+  shell_starts = List.filled_by(numbers.fighter_count + 1, shell => shell * shell)
+  var later = final_worths(duel, numbers)
+  var worths = List.filled(numbers.pair_count(), settled(0.0)), mixes = List<u8>()
+  mixes.reserve(numbers.position_count() * packed_size(duel.actions.size))
+
+  for _ in 0..duel.rounds {
+    round = Round { moves, later, action_count: duel.actions.size }
+    shells = parallel.map_parts(edit worths, shell_starts, (shell, edit part) => {
+      round.solve_shell(shell, edit part)
+    })
+
+    for shell in shells { mixes.extend(shell) }
+    swap(edit worths, edit later)
+  }
+
+  fresh = numbers.fighter_id(duel.start().me)
+  Solved { mixes, start: later[pair_id(fresh, fresh)] }
+}
+
+inline fn settled(score: F64) -> Worth { Worth { value: score, secured: score } }
+
+// What each pair of fighters is worth once the rounds are used up.
+fn final_worths(duel: Duel, numbers: Numbering) -> List<Worth> {
+  parallel.filled_by(numbers.pair_count(), id => {
+    (me, rival) = numbering.pair(id)
+    end = Position {
+      round: duel.rounds + 1,
+      me: numbers.fighter(me),
+      rival: numbers.fighter(rival),
+    }
+
+    settled(F64(duel.outcome(end)?.score else panic("the rounds are used up")))
+  })
+}
+
+// Fills in the worths of one shell's positions, and returns their packed mixes.
+fn Round.solve_shell(self, high: FighterId, edit worths: [Worth]) -> List<u8> {
+  var mixes = List<u8>()
+  var game = Matrix { rows: 1, columns: 1, cells: [[0.0; max_actions]; max_actions] }
+  mixes.reserve(worths.size * packed_size(@action_count))
+  for low in 0..=high {
+    @fill(edit game, high, low)
+    solution = game.solve()
+    worths[2 * low] = @store(edit mixes, high, low, solution.rows, solution.value)
+    if low == high { break }
+
+    // The mirror image has the same matrix, seen from the columns' side.
+    worths[2 * low + 1] = @store(edit mixes, low, high, solution.columns, -solution.value)
+  }
+
+  mixes
+}
+
+fn Round.fill(self, edit game: Matrix, me: FighterId, rival: FighterId) {
+  mine = @moves.choices[me].moves
+  theirs = @moves.choices[rival].moves
+  game.rows = mine.size
+  game.columns = theirs.size
+  for i, my_move in mine {
+    for j, their_move in theirs {
+      game.cells[i][j] = @worth(@moves.play(my_move, their_move)).value
+    }
+  }
+}
+
+inline fn Round.worth(self, fighters: (Int, Int)) -> Worth {
+  (me, rival) = fighters
+  if me >= 0 and rival >= 0 { return @later[pair_id(me, rival)] }
+  settled(F64(Int(me >= 0) - Int(rival >= 0)))
+}
+
+// Rounds one player's chances, appends the mix, and returns what the position is worth to them.
+fn Round.store(
+  self,
+  edit mixes: List<u8>,
+  me: FighterId,
+  rival: FighterId,
+  chances: Vector,
+  value: F64,
+) -> Worth {
+  choices = @moves.choices[me]
+  chosen = to_mix(choices.legal, chances)
+  append_mix(edit mixes, chosen, @action_count)
+  Worth { value, secured: @secured(chosen, choices, @moves.choices[rival]) }
+}
+
+// The chances are for the legal actions only, in order.
+fn to_mix(legal: ActionSet, chances: Vector) -> Mix {
+  claim every action in 0..max_actions {
+    if result.weights[action] > 0 { mix.has(legal, action) }
+  }
+
+  var shares: [Share; max_actions] = [0; max_actions], at = 0
+  for action in 0..max_actions {
+    if not mix.has(legal, action) { continue }
+    if chances[at] == 1.0 { return Mix.always(action) }
+    shares[action] = (chances[at] * F64(1 << 32)).to_int() else panic("a chance is from 0 to 1")
+    at += 1
+  }
+
+  Mix.rounded(shares)
+}
+
+// What a mix gets against the rival's best reply to it.
+fn Round.secured(self, chosen: Mix, mine: Choices, theirs: Choices) -> F64 {
+  var totals: Vector = [0.0; max_actions]
+  for my_move in mine.moves {
+    weight = chosen.weights[my_move.action]
+    if weight == 0 { continue }
+    for j, their_move in theirs.moves {
+      totals[j] += F64(weight) * @worth(@moves.play(my_move, their_move)).secured
+    }
+  }
+
+  var least = totals[0]
+  for total in totals[1..theirs.moves.size] { least = lesser(least, total) }
+  least / F64(whole)
+}

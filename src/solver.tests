@@ -1,0 +1,63 @@
+import ./description
+import ./duel { Fighter }
+import ./mix_table { Table }
+import ./model
+import ./samples
+
+// Solves a duel, and reads every mix back from its file.
+fn solve_and_read(text: Str) -> (Solved, Map<Position, List<Int>>) {
+  rules = description.parse(text)
+  numbers = Numbering(rules)
+  solved = solve(rules, numbers)
+  var file = List<u8>(), weights = Map<Position, List<Int>>()
+  mix_table.write(text, solved.mixes, piece => file.extend(piece))
+  stored = Table.read(file)
+  for number in 0..numbers.position_count() {
+    position = numbers.position(number)
+    weights[position] = stored.mix_at(position).weights.map(weight => Int(weight))
+  }
+
+  (solved, weights)
+}
+
+test "a guessing game that was solved by hand" {
+  // With one duck left against one snowball and two rounds to go, it's matching pennies: the
+  // thrower wins unless the duck comes in the same round as the throw.
+  (_, weights) = solve_and_read(samples.guessing.replace("  gains 1 snowball", ""))
+  thrower = Fighter { warmth: 1, stamina: 0, snowballs: 1 }
+  ducker = Fighter { warmth: 1, stamina: 1, snowballs: 0 }
+  position = Position { round: 1, me: thrower, rival: ducker }
+  expect weights[position][..3] == [128, 0, 128]
+  expect weights[position.mirrored()][..3] == [0, 128, 128]
+}
+
+test "every stored mix is legal, adds up to 256 and is as good as rounding allows" (seed: Int) {
+  text = samples.random_duel(seed)
+  rules = description.parse(text)
+  (_, weights) = solve_and_read(text)
+  var values = Map<Position, F64>()
+  for position, stored in weights {
+    legal = model.legal(rules, position.me)
+    expect stored.sum() == 256 and legal.sum(id => stored[id]) == 256
+
+    // Each weight is off by less than one, and no two payoffs are more than 2 apart.
+    slack = F64(legal.size) / 256.0 + 1e-7
+    value = model.value(rules, position, edit values)
+    payoffs = model.payoffs(rules, position, edit values)
+    for j in 0..payoffs[0].size {
+      var payoff = 0.0
+      for i, id in legal { payoff += F64(stored[id]) / 256.0 * payoffs[i][j] }
+      expect payoff >= value - slack
+    }
+  }
+}
+
+test "a perfect rival gets just what the solver says" (seed: Int) {
+  text = samples.random_duel(seed)
+  rules = description.parse(text)
+  (solved, weights) = solve_and_read(text)
+  var known = Map<Position, F64>()
+  expect solved.start.value.abs() < 1e-8
+  expect (solved.start.secured - model.secured(rules, rules.start(), weights, edit known)).abs()
+    < 1e-12
+}
