@@ -18,6 +18,9 @@ pub data Worth {
   secured: F64,
 }
 
+// What a perfect rival gains from the rounding. Only noise could make the difference negative.
+pub fn Worth.gain(self) -> F64 { matrix.greater(@value - @secured, 0.0) }
+
 pub data Solved { mixes: List<u8>, start: Worth }
 
 // One round's work, which all of the threads read.
