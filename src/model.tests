@@ -102,3 +102,17 @@ pub fn matrix_value(rows: [List<F64>]) -> F64 {
 
   1.0 / tableau[height][width] - 2.0
 }
+
+// Every position that can come up before the duel is over.
+pub fn reachable(duel: Duel) -> Set<Position> {
+  var found = Set<Position>(), waiting: List<Position> = [duel.start()]
+  while waiting.pop() is some(at) {
+    if final_score(duel, at) is not none or found.has(at) { continue }
+    found.add(at)
+    for mine in legal(duel, at.me) {
+      for theirs in legal(duel, at.rival) { waiting.push(next(duel, at, mine, theirs)) }
+    }
+  }
+
+  found
+}

@@ -1,0 +1,45 @@
+// Finds the positions that can come up in a duel, whatever the players choose.
+import bitset { BitSet }
+import parallel
+import ./duel { Duel }
+import ./moves { Moves }
+import ./numbering { FighterId, Numbering, pair_id }
+
+// Each part of the work fills a set of its own, and the sets are then joined.
+const parts = 16
+
+// Returns the pairs of fighters that each round can begin with, first round first.
+pub fn reachable(duel: Duel, numbers: Numbering, moves: Moves) -> List<BitSet> {
+  fresh = numbers.fighter_id(duel.start().me)
+  var rounds: List<BitSet> = [BitSet.of([pair_id(fresh, fresh)])]
+  while rounds.size < duel.rounds {
+    now = rounds[rounds.size - 1]
+    next = parallel.fold(
+      numbers.fighter_count,
+      parts,
+      BitSet.new(),
+      (edit found, shell) => add_successors(edit found, now, moves, shell),
+      (edit found, take part) => found.add_all(part),
+    )
+
+    // Once a round leads to the same pairs, so does every round after it.
+    if next == now { rounds.grow_to(duel.rounds, next) } else { rounds.push(next) }
+  }
+
+  rounds
+}
+
+// Both players start alike, so a pair is reachable just when its mirror image is.
+fn add_successors(edit found: BitSet, now: BitSet, moves: Moves, high: FighterId) {
+  for low in 0..=high {
+    if not now.has(pair_id(high, low)) { continue }
+    for mine in moves.choices[high].moves {
+      for theirs in moves.choices[low].moves {
+        (me, rival) = moves.play(mine, theirs)
+        if me >= 0 and rival >= 0 and found.add(pair_id(me, rival)) {
+          found.add(pair_id(rival, me))
+        }
+      }
+    }
+  }
+}

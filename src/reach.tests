@@ -1,0 +1,30 @@
+import ./description
+import ./duel { Position }
+import ./model
+import ./samples
+
+fn expect_same_as_model(text: Str) {
+  rules = description.parse(text)
+  numbers = Numbering(rules)
+  var found = Set<Position>()
+  for at, pairs in reachable(rules, numbers, Moves(rules, numbers)) {
+    for id in pairs.iter() {
+      (me, rival) = numbering.pair(id)
+      found.add(Position { round: at + 1, me: numbers.fighter(me), rival: numbers.fighter(rival) })
+    }
+  }
+
+  expect found == model.reachable(rules)
+}
+
+test "it finds the positions that a plain search does" (seed: Int) {
+  expect_same_as_model(samples.random_duel(seed))
+}
+
+test "a long duel, whose rounds settle down" {
+  expect_same_as_model(samples.guessing.replace("rounds 2", "rounds 12"))
+}
+
+test "a duel that can't last to its final round" {
+  expect_same_as_model("rounds 9\nwarmth 3\nstamina 0\nsnowballs 0\naction pelt\nhits for 1")
+}
