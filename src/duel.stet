@@ -29,6 +29,12 @@ pub data Duel {
 // The shape that one player is in. With no warmth left, they're out.
 pub data Fighter { warmth: Amount, stamina: Amount, snowballs: Amount }
 
+pub Fighter is Shown {
+  fn text(self) -> Text {
+    "{@warmth} warmth, {@stamina} stamina, {@snowballs.with_noun("snowball")}"
+  }
+}
+
 // A position as the player who's about to choose sees it. The first round is 1.
 pub data Position { round: Int, me: Fighter, rival: Fighter }
 

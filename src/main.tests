@@ -13,16 +13,65 @@ fn refused(message: Str) -> CommandResult {
   CommandResult { exit_code: 1, stderr: "duel: {message}\n" }
 }
 
+// With a duck for each round, either player can make sure of a draw by ducking alone.
 test "solve prints a report" with scenarios {
   with_tool(() => {
     expected = """
       Solved 72 positions, and stored each mix in 2 bytes.
+      Of those, 7 can come up in a duel, and the rest of this is about them.
 
-      What a perfect opponent could gain from the rounding, where a win is 1 and a loss is -1:
+      action  legal in  picked in
+      throw          6          6
+      duck           7          1
+      pack           7          0
+
+      Useless actions: throw, pack
+        A perfect player does as well without any one of them. Drop one, and solve again.
+
+      What a perfect opponent gains from the rounding, if a win is 1 and a loss is -1:
         0.000000 from the start
+        0.000000 at most
 
       """
     expect run_command("solve a -o t") == CommandResult { stdout: expected }
+  })
+}
+
+// In rock, paper, scissors, thirds round to 86, 85 and 85, so paper gains one duel in 256.
+test "the report says what the rounding gives away" with scenarios {
+  with_tool(() => {
+    write_file("thirds", samples.rock_paper_scissors)
+    expected = """
+        0.003906 from the start
+        0.003906 at most, from round 1, where
+          the table's player has 1 warmth, 0 stamina, 0 snowballs
+          the opponent has 1 warmth, 0 stamina, 0 snowballs
+
+      """
+    expect run_command("solve thirds -o t").stdout.ends_with(expected)
+  })
+}
+
+fn useless_line(text: Str) -> Text {
+  write_file("changed", text)
+  lines = run_command("solve changed -o t").stdout
+  lines.lines().first_where(line => line.starts_with("Useless")) else "none"
+}
+
+test "the report names useless actions" with scenarios {
+  with_tool(() => {
+    base = samples.guessing.replace("rounds 2", "rounds 4")
+    expect useless_line(base) == "Useless actions: none"
+
+    // A worse throw, which comes first and so is picked when it makes no difference.
+    worse = "action fling\ncosts 1 snowball\ncosts 1 stamina\nhits for 1\nhits duck for 0\n"
+    expect useless_line("{worse}{base}") == "Useless actions: fling"
+
+    // It would win at once, but there's no time to pack for it.
+    roomy = base.replace("\nsnowballs 1", "\nsnowballs 5")
+    expect useless_line("{roomy}\naction bury\ncosts 5 snowballs\nhits for 1")
+      == "Useless actions: bury"
+    expect useless_line("{base}\naction scoop\ngains 1 snowball") == "Useless actions: pack, scoop"
   })
 }
 

@@ -25,6 +25,10 @@ pub data Matrix { rows: Side, columns: Side, cells: [Vector; max_actions] }
 // The chance of picking each row, and each column.
 pub data Solution { value: F64, rows: Vector, columns: Vector }
 
+pub fn Matrix.new() -> Matrix {
+  Matrix { rows: 1, columns: 1, cells: [[0.0; max_actions]; max_actions] }
+}
+
 pub fn Matrix.solve(self) -> Solution {
   if @saddle_point() is some(pure) { return pure }
   if @simplex() is some((rows, columns)) and @checked(rows, columns) is some(mixed) { return mixed }

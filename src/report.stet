@@ -1,15 +1,60 @@
 // What the designer is told about a solved duel.
+import unicode
 import ./duel { Duel }
+import ./findings { Findings }
 import ./mix { packed_size }
 import ./numbering { Numbering }
 import ./solver { Solved }
 
 pub fn text(duel: Duel, numbers: Numbering, solved: Solved) -> Text {
-  """
-    Solved {numbers.position_count().with_noun("position")}, and stored each mix in {packed_size(duel.actions.size)} bytes.
+  [
+    sizes(duel, numbers, solved.findings),
+    usage(duel, solved.findings),
+    useless(duel, solved.findings),
+    rounding(solved),
+  ].join("\n")
+}
 
-    What a perfect opponent could gain from the rounding, where a win is 1 and a loss is -1:
-      {solved.start.gain().to_fixed(6)} from the start
+fn sizes(duel: Duel, numbers: Numbering, findings: Findings) -> Text {
+  positions = numbers.position_count().with_noun("position")
+  "Solved {positions}, and stored each mix in {packed_size(duel.actions.size)} bytes.\n"
+    + "Of those, {findings.reachable.with_commas()} can come up in a duel, and the rest of this is about them.\n"
+}
 
-    """
+fn usage(duel: Duel, findings: Findings) -> Text {
+  var rows: List<List<Text>> = [["action", "legal in", "picked in"]]
+  for id, action in duel.actions {
+    rows.push([action.name, findings.legal[id].with_commas(), findings.picked[id].with_commas()])
+  }
+
+  unicode.format_table(rows, [:left, :right, :right])
+}
+
+fn useless(duel: Duel, findings: Findings) -> Text {
+  var names = List<Str>()
+  for id, action in duel.actions {
+    if findings.is_useless(id) { names.push(action.name) }
+  }
+
+  if names.is_empty() { return "Useless actions: none\n" }
+  advice = if names.size == 1 {
+    "A perfect player does as well without it."
+  } else {
+    "A perfect player does as well without any one of them. Drop one, and solve again."
+  }
+
+  "Useless actions: {names.join(", ")}\n  {advice}\n"
+}
+
+fn rounding(solved: Solved) -> Text {
+  var out = "What a perfect opponent gains from the rounding, if a win is 1 and a loss is -1:\n"
+  out.add("  {solved.start.gain().to_fixed(6)} from the start\n")
+  out.add("  {solved.findings.greatest_gain().to_fixed(6)} at most")
+  if solved.findings.weakest is some(weakest) {
+    out.add(", from round {weakest.position.round}, where\n")
+    out.add("    the table's player has {weakest.position.me}\n")
+    out.add("    the opponent has {weakest.position.rival}")
+  }
+
+  out + "\n"
 }

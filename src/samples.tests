@@ -19,6 +19,19 @@ pub const guessing = """
     gains 1 snowball
   """
 
+pub const rock_paper_scissors = """
+  rounds 1
+  warmth 1
+  stamina 0
+  snowballs 0
+  action rock
+    hits scissors for 1
+  action paper
+    hits rock for 1
+  action scissors
+    hits paper for 1
+  """
+
 // Describes a duel with up to 8 actions and about 1,000 positions. Each attack misses some actions,
 // so that there's often something to guess.
 pub fn random_duel(seed: Int) -> Text {

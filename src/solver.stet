@@ -1,13 +1,20 @@
 // Works back from the last round to the first, and solves a payoff matrix at every position.
 //
 // A win is worth 1, a draw 0 and a loss -1. Only two rounds' worths are kept at a time.
+import bitset { BitSet }
 import parallel
 import ./duel { Duel, Position }
+import ./findings { Findings, Weakest }
 import ./matrix { Matrix, Vector, lesser }
 import ./mix { ActionSet, Mix, Share, max_actions, packed_size, whole }
 import ./mix_table { append_mix }
 import ./moves { Choices, Moves }
 import ./numbering { FighterId, Numbering, pair_id }
+import ./reach
+
+// An action is needed where doing without it costs more than this, which is well above the error in
+// a matrix's value.
+const least_loss = 1e-6
 
 // What a position is worth to the player who's `me` in it.
 pub data Worth {
@@ -21,30 +28,46 @@ pub data Worth {
 // What a perfect rival gains from the rounding. Only noise could make the difference negative.
 pub fn Worth.gain(self) -> F64 { matrix.greater(@value - @secured, 0.0) }
 
-pub data Solved { mixes: List<u8>, start: Worth }
+pub data Solved { mixes: List<u8>, start: Worth, findings: Findings }
 
 // One round's work, which all of the threads read.
-type Round { moves: read Moves, later: [Worth], action_count: Int }
+type Round {
+  number: Int,
+  numbers: Numbering,
+  moves: read Moves,
+  action_count: Int,
+  reachable: read BitSet,
+  // The worths of the round after this one.
+  later: [Worth],
+}
+
+// What one thread makes of one shell of a round.
+type Shell { mixes: List<u8> = [], findings: Findings }
 
 pub fn solve(duel: Duel, numbers: Numbering) -> Solved {
   moves = Moves(duel, numbers)
+  action_count = duel.actions.size
   shell_starts = List.filled_by(numbers.fighter_count + 1, shell => shell * shell)
-  var later = final_worths(duel, numbers)
-  var worths = List.filled(numbers.pair_count(), settled(0.0)), mixes = List<u8>()
-  mixes.reserve(numbers.position_count() * packed_size(duel.actions.size))
+  var later = final_worths(duel, numbers), worths = List.filled(numbers.pair_count(), settled(0.0))
+  var mixes = List<u8>(), findings = Findings {}
+  mixes.reserve(numbers.position_count() * packed_size(action_count))
 
-  for _ in 0..duel.rounds {
-    round = Round { moves, later, action_count: duel.actions.size }
-    shells = parallel.map_parts(edit worths, shell_starts, (shell, edit part) => {
-      round.solve_shell(shell, edit part)
+  for at, reachable in reverse reach.reachable(duel, numbers, moves) {
+    round = Round { number: at + 1, numbers, moves, action_count, reachable, later }
+    shells = parallel.map_parts(edit worths, shell_starts, (high, edit part) => {
+      round.solve_shell(high, edit part, findings.needed)
     })
 
-    for shell in shells { mixes.extend(shell) }
+    for shell in shells {
+      mixes.extend(shell.mixes)
+      findings.merge(shell.findings)
+    }
+
     swap(edit worths, edit later)
   }
 
   fresh = numbers.fighter_id(duel.start().me)
-  Solved { mixes, start: later[pair_id(fresh, fresh)] }
+  Solved { mixes, start: later[pair_id(fresh, fresh)], findings }
 }
 
 inline fn settled(score: F64) -> Worth { Worth { value: score, secured: score } }
@@ -63,22 +86,22 @@ fn final_worths(duel: Duel, numbers: Numbering) -> List<Worth> {
   })
 }
 
-// Fills in the worths of one shell's positions, and returns their packed mixes.
-fn Round.solve_shell(self, high: FighterId, edit worths: [Worth]) -> List<u8> {
-  var mixes = List<u8>()
-  var game = Matrix { rows: 1, columns: 1, cells: [[0.0; max_actions]; max_actions] }
-  mixes.reserve(worths.size * packed_size(@action_count))
+// Fills in the worths of one shell's positions. It doesn't look again into the actions that are
+// already known to be needed.
+fn Round.solve_shell(self, high: FighterId, edit worths: [Worth], needed: ActionSet) -> Shell {
+  var shell = Shell { findings: Findings { needed } }, game = Matrix.new()
+  shell.mixes.reserve(worths.size * packed_size(@action_count))
   for low in 0..=high {
     @fill(edit game, high, low)
     solution = game.solve()
-    worths[2 * low] = @store(edit mixes, high, low, solution.rows, solution.value)
+    worths[2 * low] = @store(edit shell, high, low, solution.rows, solution.value)
     if low == high { break }
 
     // The mirror image has the same matrix, seen from the columns' side.
-    worths[2 * low + 1] = @store(edit mixes, low, high, solution.columns, -solution.value)
+    worths[2 * low + 1] = @store(edit shell, low, high, solution.columns, -solution.value)
   }
 
-  mixes
+  shell
 }
 
 fn Round.fill(self, edit game: Matrix, me: FighterId, rival: FighterId) {
@@ -102,7 +125,7 @@ inline fn Round.worth(self, fighters: (Int, Int)) -> Worth {
 // Rounds one player's chances, appends the mix, and returns what the position is worth to them.
 fn Round.store(
   self,
-  edit mixes: List<u8>,
+  edit shell: Shell,
   me: FighterId,
   rival: FighterId,
   chances: Vector,
@@ -110,8 +133,38 @@ fn Round.store(
 ) -> Worth {
   choices = @moves.choices[me]
   chosen = to_mix(choices.legal, chances)
-  append_mix(edit mixes, chosen, @action_count)
-  Worth { value, secured: @secured(chosen, choices, @moves.choices[rival]) }
+  append_mix(edit shell.mixes, chosen, @action_count)
+  worth = Worth { value, secured: @secured(chosen, choices, @moves.choices[rival]) }
+  if not @reachable.has(pair_id(me, rival)) { return worth }
+
+  edit findings = shell.findings
+  findings.count(choices.legal, chosen)
+  if worth.gain() > findings.greatest_gain() {
+    findings.weakest = Weakest { gain: worth.gain(), position: @position(me, rival) }
+  }
+
+  // An action with no chance isn't needed here, since this solution does without it.
+  for row, move in choices.moves {
+    if findings.is_useless(move.action) and chances[row] > 0.0 and @needs(me, rival, row, value) {
+      findings.needed |= mix.only(move.action)
+    }
+  }
+
+  worth
+}
+
+fn Round.position(self, me: FighterId, rival: FighterId) -> Position {
+  Position { round: @number, me: @numbers.fighter(me), rival: @numbers.fighter(rival) }
+}
+
+// Whether a position that has this value would be worth less without one of the player's moves.
+fn Round.needs(self, me: FighterId, rival: FighterId, row: Int, value: F64) -> Bool {
+  var game = Matrix.new()
+  @fill(edit game, me, rival)
+  if game.rows == 1 { return true }
+  game.rows -= 1
+  game.cells[row] = game.cells[game.rows]
+  game.solve().value < value - least_loss
 }
 
 // The chances are for the legal actions only, in order.

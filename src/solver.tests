@@ -52,12 +52,53 @@ test "every stored mix is legal, adds up to 256 and is as good as rounding allow
   }
 }
 
-test "a perfect rival gets just what the solver says" (seed: Int) {
+// Returns the gain from the start.
+fn expect_gains_as_in_model(text: Str) -> F64 {
+  rules = description.parse(text)
+  (solved, weights) = solve_and_read(text)
+  var values = Map<Position, F64>(), secured = Map<Position, F64>(), gains = Map<Position, F64>()
+  for position in model.reachable(rules) {
+    gains[position] = model.value(rules, position, edit values)
+      - model.secured(rules, position, weights, edit secured)
+  }
+
+  expect (solved.start.gain() - gains[rules.start()]).abs() < 1e-8
+  greatest = solved.findings.greatest_gain()
+  expect gains.all((_, gain) => gain < greatest + 1e-8)
+  expect (greatest - gains[solved.findings.weakest?.position else rules.start()]).abs() < 1e-8
+  solved.start.gain()
+}
+
+test "a perfect rival gains just what the solver says" (seed: Int) {
+  _ = expect_gains_as_in_model(samples.random_duel(seed))
+}
+
+test "the same, in a duel that's long enough for the rounding to add up" {
+  text = samples.guessing.replace("rounds 2", "rounds 8").replace("warmth 1", "warmth 2")
+  expect expect_gains_as_in_model("{text}\ngains 1 stamina") > 0.0001
+}
+
+test "an action is useless just when no reachable position needs it" (seed: Int) {
   text = samples.random_duel(seed)
   rules = description.parse(text)
   (solved, weights) = solve_and_read(text)
-  var known = Map<Position, F64>()
-  expect solved.start.value.abs() < 1e-8
-  expect (solved.start.secured - model.secured(rules, rules.start(), weights, edit known)).abs()
-    < 1e-12
+  reachable = model.reachable(rules)
+  expect solved.findings.reachable == reachable.size
+
+  var values = Map<Position, F64>()
+  for action in 0..rules.actions.size {
+    var legal = 0, picked = 0, is_needed = false
+    for position in reachable {
+      row = model.legal(rules, position.me).find(action) else continue
+      legal += 1
+      picked += Int(weights[position][action] > 0)
+      var payoffs = model.payoffs(rules, position, edit values)
+      value = model.matrix_value(payoffs)
+      _ = payoffs.remove(row)
+      if payoffs.is_empty() or model.matrix_value(payoffs) < value - 1e-6 { is_needed = true }
+    }
+
+    expect solved.findings.is_useless(action) == not is_needed
+    expect (solved.findings.legal[action], solved.findings.picked[action]) == (legal, picked)
+  }
 }
