@@ -104,8 +104,10 @@ fn Matrix.simplex(self) -> (Vector, Vector)? {
     if row < 0 { return none }
     scale = 1.0 / tableau[row][column]
     var pivot_row = tableau[row]
-    pivot_row[column] = 1.0
-    for j in 0..max_actions { pivot_row[j] *= scale }
+    for j in 0..max_actions {
+      pivot_row[j] = (pivot_row[j] * keep[column][j] + (1.0 - keep[column][j])) * scale
+    }
+
     for i in 0..@rows {
       limits[i] -= tableau[i][column] * least_ratio
       eliminate(edit tableau[i], pivot_row, column)
@@ -120,9 +122,19 @@ fn Matrix.simplex(self) -> (Vector, Vector)? {
   none
 }
 
+// Multiplying by keep[j] clears entry j of a row. Storing a zero there would stall the vector load
+// that comes next.
+const keep: [Vector; max_actions] = all_but_diagonal()
+
+fn all_but_diagonal() -> [Vector; max_actions] {
+  var masks = [[1.0; max_actions]; max_actions]
+  for j in 0..max_actions { masks[j][j] = 0.0 }
+  masks
+}
+
 inline fn eliminate(edit row: Vector, pivot_row: Vector, column: Int) {
-  factor = replace(edit row[column], 0.0)
-  for j in 0..max_actions { row[j] -= factor * pivot_row[j] }
+  factor = row[column]
+  for j in 0..max_actions { row[j] = row[j] * keep[column][j] - factor * pivot_row[j] }
 }
 
 // Which variable each row and column of a simplex tableau stands for. The game's column j is j, and
