@@ -35,6 +35,16 @@ pub Fighter is Shown {
   }
 }
 
+// Reads warmth, stamina and snowballs from text such as "3,5,1".
+pub fn Fighter.parse(text: Str) -> Fighter? {
+  [warmth, stamina, snowballs] = text.split(',').list() else return none
+  Fighter {
+    warmth: try Amount.of(try warmth.to_int()),
+    stamina: try Amount.of(try stamina.to_int()),
+    snowballs: try Amount.of(try snowballs.to_int()),
+  }
+}
+
 // A position as the player who's about to choose sees it. The first round is 1.
 pub data Position { round: Int, me: Fighter, rival: Fighter }
 

@@ -3,23 +3,33 @@ import cli
 import io
 import system
 import ./description { Mistake }
-import ./mix_table
+import ./duel { Fighter, Position }
+import ./mix_table { Table, Unreadable }
 import ./numbering { Numbering, TooLarge, max_fighters, max_positions }
 import ./report
 import ./solver
+import ./wording
 
 // Solves a snowball duel in which both players choose at once.
 data Options { command: Command }
 
 type Command =
   | solve(duel: cli.File, Solve)  // solve a description, save its table and print a report
+  | show(table: cli.File, Show)   // print both players' mixes in one position
 
 data Solve {
   out: cli.File,  // where to save the table
 }
 
+data Show {
+  round: Int = 1,  // the round that's about to be played
+  me: Text?,       // one player's warmth, stamina and snowballs, if not as at the start
+  rival: Text?,    // the same for the other player
+}
+
 Options is cli.Cli { command as "COMMAND" }
 Solve is cli.Cli { out as "-o --out TABLE" }
+Show is cli.Cli { me as "--me W,S,B", rival as "--rival W,S,B" }
 
 // Input that the user has to mend.
 type Refusal { message: Text }
@@ -30,11 +40,11 @@ fn solve(source: cli.File, out: cli.File) {
     fail Refusal { message: "the table would overwrite the description" }
   }
 
-  duel = description.parse(text) catch mistake { fail refuse_mistake(source, mistake) }
-  numbers = Numbering(duel) catch size { fail refuse_size(source, size) }
-  solved = solver.solve(duel, numbers)
+  rules = description.parse(text) catch mistake { fail refuse_mistake(source, mistake) }
+  numbers = Numbering(rules) catch size { fail refuse_size(source, size) }
+  solved = solver.solve(rules, numbers)
   io.save_with(out.path(), add => mix_table.write(text, solved.mixes, add))
-  io.write_stdout(report.text(duel, numbers, solved))
+  io.write_stdout(report.text(rules, numbers, solved))
 }
 
 fn refuse_mistake(source: cli.File, mistake: Mistake) -> Refusal {
@@ -52,9 +62,38 @@ fn refuse_size(source: cli.File, size: TooLarge) -> Refusal {
   Refusal { message: "{source.text()}: there are {excess}" }
 }
 
+fn show(stored: Table, options: Show) {
+  start = stored.duel.start()
+  position = Position {
+    round: options.round,
+    me: if options.me is some(text) { parse_fighter(text) } else { start.me },
+    rival: if options.rival is some(text) { parse_fighter(text) } else { start.rival },
+  }
+
+  if not stored.numbering.has(position) {
+    fail Refusal { message: "there's no such position: {wording.ranges(stored.duel)}" }
+  }
+
+  mine = wording.odds(stored.duel, stored.mix_at(position))
+  theirs = wording.odds(stored.duel, stored.mix_at(position.mirrored()))
+  io.write_stdout("""
+    Round {position.round} of {stored.duel.rounds}
+    Me, with {position.me}: {mine}
+    Rival, with {position.rival}: {theirs}
+
+    """)
+}
+
+fn parse_fighter(text: Str) -> Fighter {
+  Fighter.parse(text) else fail Refusal {
+    message: "expected warmth, stamina and snowballs, such as 3,5,1, but found `{text}`",
+  }
+}
+
 fn run(command: Command) {
   match command {
     :solve(source, options) => solve(source, options.out)
+    :show(file, options) => show(Table.read(io.read(file.path())), options)
   }
 }
 
@@ -63,6 +102,7 @@ fn main() -> u8 {
   run(options.command) catch failure {
     return match failure {
       Refusal(refusal) => io.report(1, "duel: {system.unquoted_line(refusal.message)}")
+      Unreadable(reason) => io.report(1, "duel: {reason.message}")
       io.Error(error) => io.report(2, "duel: {error}")
     }
   }

@@ -1,6 +1,7 @@
 // These tests run the real main on a simulated machine.
 import server/scenarios {
-  CommandResult, check_all_or_nothing, check_concurrent, read_file, run_command, write_file,
+  CommandResult, check_all_or_nothing, check_concurrent, read_file, read_file_bytes, run_command,
+  write_file,
 }
 import ./samples
 
@@ -107,4 +108,45 @@ test "whatever fails, the table is the old one or the new one" with scenarios {
 
 test "two solves at once leave the table of one of them" with scenarios {
   with_tool(() => check_concurrent("solve a -o t", "solve b -o t"))
+}
+
+test "show prints both mixes" with scenarios {
+  with_tool(() => {
+    write_file("no-packing", samples.guessing.replace("  gains 1 snowball", ""))
+    expect run_command("solve no-packing -o t").exit_code == 0
+    expected = """
+      Round 1 of 2
+      Me, with 1 warmth, 0 stamina, 1 snowball: throw 128/256, pack 128/256
+      Rival, with 1 warmth, 1 stamina, 0 snowballs: duck 128/256, pack 128/256
+
+      """
+    expect run_command("show t --me 1,0,1 --rival 1,1,0") == CommandResult { stdout: expected }
+    expect run_command("show t --round 2 --rival 1,0,0").stdout
+      .starts_with("Round 2 of 2\nMe, with 1 warmth, 2 stamina, 1 snowball: throw 256/256\n")
+  })
+}
+
+test "show refuses a position that isn't in the table" with scenarios {
+  with_tool(() => {
+    expect run_command("solve a -o t").exit_code == 0
+    ranges = "the round is 1 to 2, warmth 1 to 1, stamina 0 to 2 and snowballs 0 to 1"
+    for option in ["--round 0", "--round 3", "--me 0,0,0", "--me 1,3,0", "--rival 1,0,2"] {
+      expect run_command("show t {option}") == refused("there's no such position: {ranges}")
+    }
+
+    for text in ["1,1", "1,1,x", "1,-1,1"] {
+      expect run_command("show t --me {text}")
+        == refused("expected warmth, stamina and snowballs, such as 3,5,1, but found `{text}`")
+    }
+  })
+}
+
+test "a file that isn't a whole table is refused" with scenarios {
+  with_tool(() => {
+    expect run_command("show a") == refused("that file isn't a table that `solve` made")
+    expect run_command("solve a -o t").exit_code == 0
+    saved = read_file_bytes("t") else panic("it was saved")
+    write_file("t", saved[..saved.size - 1])
+    expect run_command("show t") == refused("the table is damaged")
+  })
 }

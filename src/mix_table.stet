@@ -16,8 +16,8 @@ import ./numbering { Numbering }
 const magic = "DUELMIX1"
 const checksum_size = 4
 
-pub table Unreadable | message: Str {
-  not_a_table        | "it isn't a table of mixes"
+pub table Unreadable | message: LogLine {
+  not_a_table        | "that file isn't a table that `solve` made"
   damaged            | "the table is damaged"
 }
 
