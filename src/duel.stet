@@ -66,8 +66,14 @@ pub fn Duel.start(self) -> Position {
   Position { round: 1, me: fresh, rival: fresh }
 }
 
-pub fn Duel.find_action(self, name: Str) -> ActionId? {
-  ActionId(try @actions.find_where(action => action.name == name))
+// Finds the action with this name, or else the only one whose name starts this way.
+pub fn Duel.find_action(self, typed: Str) -> ActionId? {
+  if @actions.find_where(action => action.name == typed) is some(id) { return id }
+  if typed.is_empty() or @actions.count(action => action.name.starts_with(typed)) > 1 {
+    return none
+  }
+
+  ActionId(try @actions.find_where(action => action.name.starts_with(typed)))
 }
 
 pub fn Duel.legal_actions(self, fighter: Fighter) -> ActionSet {

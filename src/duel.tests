@@ -52,3 +52,10 @@ test "the warmer player wins, once someone is out or the rounds are used up" {
   expect outcome_with(2, 0, 1) == :loss
   expect outcome_with(2, 0, 0) == :draw
 }
+
+test "an action can be named by its start, if no other starts that way" {
+  named = Duel { ..sample(), actions: ["packs", "pack", "duck"].map(name => Action { name }) }
+  expect named.find_action("d") == 2
+  expect named.find_action("pack") == 1
+  expect named.find_action(each("pa", "", "ducks")) is none
+}

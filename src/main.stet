@@ -6,6 +6,7 @@ import ./description { Mistake }
 import ./duel { Fighter, Position }
 import ./mix_table { Table, Unreadable }
 import ./numbering { Numbering, TooLarge, max_fighters, max_positions }
+import ./play
 import ./report
 import ./solver
 import ./wording
@@ -16,6 +17,7 @@ data Options { command: Command }
 type Command =
   | solve(duel: cli.File, Solve)  // solve a description, save its table and print a report
   | show(table: cli.File, Show)   // print both players' mixes in one position
+  | play(table: cli.File)         // play against a table
 
 data Solve {
   out: cli.File,  // where to save the table
@@ -94,6 +96,7 @@ fn run(command: Command) {
   match command {
     :solve(source, options) => solve(source, options.out)
     :show(file, options) => show(Table.read(io.read(file.path())), options)
+    :play(file) => play.play(Table.read(io.read(file.path())))
   }
 }
 

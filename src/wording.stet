@@ -1,5 +1,6 @@
 // Puts mixes and rules into words.
-import ./duel { Duel }
+import unicode
+import ./duel { Action, Duel, Supplies }
 import ./mix { Mix, whole }
 
 // Such as "throw 96/256, duck 160/256". It leaves out the actions that are never picked.
@@ -15,4 +16,42 @@ pub fn odds(duel: Duel, chosen: Mix) -> Text {
 pub fn ranges(duel: Duel) -> Text {
   "the round is 1 to {duel.rounds}, warmth 1 to {duel.warmth}, "
     + "stamina 0 to {duel.capacity.stamina} and snowballs 0 to {duel.capacity.snowballs}"
+}
+
+// What a player needs to know before the first round.
+pub fn rules(duel: Duel) -> Text {
+  var rows: List<List<Text>> = [["action", "costs", "gains", "hits"]]
+  for action in duel.actions {
+    rows.push([action.name, supplies(action.cost), supplies(action.gain), hits(duel, action)])
+  }
+
+  """
+    Leave the computer with no warmth, or be the warmer after {duel.rounds.with_noun("round")}.
+    You can hold {duel.capacity.stamina} stamina and {duel.capacity.snowballs.with_noun("snowball")}. To leave, press Ctrl-D.
+
+    {unicode.format_table(rows, [:left, :left, :left, :left])}
+    """
+}
+
+fn supplies(amounts: Supplies) -> Text {
+  var parts = List<Text>()
+  if amounts.stamina > 0 { parts.push("{amounts.stamina} stamina") }
+  if amounts.snowballs > 0 { parts.push(amounts.snowballs.with_noun("snowball")) }
+  listed(parts)
+}
+
+// Such as "throw/pack for 1, rest for 2".
+fn hits(duel: Duel, action: Action) -> Text {
+  var targets = Map<Int, List<Str>>()
+  for id, target in duel.actions {
+    if action.damage[id] > 0 {
+      targets.get_or_insert(action.damage[id], []).push(target.name)
+    }
+  }
+
+  listed(targets.map((damage, names) => "{names.join("/")} for {damage}"))
+}
+
+fn listed(parts: [Text]) -> Text {
+  if parts.is_empty() { "-" } else { parts.join(", ") }
 }

@@ -1,0 +1,91 @@
+// A duel between the user and a table.
+import io
+import system
+import ./commitment { commit }
+import ./duel { Duel, Fighter, Outcome, Position }
+import ./mix { ActionId }
+import ./mix_table { Table }
+import ./wording
+
+table verdict(outcome: Outcome) -> Str {
+  :win  => "You win!"
+  :draw => "It's a draw."
+  :loss => "The computer wins."
+}
+
+// In every position here, `me` is the user.
+pub fn play(stored: Table) {
+  io.write_stdout(wording.rules(stored.duel))
+  var position = stored.duel.start()
+  loop {
+    if stored.duel.outcome(position) is some(outcome) {
+      io.write_stdout("\n{standings(position)}{verdict(outcome)}\n")
+      return
+    }
+
+    position = play_round(stored, position) else {
+      io.write_stdout("\nYou left the duel.\n")
+      return
+    }
+  }
+}
+
+// Returns none if the input ends.
+fn play_round(stored: Table, position: Position) -> Position? {
+  // The computer commits once, before anything is read, and then plays what it committed to.
+  claim commit.calls.size <= 1
+  claim before io.read_stdin_line(_) { commit returned _ }
+  claim never uses Stdin except [io.read_stdin_line]
+  claim if succeeds and result is some(next) {
+    any commit returned sealed {
+      any ask returned answer {
+        answer is some(yours) and next == stored.duel.advance(position, yours, sealed.action)
+      }
+    }
+  }
+
+  duel = stored.duel
+  io.write_stdout("\nRound {position.round} of {duel.rounds}\n{standings(position)}")
+  computer_mix = stored.mix_at(position.mirrored())
+  sealed = commit(duel, computer_mix)
+  yours = try ask(duel, position.me)
+
+  next = duel.advance(position, yours, sealed.action)
+  choices = "You: {duel.actions[yours].name}. Computer: {duel.actions[sealed.action].name}."
+  io.write_stdout("""
+    {choices} {hits(position, next)}
+      Its mix was {wording.odds(duel, computer_mix)}.
+      The seal is the SHA-256 of "{sealed.opening}".
+
+    """)
+  next
+}
+
+// Asks until the user names an action that they can afford. Returns none if the input ends.
+fn ask(duel: Duel, you: Fighter) -> ActionId? {
+  names = duel.actions.filter(action => you.can_afford(action)).map(action => action.name)
+  loop {
+    io.write_stdout("Your move ({names.join(", ")})? ")
+    line = try io.read_stdin_line(system.no_limit)
+    match duel.find_action(line.utf8_lossy().trim().lower_ascii()) {
+      some(id) if you.can_afford(duel.actions[id]) => return id
+      some(id) => io.write_stdout("You can't afford to {duel.actions[id].name}.\n")
+      none => io.write_stdout("Type an action's name, or enough of its start to tell it apart.\n")
+    }
+  }
+}
+
+fn standings(position: Position) -> Text {
+  "  You       {position.me}\n  Computer  {position.rival}\n"
+}
+
+fn hits(before: Position, after: Position) -> Text {
+  taken = before.me.warmth - after.me.warmth
+  dealt = before.rival.warmth - after.rival.warmth
+  match (dealt > 0, taken > 0) {
+    (false, false) => "Nobody is hit."
+    (true, false) => "Splat! The computer loses {dealt} warmth."
+    (false, true) => "Splat! You lose {taken} warmth."
+    (true, true) => "Splat, splat! You lose {taken} warmth, and the computer loses {dealt}."
+  }
+}
