@@ -17,6 +17,13 @@ pub fn commit(duel: Duel, chosen: Mix) -> Commitment {
     chosen.weights[result.action] > 0 and io.write_stdout returned _
   }
 
+  claim if succeeds {
+    any Random.below(faces) returned roll {
+      faces == 256 and result.action == chosen.pick(u8(roll))
+    }
+  }
+
+  claim Random.below.calls.size <= 1
   claim never uses Stdin
 
   action = chosen.pick(u8(Random.below(whole)))
