@@ -6,6 +6,9 @@ import ./mix { packed_size }
 import ./numbering { Numbering }
 import ./solver { Solved }
 
+// A smaller gain prints as zero, so there's no point in saying where it is.
+const least_shown = 0.0000005
+
 pub fn text(duel: Duel, numbers: Numbering, solved: Solved) -> Text {
   [
     sizes(duel, numbers, solved.findings),
@@ -50,7 +53,7 @@ fn rounding(solved: Solved) -> Text {
   var out = "What a perfect opponent gains from the rounding, if a win is 1 and a loss is -1:\n"
   out.add("  {solved.start.gain().to_fixed(6)} from the start\n")
   out.add("  {solved.findings.greatest_gain().to_fixed(6)} at most")
-  if solved.findings.weakest is some(weakest) {
+  if solved.findings.weakest is some(weakest) and weakest.gain >= least_shown {
     out.add(", from round {weakest.position.round}, where\n")
     out.add("    the table's player has {weakest.position.me}\n")
     out.add("    the opponent has {weakest.position.rival}")
