@@ -1,9 +1,33 @@
 #!/bin/sh
-# Runs the built program, $PROGRAM, on real files. It starts in an empty folder.
+# Runs the built program, $PROGRAM, on real files and pipes. It starts in an empty folder.
 set -eu
 duels=$(dirname "$0")/../duels
 
+"$PROGRAM" --help | grep -q usage
+
 "$PROGRAM" solve "$duels/backyard.duel" -o backyard.table > report
 grep -q '^Solved 188,160 positions' report
+grep -q '^Useless actions: none$' report
 
-"$PROGRAM" --help | grep -q usage
+# Plays through pipes, and answers only once the seal has arrived. If it were held in a buffer, the
+# two sides would wait for each other until the timeout.
+mkfifo moves screen
+timeout 60 "$PROGRAM" play backyard.table < moves > screen &
+game=$!
+exec 3> moves
+opened=0
+while read -r line; do
+  case $line in
+    Sealed:*)
+      seal=${line#Sealed: }
+      echo rest >&3
+      ;;
+    'The seal is'*)
+      opening=$(echo "$line" | cut -d '"' -f 2)
+      [ "$(printf %s "$opening" | sha256sum)" = "$seal  -" ]
+      opened=$((opened + 1))
+      ;;
+  esac
+done < screen
+wait $game
+[ $opened -ge 2 ]

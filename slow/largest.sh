@@ -1,0 +1,25 @@
+#!/bin/sh
+# Solves the largest duels that the limits allow, with the built program, $PROGRAM. It takes over a
+# minute, 2.5 GB of memory and 2 GB of disk.
+set -eu
+folder=$(mktemp -d)
+trap 'rm -r "$folder"' EXIT
+
+# The arguments are rounds, warmth, stamina, snowballs and the number of positions.
+try() {
+  {
+    printf 'rounds %s\nwarmth %s\nstamina %s\nsnowballs %s\n' "$1" "$2" "$3" "$4"
+    sed -n '/^action/,$p' "$(dirname "$0")/../duels/blizzard.duel"
+    printf 'action hurl\ncosts 2 snowballs\ncosts 2 stamina\nhits for 2\nhits duck for 0\n'
+    printf 'action shove\ncosts 2 stamina\nhits pack for 1\nhits lob for 1\n'
+  } > "$folder/duel"
+  "$PROGRAM" solve "$folder/duel" -o "$folder/table" > "$folder/report"
+  grep "^Solved $5 positions, and stored each mix in 7 bytes" "$folder/report"
+  "$PROGRAM" show "$folder/table" --me "$2,$3,$4" --rival "$2,$3,$4"
+  yes rest | "$PROGRAM" play "$folder/table" | tail -n 1 | grep 'computer wins'
+  rm "$folder/table"
+}
+
+try 14 16 15 15 234,881,024
+try 250 10 9 9 250,000,000
+try 65535 5 3 2 235,926,000
