@@ -18,3 +18,18 @@
 5. A perfect opponent can gain what the report says from the rounding, and no more.
 6. An action is called useless just when I could do as well without it.
 7. A damaged table is refused, and a failed save never spoils the table that I had.
+
+## Other rules
+- A win counts the same however wide or early it is.
+- Where no mixing is needed and several actions are equally safe, the table picks the one that does
+  best on average against the opponent's legal actions, and after that the one that's listed first.
+- Rounding takes each chance down to a 256th, and gives what's left to those that lost the most.
+- An action that's never worth more than a millionth of a win counts as useless.
+- A position can come up if any legal play leads to it, however foolish. The table holds the others
+  too.
+- An action is legal even if its gain would be lost.
+- An action's name has only a to z, _ and -. A number in a description is at most 65,535. Indenting
+  means nothing, and a setting, a cost, a gain or a hit that's given twice is a mistake.
+- `solve` replaces an existing table, and refuses to overwrite its own description.
+- A move that's mistyped or can't be afforded is asked for again, under the same seal. If the input
+  ends, the duel is left unfinished, and the exit code is 0.
