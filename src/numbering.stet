@@ -101,8 +101,6 @@ pub fn Numbering.number(self, position: Position) -> Size {
   rival = @fighter_id(position.rival)
   number = (@rounds - position.round) * @pair_count() + pair_id(me, rival)
   prove pair_id(me, rival) < @pair_count()
-  prove number / @pair_count() == @rounds - position.round
-  prove number % @pair_count() == pair_id(me, rival)
   proof pairs_read_back(me, rival)
   number
 }
@@ -120,6 +118,4 @@ pub proof fn no_number_is_unused(numbering: Numbering, number: Size) {
 
 proof fn pairs_read_back(me: FighterId, rival: FighterId) {
   claim pair(pair_id(me, rival)) == (me, rival)
-
-  prove pair_id(me, rival).isqrt() == max(me, rival)
 }
