@@ -68,6 +68,16 @@ pub fn value(duel: Duel, at: Position, edit known: Map<Position, F64>) -> F64 {
   found
 }
 
+// What a perfect rival gains against these weights, from each position that can come up.
+pub fn gains(duel: Duel, weights: Map<Position, List<Int>>) -> Map<Position, F64> {
+  var values = Map<Position, F64>(), known = Map<Position, F64>(), found = Map<Position, F64>()
+  for at in reachable(duel) {
+    found[at] = value(duel, at, edit values) - secured(duel, at, weights, edit known)
+  }
+
+  found
+}
+
 // A row for each of the player's legal actions, and a column for each of the rival's.
 pub fn payoffs(duel: Duel, at: Position, edit known: Map<Position, F64>) -> List<List<F64>> {
   legal(duel, at.me).map(mine => {

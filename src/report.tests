@@ -1,5 +1,11 @@
+import server/scenarios { read_file_bytes, run_command }
+import ./description
 import ./duel { Fighter, Position }
 import ./findings { Weakest }
+import ./main
+import ./mix_table { Table }
+import ./model
+import ./samples
 import ./solver { Worth }
 
 test "a gain that's only noise isn't traced to a position" {
@@ -8,4 +14,83 @@ test "a gain that's only noise isn't traced to a position" {
   start = Worth { value: 0.0, secured: 1e-15 }
   solved = Solved { mixes: [], start, findings: Findings { weakest } }
   expect rounding(solved).ends_with("  0.000000 from the start\n  0.000000 at most\n")
+}
+
+test "each gain and each fighter is printed under its own label" {
+  position = Position {
+    round: 7,
+    me: Fighter { warmth: 1, stamina: 2, snowballs: 3 },
+    rival: Fighter { warmth: 4, stamina: 5, snowballs: 6 },
+  }
+
+  findings = Findings { weakest: Weakest { gain: 0.75, position } }
+  solved = Solved { mixes: [], start: Worth { value: 0.5, secured: 0.375 }, findings }
+  expected = """
+    What a perfect opponent gains from the rounding, if a win is 1 and a loss is -1:
+      0.125000 from the start
+      0.750000 at most, from round 7, where
+        the table's player has 1 warmth, 2 stamina, 3 snowballs
+        the opponent has 4 warmth, 5 stamina, 6 snowballs
+
+    """
+  expect rounding(solved) == expected
+}
+
+// What a reader takes from the end of a report.
+data Reading { from_start: F64, at_most: F64, weakest: Position? }
+
+fn numbers_beside(report: Str, label: Str) -> List<Str> {
+  lines = report.lines().filter(line => line.contains(label))
+  words = lines.flat_map(line => line.words().map(word => word.trim_suffix(",")))
+  words.filter(word => word.to_float() is not none)
+}
+
+fn read_weakest(report: Str) -> Position? {
+  [_, round] = numbers_beside(report, "at most") else return none
+  Position {
+    round: try round.to_int(),
+    me: try Fighter.parse(numbers_beside(report, "the table's player has").join(",")),
+    rival: try Fighter.parse(numbers_beside(report, "the opponent has").join(",")),
+  }
+}
+
+fn read_report(report: Str) -> Reading? {
+  Reading {
+    from_start: try numbers_beside(report, "from the start")[0].to_float(),
+    at_most: try numbers_beside(report, "at most")[0].to_float(),
+    weakest: read_weakest(report),
+  }
+}
+
+// The report has six decimal places.
+fn prints_as(gain: F64, printed: F64) -> Bool { (gain - printed).abs() < 0.51e-6 }
+
+// Runs the real command, and checks what it prints against what the model gains from the file that
+// it saved. It then passes both to `check_more`.
+fn expect_true_report(written: Str, check_more: fn(Reading, Map<Position, F64>)) {
+  scenarios.run(main.main, autostart: false, files: [("duel", written)], () => {
+    said = read_report(run_command("solve duel -o t").stdout) else panic("it has both gains")
+    saved = read_file_bytes("t") else panic("it was saved")
+    rules = description.parse(written)
+    gains = model.gains(rules, samples.stored_weights(Table.read(saved)))
+
+    expect prints_as(gains[rules.start()], said.from_start)
+    expect prints_as(gains.values().max() else panic("there's a start"), said.at_most)
+    expect (said.weakest is none) == (said.at_most == 0.0)
+    expect prints_as(gains[said.weakest else rules.start()], said.at_most)
+    check_more(said, gains)
+  })
+}
+
+test "the printed gains are what a perfect opponent gets from the saved table" (seed: Int)
+    with scenarios {
+  expect_true_report(samples.random_duel(seed), (_, _) => {})
+}
+
+test "the same, where the greatest gain comes late and is against one side only" with scenarios {
+  expect_true_report(samples.long_guessing(), (said, gains) => {
+    weakest = said.weakest else panic("there's a gain")
+    expect 0.0 < said.from_start < said.at_most
+    expect not prints_as(gains[weakest.mirrored()], said.at_most)
+  })
 }

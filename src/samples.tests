@@ -1,5 +1,7 @@
-// Small duels for the tests of several modules.
+// Small duels for the tests of several modules, and a way to read their tables.
 import random
+import ./duel { Position }
+import ./mix_table { Table }
 
 // Throwing hits anyone who isn't ducking, and lobbing hits only those who are. There's one
 // snowball each, so the duel is a guessing game.
@@ -18,6 +20,11 @@ pub const guessing = """
   action pack
     gains 1 snowball
   """
+
+// The same game, made long enough for the rounding to add up.
+pub fn long_guessing() -> Text {
+  guessing.replace("rounds 2", "rounds 8").replace("warmth 1", "warmth 2") + "\ngains 1 stamina"
+}
 
 pub const rock_paper_scissors = """
   rounds 1
@@ -54,4 +61,14 @@ pub fn random_duel(seed: Int) -> Text {
   }
 
   text
+}
+
+pub fn stored_weights(stored: Table) -> Map<Position, List<Int>> {
+  var weights = Map<Position, List<Int>>()
+  for number in 0..stored.numbering.position_count() {
+    position = stored.numbering.position(number)
+    weights[position] = stored.mix_at(position).weights.map(weight => Int(weight))
+  }
+
+  weights
 }

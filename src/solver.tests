@@ -9,15 +9,9 @@ fn solve_and_read(text: Str) -> (Solved, Map<Position, List<Int>>) {
   rules = description.parse(text)
   numbers = Numbering(rules)
   solved = solve(rules, numbers)
-  var file = List<u8>(), weights = Map<Position, List<Int>>()
+  var file = List<u8>()
   mix_table.write(text, solved.mixes, piece => file.extend(piece))
-  stored = Table.read(file)
-  for number in 0..numbers.position_count() {
-    position = numbers.position(number)
-    weights[position] = stored.mix_at(position).weights.map(weight => Int(weight))
-  }
-
-  (solved, weights)
+  (solved, samples.stored_weights(Table.read(file)))
 }
 
 test "a guessing game that was solved by hand" {
@@ -56,12 +50,7 @@ test "every stored mix is legal, adds up to 256 and is as good as rounding allow
 fn expect_gains_as_in_model(text: Str) -> F64 {
   rules = description.parse(text)
   (solved, weights) = solve_and_read(text)
-  var values = Map<Position, F64>(), secured = Map<Position, F64>(), gains = Map<Position, F64>()
-  for position in model.reachable(rules) {
-    gains[position] = model.value(rules, position, edit values)
-      - model.secured(rules, position, weights, edit secured)
-  }
-
+  gains = model.gains(rules, weights)
   expect (solved.start.gain() - gains[rules.start()]).abs() < 1e-8
   greatest = solved.findings.greatest_gain()
   expect gains.all((_, gain) => gain < greatest + 1e-8)
@@ -74,8 +63,7 @@ test "a perfect rival gains just what the solver says" (seed: Int) {
 }
 
 test "the same, in a duel that's long enough for the rounding to add up" {
-  text = samples.guessing.replace("rounds 2", "rounds 8").replace("warmth 1", "warmth 2")
-  expect expect_gains_as_in_model("{text}\ngains 1 stamina") > 0.0001
+  expect expect_gains_as_in_model(samples.long_guessing()) > 0.0001
 }
 
 test "an action is useless just when no reachable position needs it" (seed: Int) {
