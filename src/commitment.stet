@@ -23,6 +23,23 @@ pub fn commit(duel: Duel, chosen: Mix) -> Commitment {
     }
   }
 
+  // The opening is the action's name and all of 16 fresh random bytes. That number is written out,
+  // so that a change to `salt_size` can't take the claim with it.
+  claim if succeeds {
+    any Random.bytes(_) returned salt {
+      salt.size >= 16
+        and result.opening.bytes
+          == duel.actions[result.action].name.bytes + [' '] + codec.hex(salt).bytes
+    }
+  }
+
+  // The hash of the whole opening is printed, and nothing else that could give the choice away.
+  claim if succeeds {
+    io.printed() == "Sealed: {codec.hex(sha256.sha256(result.opening))}\n"
+  }
+
+  claim never uses Log
+
   claim Random.below.calls.size <= 1
   claim never uses Stdin
 

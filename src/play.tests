@@ -117,6 +117,37 @@ test "the seal is out before anything is typed, and it opens to the action that'
   })
 }
 
+// Each salt as a row of bits.
+fn salts_of_a_long_duel() -> List<List<Bool>> {
+  output = run_command("play t", input: "rest\n".repeat(200)).stdout
+  openings(output).map(opening => {
+    salt = codec.from_hex(opening.trim_prefix("rest ")) else panic("the salt is in hex")
+    List.filled_by(8 * salt.size, bit => (salt[bit / 8] >> (bit % 8)) & 1 == 1)
+  })
+}
+
+// How many of the bits vary independently, by Gaussian elimination.
+fn independent_bits(take rows: List<List<Bool>>) -> Int {
+  var count = 0
+  while rows.pop() is some(pivot) {
+    column = pivot.find(true) else continue
+    count += 1
+    for edit row in rows {
+      if not row[column] { continue }
+      for at, edit bit in row { bit = bit != pivot[at] }
+    }
+  }
+
+  count
+}
+
+// A salt that's short, padded or repeated could be guessed, and with it the sealed action.
+test "a seal hides its action behind 128 random bits" with scenarios {
+  with_table("rounds 200\nwarmth 1\nstamina 0\nsnowballs 0\naction rest", () => {
+    expect independent_bits(salts_of_a_long_duel()) >= 128
+  })
+}
+
 test "the end of the input ends the duel" with scenarios {
   with_table(pelting, () => {
     played = run_command("play t", input: "rest\n")
