@@ -1,5 +1,5 @@
 // The rules of a duel: what a player may do, what comes of it, and who has won.
-import ./mix { ActionId, ActionSet, max_actions }
+import ./mix { ActionId, ActionSet, Mix, max_actions }
 
 pub const max_amount = 65_535
 
@@ -90,6 +90,17 @@ pub fn Duel.legal_actions(self, fighter: Fighter) -> ActionSet {
   }
 
   legal
+}
+
+// Whether the mix gives weight only to actions that exist, and that the fighter can pay for.
+pub spec fn Duel.allows(self, fighter: Fighter, chosen: Mix) -> Bool {
+  every id in 0..max_actions {
+    if chosen.weights[id] > 0 {
+      id < @actions.size
+        and @actions[id].cost.stamina <= fighter.stamina
+        and @actions[id].cost.snowballs <= fighter.snowballs
+    }
+  }
 }
 
 // The fighter once they've paid for an action and had its gain, of which they keep what fits.

@@ -11,6 +11,9 @@ import ./report
 import ./solver
 import ./wording
 
+// No move is read ahead of the round that it's for.
+claim never uses Stdin except [play.play_round]
+
 // Solves a snowball duel in which both players choose at once.
 data Options { command: Command }
 

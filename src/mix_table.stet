@@ -21,7 +21,18 @@ pub table Unreadable | message: LogLine {
   damaged            | "the table is damaged"
 }
 
-pub type Table { pub readonly duel: Duel, pub readonly numbering: Numbering, mixes: [u8] }
+pub type Table {
+  pub readonly duel: Duel,
+  pub readonly numbering: Numbering,
+  pub readonly mixes: [u8],
+}
+
+// The mix that has this number, or none if its bytes are missing or aren't a mix.
+pub spec fn stored_mix(mixes: [u8], action_count: Int, number: Int) -> Mix? {
+  size = max(action_count - 1, 2)
+  if action_count > max_actions or number < 0 or number * size + size > mixes.size { return none }
+  read_mix(mixes[number * size..number * size + size])
+}
 
 pub fn append_mix(edit mixes: List<u8>, chosen: Mix, action_count: Int) {
   require 1 <= action_count <= max_actions
@@ -79,6 +90,11 @@ pub fn Table.mix_at(self, position: Position) -> Mix {
       }
     }
   }
+
+  // It's the mix at the position's number, which is refused only if it's unreadable or illegal.
+  spec held = stored_mix(@mixes, @duel.actions.size, @numbering.number(position))
+  claim if succeeds { held == result }
+  claim if held is some(chosen) and @duel.allows(position.me, chosen) { succeeds }
 
   size = packed_size(@duel.actions.size)
   at = @numbering.number(position) * size

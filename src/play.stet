@@ -15,6 +15,15 @@ table verdict(outcome: Outcome) -> Str {
 
 // In every position here, `me` is the user.
 pub fn play(stored: Table) {
+  // Each round begins where the last one ended.
+  claim before play_round(_, from) {
+    if play_round called {
+      last play_round returned reached and reached == from
+    } else {
+      from == stored.duel.start()
+    }
+  }
+
   io.write_stdout(wording.rules(stored.duel))
   var position = stored.duel.start()
   loop {
@@ -41,6 +50,37 @@ fn play_round(stored: Table, position: Position) -> Position? {
       any ask returned answer {
         answer is some(yours) and next == stored.duel.advance(position, yours, sealed.action)
       }
+    }
+  }
+
+  // It draws from the mix that's stored for its own side, and so can pay for what it plays.
+  claim before commit(rules, chosen) {
+    own_side = Position { round: position.round, me: position.rival, rival: position.me }
+    rules == stored.duel and chosen == stored.mix_at(own_side)
+  }
+
+  claim every commit returned sealed {
+    sealed.action < stored.duel.actions.size
+      and position.rival.can_afford(stored.duel.actions[sealed.action])
+  }
+
+  // Between the seal and the answer, only `ask` prints, and it's told nothing of the choice.
+  claim before ask(rules, you) {
+    rules == stored.duel
+      and you == position.me
+      and after commit returned _ { io.write_stdout never called }
+  }
+
+  claim ask.calls.size <= 1
+  claim never uses Stdin except [ask]
+  claim never uses Stdout except [io.write_stdout]
+  claim never uses Log
+
+  // The text that's shown afterward is the one that was sealed.
+  claim if succeeds and result is not none {
+    any commit returned sealed {
+      last io.write_stdout(shown) returned _
+        and shown.ends_with("SHA-256 of \"{sealed.opening}\".\n")
     }
   }
 
