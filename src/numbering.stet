@@ -3,6 +3,7 @@
 // Fighters are numbered by warmth, then stamina, then snowballs. A pair of fighters has a number
 // within its round, and the rounds run from last to first, which is the order they're solved in.
 import ./duel { Duel, Fighter, Position, Positive }
+import ./mix { ActionId }
 
 // The solver works in memory, and these keep it to about 2.5 GB.
 pub const max_fighters = 4096
@@ -26,7 +27,19 @@ pub type Numbering {
   claim @warmth_step == @stamina_levels * @snowball_levels
   claim @fighter_count == @warmth_levels * @warmth_step
 
+pub spec fn Numbering.is_for(self, duel: Duel) -> Bool {
+  @rounds == duel.rounds
+    and @warmth_levels == duel.warmth
+    and @stamina_levels == duel.capacity.stamina + 1
+    and @snowball_levels == duel.capacity.snowballs + 1
+}
+
 pub fn Numbering.new(duel: Duel) -> Numbering {
+  claim if succeeds { result.is_for(duel) }
+
+  spec fighters = duel.warmth * (duel.capacity.stamina + 1) * (duel.capacity.snowballs + 1)
+  claim succeeds == (fighters <= 4096 and duel.rounds * fighters * fighters <= 250_000_000)
+
   stamina_levels = duel.capacity.stamina + 1
   snowball_levels = duel.capacity.snowballs + 1
   warmth_step = stamina_levels * snowball_levels
@@ -114,6 +127,27 @@ pub proof fn no_number_is_unused(numbering: Numbering, number: Size) {
   require number < numbering.position_count()
   claim numbering.has(numbering.position(number))
   claim numbering.number(numbering.position(number)) == number
+}
+
+// With the next lemma, this says that every position that can come up has a number.
+pub proof fn the_start_has_a_number(numbering: Numbering, duel: Duel) {
+  require numbering.is_for(duel)
+  claim numbering.has(duel.start())
+}
+
+pub proof fn play_stays_within_the_numbers(
+  numbering: Numbering,
+  duel: Duel,
+  position: Position,
+  mine: ActionId,
+  theirs: ActionId,
+) {
+  require numbering.is_for(duel) and numbering.has(position)
+  require mine < duel.actions.size and position.me.can_afford(duel.actions[mine])
+  require theirs < duel.actions.size and position.rival.can_afford(duel.actions[theirs])
+
+  spec next = duel.advance(position, mine, theirs)
+  claim numbering.has(next) == (duel.outcome(next) is none)
 }
 
 proof fn pairs_read_back(me: FighterId, rival: FighterId) {
