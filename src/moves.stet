@@ -1,6 +1,6 @@
 // The rules again, worked out ahead for every fighter, so that the solver can play a round with two
 // subtractions.
-import ./duel { Duel }
+import ./duel { Amount, Duel, Fighter, Position }
 import ./mix { ActionId, ActionSet, max_actions }
 import ./numbering { FighterId, Numbering }
 
@@ -18,7 +18,28 @@ type Drop = Int where 0 <= it < 1 << 28
 
 pub type Moves { pub readonly choices: List<Choices>, drops: [[Drop; max_actions]; max_actions] }
 
+// Each fighter's number leads to that fighter's legal set.
+pub spec fn Moves.has_legal_sets(self, duel: Duel, numbers: Numbering) -> Bool {
+  @choices.size == numbers.fighter_count
+    and every id, choices in @choices { choices.legal == duel.legal_actions(numbers.fighter(id)) }
+}
+
+// It also leads to that fighter's moves, and each hit takes off its damage.
+pub spec fn Moves.has_moves(self, duel: Duel, numbers: Numbering) -> Bool {
+  (every id, choices in @choices {
+    lists_moves(choices.moves, duel, numbers, numbers.fighter(id))
+  })
+    and every id, action in duel.actions {
+      every target in 0..max_actions {
+        @drops[id][target] == action.damage[target] * numbers.warmth_step
+      }
+    }
+}
+
 pub fn Moves.new(duel: Duel, numbers: Numbering) -> Moves {
+  claim result.has_legal_sets(duel, numbers)
+  claim result.has_moves(duel, numbers)
+
   var drops: [[Drop; max_actions]; max_actions] = [[0; max_actions]; max_actions]
   for id, action in duel.actions {
     for target, damage in action.damage { drops[id][target] = damage * numbers.warmth_step }
@@ -28,7 +49,28 @@ pub fn Moves.new(duel: Duel, numbers: Numbering) -> Moves {
   Moves { choices, drops }
 }
 
+spec fn Move.is_open_to(self, duel: Duel, numbers: Numbering, fighter: Fighter) -> Bool {
+  @action < duel.actions.size
+    and fighter.can_afford(duel.actions[@action])
+    and @next < numbers.fighter_count
+    and numbers.fighter(@next) == duel.after_acting(fighter, duel.actions[@action])
+}
+
+// There's one move for each action that the fighter can pay for, in order, and no other.
+spec fn lists_moves(moves: [Move], duel: Duel, numbers: Numbering, fighter: Fighter) -> Bool {
+  (every move in moves { move.is_open_to(duel, numbers, fighter) })
+    and (every i in 1..moves.size { moves[i - 1].action < moves[i].action })
+    and every id, action in duel.actions {
+      if fighter.can_afford(action) {
+        any move in moves { move.action == id }
+      }
+    }
+}
+
 fn choices_of(duel: Duel, numbers: Numbering, id: FighterId) -> Choices {
+  claim result.legal == duel.legal_actions(numbers.fighter(id))
+  claim lists_moves(result.moves, duel, numbers, numbers.fighter(id))
+
   fighter = numbers.fighter(id)
   legal = duel.legal_actions(fighter)
   var moves = List<Move>()
@@ -43,4 +85,41 @@ fn choices_of(duel: Duel, numbers: Numbering, id: FighterId) -> Choices {
 // Returns the numbers of both fighters after a round. A fighter who's out has a negative one.
 pub inline fn Moves.play(self, mine: Move, theirs: Move) -> (Int, Int) {
   (mine.next - @drops[theirs.action][mine.action], theirs.next - @drops[mine.action][theirs.action])
+}
+
+// The solver's shortcut plays a round just as the rules do, from any position and for any moves.
+pub proof fn moves_follow_the_rules(
+  duel: Duel,
+  numbers: Numbering,
+  moves: Moves,
+  from: Position,
+  mine: Move,
+  theirs: Move,
+) {
+  require numbers.has(from)
+    and moves.has_legal_sets(duel, numbers)
+    and moves.has_moves(duel, numbers)
+  require mine.is_open_to(duel, numbers, from.me) and theirs.is_open_to(duel, numbers, from.rival)
+
+  spec next = duel.advance(from, mine.action, theirs.action)
+  claim stands_for(numbers, moves.play(mine, theirs).0, next.me)
+  claim stands_for(numbers, moves.play(mine, theirs).1, next.rival)
+
+  a_hit_lowers_the_number(numbers, mine.next, duel.actions[theirs.action].damage[mine.action])
+  a_hit_lowers_the_number(numbers, theirs.next, duel.actions[mine.action].damage[theirs.action])
+}
+
+spec fn stands_for(numbers: Numbering, id: Int, fighter: Fighter) -> Bool {
+  if fighter.warmth == 0 { return id < 0 }
+  0 <= id < numbers.fighter_count and numbers.fighter(id) == fighter
+}
+
+proof fn a_hit_lowers_the_number(numbers: Numbering, id: FighterId, damage: Amount) {
+  require id < numbers.fighter_count
+
+  spec was = numbers.fighter(id)
+  claim stands_for(numbers, id - damage * numbers.warmth_step, Fighter {
+    ..was,
+    warmth: max(was.warmth - damage, 0),
+  })
 }
