@@ -13,6 +13,8 @@ import ./duel { Duel, Position }
 import ./mix { Mix, Packed, max_actions, packed_size }
 import ./numbering { Numbering }
 
+part proofs/mix_runs
+
 const magic = "DUELMIX1"
 const checksum_size = 4
 
@@ -32,6 +34,25 @@ pub spec fn stored_mix(mixes: [u8], action_count: Int, number: Int) -> Mix? {
   size = max(action_count - 1, 2)
   if action_count > max_actions or number < 0 or number * size + size > mixes.size { return none }
   read_mix(mixes[number * size..number * size + size])
+}
+
+// The bytes are one mix for each of the positions with these numbers, in order, and each mix gives
+// weight only to what the player in its position can pay for.
+pub spec fn are_legal_mixes(
+  mixes: [u8],
+  duel: Duel,
+  numbers: Numbering,
+  first: Int,
+  end: Int,
+) -> Bool {
+  opaque
+
+  0 <= first <= end <= numbers.position_count()
+    and mixes.size == (end - first) * packed_size(duel.actions.size)
+    and every number in first..end {
+      stored_mix(mixes, duel.actions.size, number - first) is some(chosen)
+        and duel.allows(numbers.position(number).me, chosen)
+    }
 }
 
 pub fn append_mix(edit mixes: List<u8>, chosen: Mix, action_count: Int) {

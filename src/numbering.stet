@@ -150,6 +150,26 @@ pub proof fn play_stays_within_the_numbers(
   claim numbering.has(next) == (duel.outcome(next) is none)
 }
 
+// The number of a round's first position.
+pub spec fn Numbering.round_start(self, round: Int) -> Int { (@rounds - round) * @pair_count() }
+
+pub proof fn a_pair_has_its_place(
+  numbering: Numbering,
+  round: Positive,
+  me: FighterId,
+  rival: FighterId,
+) {
+  require round <= numbering.rounds and max(me, rival) < numbering.fighter_count
+
+  spec number = numbering.round_start(round) + pair_id(me, rival)
+  claim 0 <= number < numbering.position_count()
+  claim numbering.position(number)
+    == Position { round, me: numbering.fighter(me), rival: numbering.fighter(rival) }
+
+  prove pair_id(me, rival) < numbering.pair_count()
+  pairs_read_back(me, rival)
+}
+
 proof fn pairs_read_back(me: FighterId, rival: FighterId) {
   claim pair(pair_id(me, rival)) == (me, rival)
 }

@@ -10,6 +10,8 @@ const parts = 16
 
 // Returns the pairs of fighters that each round can begin with, first round first.
 pub fn reachable(duel: Duel, numbers: Numbering, moves: Moves) -> List<BitSet> {
+  claim result.size == duel.rounds
+
   fresh = numbers.fighter_id(duel.start().me)
   var rounds: List<BitSet> = [BitSet.of([pair_id(fresh, fresh)])]
   while rounds.size < duel.rounds {

@@ -7,7 +7,7 @@ import ./duel { Duel, Position }
 import ./findings { Findings, Weakest }
 import ./matrix { Matrix, Vector, lesser }
 import ./mix { ActionSet, Mix, Share, max_actions, packed_size, whole }
-import ./mix_table { append_mix }
+import ./mix_table { append_mix, are_legal_mixes, legal_runs_join }
 import ./moves { Choices, Moves }
 import ./numbering { FighterId, Numbering, pair_id }
 import ./reach
@@ -33,6 +33,7 @@ pub data Solved { mixes: List<u8>, start: Worth, findings: Findings }
 // One round's work, which all of the threads read.
 type Round {
   number: Int,
+  duel: ProofOnly<Duel>,
   numbers: Numbering,
   moves: read Moves,
   action_count: Int,
@@ -40,11 +41,24 @@ type Round {
   // The worths of the round after this one.
   later: [Worth],
 }
+  claim 1 <= @number <= @numbers.rounds
+  claim @action_count == @duel.actions.size and @moves.has_legal_sets(@duel, @numbers)
+
+// The bytes are legal mixes for this round's pairs from `first` up to `end`.
+spec fn Round.is_covered(self, mixes: [u8], first: Int, end: Int) -> Bool {
+  start = @numbers.round_start(@number)
+  are_legal_mixes(mixes, @duel, @numbers, start + first, start + end)
+}
 
 // What one thread makes of one shell of a round.
 type Shell { mixes: List<u8> = [], findings: Findings }
 
 pub fn solve(duel: Duel, numbers: Numbering) -> Solved {
+  proved require numbers.is_for(duel)
+
+  // Every position has a mix at its number, which gives nothing to what its player can't afford.
+  claim are_legal_mixes(result.mixes, duel, numbers, 0, numbers.position_count())
+
   moves = Moves(duel, numbers)
   action_count = duel.actions.size
   shell_starts = List.filled_by(numbers.fighter_count + 1, shell => shell * shell)
@@ -53,12 +67,32 @@ pub fn solve(duel: Duel, numbers: Numbering) -> Solved {
   mixes.reserve(numbers.position_count() * packed_size(action_count))
 
   for at, reachable in reverse reach.reachable(duel, numbers, moves) {
-    round = Round { number: at + 1, numbers, moves, action_count, reachable, later }
+    invariant are_legal_mixes(mixes, duel, numbers, 0, numbers.round_start(at))
+
+    round = Round {
+      number: at + 1,
+      duel: proof_only(duel),
+      numbers,
+      moves,
+      action_count,
+      reachable,
+      later,
+    }
+
     shells = parallel.map_parts(edit worths, shell_starts, (high, edit part) => {
       round.solve_shell(high, edit part, findings.needed)
     })
 
-    for shell in shells {
+    spec start = numbers.round_start(round.number)
+    prove every high, shell in shells {
+      round.is_covered(shell.mixes, high * high, (high + 1) * (high + 1))
+    }
+
+    for high, shell in shells {
+      invariant are_legal_mixes(mixes, duel, numbers, 0, start + high * high)
+
+      spec end = start + (high + 1) * (high + 1)
+      proof legal_runs_join(mixes, shell.mixes, duel, numbers, 0, start + high * high, end)
       mixes.extend(shell.mixes)
       findings.merge(shell.findings)
     }
@@ -89,9 +123,14 @@ fn final_worths(duel: Duel, numbers: Numbering) -> List<Worth> {
 // Fills in the worths of one shell's positions. It doesn't look again into the actions that are
 // already known to be needed.
 fn Round.solve_shell(self, high: FighterId, edit worths: [Worth], needed: ActionSet) -> Shell {
+  proved require high < @numbers.fighter_count
+  claim @is_covered(result.mixes, high * high, (high + 1) * (high + 1))
+
   var shell = Shell { findings: Findings { needed } }, game = Matrix.new()
   shell.mixes.reserve(worths.size * packed_size(@action_count))
   for low in 0..=high {
+    invariant @is_covered(shell.mixes, high * high, high * high + 2 * low)
+
     @fill(edit game, high, low)
     solution = game.solve()
     worths[2 * low] = @store(edit shell, high, low, solution.rows, solution.value)
@@ -131,9 +170,29 @@ fn Round.store(
   chances: Vector,
   value: F64,
 ) -> Worth {
+  // The mix goes in at this pair's own place in the shell.
+  spec first = max(me, rival) * max(me, rival)
+  proved require max(me, rival) < @numbers.fighter_count
+  proved require @is_covered(shell.mixes, first, pair_id(me, rival))
+  claim @is_covered(shell.mixes, first, pair_id(me, rival) + 1)
+
   choices = @moves.choices[me]
   chosen = to_mix(choices.legal, chances)
   append_mix(edit shell.mixes, chosen, @action_count)
+  prove @is_covered(shell.mixes, first, pair_id(me, rival) + 1) by {
+    start = @numbers.round_start(@number)
+    numbering.a_pair_has_its_place(@numbers, @number, me, rival)
+    mix_table.one_more_legal_mix(
+      old shell.mixes,
+      shell.mixes,
+      chosen,
+      @duel,
+      @numbers,
+      start + first,
+      start + pair_id(me, rival),
+    )
+  }
+
   worth = Worth { value, secured: @secured(chosen, choices, @moves.choices[rival]) }
   if not @reachable.has(pair_id(me, rival)) { return worth }
 
