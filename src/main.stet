@@ -14,6 +14,16 @@ import ./wording
 // No move is read ahead of the round that it's for.
 claim never uses Stdin except [play.play_round]
 
+// A table is only written with a legal mix for every position of the description that it holds.
+claim before mix_table.write(text, mixes, _) {
+  rules = description.parse(text)
+  numbers = Numbering(rules)
+  mix_table.are_legal_mixes(mixes, rules, numbers, 0, numbers.position_count())
+}
+
+// Only an all-or-nothing save can touch the table that was there.
+claim never uses files except [files.read, io.save_with]
+
 // Solves a snowball duel in which both players choose at once.
 data Options { command: Command }
 

@@ -13,7 +13,7 @@ import ./duel { Duel, Position }
 import ./mix { Mix, Packed, max_actions, packed_size }
 import ./numbering { Numbering }
 
-part proofs/mix_runs
+part proofs/layout, proofs/mix_runs
 
 const magic = "DUELMIX1"
 const checksum_size = 4
@@ -74,6 +74,12 @@ fn read_mix(bytes: [u8]) -> Mix? {
   Mix.unpack(packed)
 }
 
+// A whole file, as the top of this module lays it out.
+spec fn layout(text: Str, mixes: [u8]) -> [u8] {
+  body = magic.bytes + u64(text.size).le_bytes()[..] + text.bytes + mixes
+  body + crc.crc32_of(0, body).le_bytes()[..]
+}
+
 // Passes the file to `add` in pieces, so that the mixes needn't be copied.
 pub fn write(text: Str, mixes: [u8], add: fn([u8]) fails io.Error) {
   header = concat([magic, u64(text.size).le_bytes(), text])
@@ -82,7 +88,35 @@ pub fn write(text: Str, mixes: [u8], add: fn([u8]) fails io.Error) {
   add(crc.crc32(crc.crc32(0, header), mixes).le_bytes())
 }
 
+// The checksum is at the end, and covers every byte before it.
+pub spec fn is_intact(file: [u8]) -> Bool {
+  end = file.size - 4
+  end >= 0 and little_endian(file[end..]) == crc.crc32_of(0, file[..end])
+}
+
 pub fn Table.read(file: [u8]) -> Table {
+  claim if succeeds { is_intact(file) }
+
+  // A file that was written for a valid description reads back.
+  claim every text: Text {
+    every mixes: List<u8> {
+      if file == layout(text, mixes)
+          and description.parse(text) returns rules
+          and Numbering(rules) returns numbers
+          and mixes.size == numbers.position_count() * packed_size(rules.actions.size) {
+        succeeds and result.duel == rules and result.numbering == numbers and result.mixes == mixes
+      }
+    }
+  }
+
+  prove every text: Text {
+    every mixes: List<u8> {
+      if file == layout(text, mixes) { has_parts(file, text, mixes) }
+    }
+  } by {
+    layout_has_its_parts(text, mixes)
+  }
+
   if not file.starts_with(magic) { fail Unreadable.not_a_table }
   end = file.size - checksum_size
   if end < magic.size or file.le32(end) != crc.crc32(0, file[..end]) { fail Unreadable.damaged }
@@ -122,4 +156,31 @@ pub fn Table.mix_at(self, position: Position) -> Mix {
   found = read_mix(@mixes[at..at + size]) else fail Unreadable.damaged
   if found.support() & ~@duel.legal_actions(position.me) != 0 { fail Unreadable.damaged }
   found
+}
+
+// So `read` refuses a table in which any one byte has changed, however large it is.
+pub proof fn a_changed_byte_is_noticed(file: [u8], at: Size, byte: u8) {
+  require is_intact(file) and at < file.size and byte != file[at]
+  claim not is_intact(file.with_item_at(at, byte))
+
+  end = file.size - 4
+  if at < end {
+    crc.crc32_shows_change(0, file[..end], at, byte)
+    prove file.with_item_at(at, byte)[..end] == file[..end].with_item_at(at, byte)
+    prove file.with_item_at(at, byte)[end..] == file[end..]
+  } else {
+    prove file.with_item_at(at, byte)[..end] == file[..end]
+  }
+}
+
+// So `mix_at` refuses no position of a table that the solver filled.
+pub proof fn every_position_has_a_legal_mix(stored: Table, position: Position) {
+  spec numbers = stored.numbering
+
+  require are_legal_mixes(stored.mixes, stored.duel, numbers, 0, numbers.position_count())
+  require numbers.has(position)
+
+  claim stored_mix(stored.mixes, stored.duel.actions.size, numbers.number(position)) is some(chosen)
+    and stored.duel.allows(position.me, chosen)
+    and chosen.weights.sum() == 256
 }

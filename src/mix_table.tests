@@ -1,3 +1,5 @@
+import codec
+
 // It has four positions: each player has a snowball or has none.
 const tiny = """
   rounds 1
@@ -8,12 +10,6 @@ const tiny = """
   action throw
     costs 1 snowball
   """
-
-fn file_of(text: Str, mixes: [u8]) -> List<u8> {
-  var file = List<u8>()
-  write(text, mixes, piece => file.extend(piece))
-  file
-}
 
 fn mix_numbered(file: [u8], number: Size) -> Mix {
   stored = Table.read(file)
@@ -29,6 +25,12 @@ test "a table reads back as it was written" {
   file = file_of(tiny, mixes)
   expect Table.read(file).duel == description.parse(tiny)
   for number, expected in chosen { expect mix_numbered(file, number) == expected }
+}
+
+// The checksum here was worked out with zlib.
+test "the file's format stays the same, so that old tables can be read" {
+  expect codec.hex(file_of("hi", [1, 2, 3]))
+    == ["4455454c4d495831", "0200000000000000", "6869", "010203", "e1e4a762"].join("")
 }
 
 test "a change to any bit, or a cut at any byte, is noticed" {

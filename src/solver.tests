@@ -9,8 +9,7 @@ fn solve_and_read(text: Str) -> (Solved, Map<Position, List<Int>>) {
   rules = description.parse(text)
   numbers = Numbering(rules)
   solved = solve(rules, numbers)
-  var file = List<u8>()
-  mix_table.write(text, solved.mixes, piece => file.extend(piece))
+  file = mix_table.file_of(text, solved.mixes)
   (solved, samples.stored_weights(Table.read(file)))
 }
 

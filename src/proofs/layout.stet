@@ -1,0 +1,30 @@
+// The proof that a table's file reads back as it was written.
+part of mix_table
+
+// The pieces that `write` passes on, joined. Its own claims couldn't name the calls of `add`.
+pub fn file_of(text: Str, mixes: [u8]) -> List<u8> {
+  claim succeeds and result == layout(text, mixes)
+
+  var file = List<u8>()
+  write(text, mixes, piece => file.extend(piece))
+  proof crc.crc32_of_concatenation(
+    0,
+    magic.bytes + u64(text.size).le_bytes()[..] + text.bytes,
+    mixes,
+  )
+  file
+}
+
+spec fn has_parts(file: [u8], text: Str, mixes: [u8]) -> Bool {
+  end = 16 + text.size + mixes.size
+  file.size == end + 4
+    and file[..8] == magic.bytes
+    and little_endian(file[8..16]) == text.size
+    and file[16..16 + text.size] == text.bytes
+    and file[16 + text.size..end] == mixes
+    and little_endian(file[end..]) == crc.crc32_of(0, file[..end])
+}
+
+proof fn layout_has_its_parts(text: Str, mixes: [u8]) {
+  claim has_parts(layout(text, mixes), text, mixes)
+}
