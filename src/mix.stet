@@ -20,7 +20,7 @@ pub type Weight = Int where 0 <= it <= whole
 
 // How often to pick each action, out of 256.
 pub type Mix { pub readonly weights: [Weight; max_actions] }
-  claim @weights.sum() == whole
+  claim @weights.sum() == 256
 
 pub fn Mix.always(action: ActionId) -> Mix {
   claim result.weights[action] == whole
@@ -64,6 +64,11 @@ pub fn Mix.rounded(shares: [Share; max_actions]) -> Mix {
     if shares[action] == 0 { result.weights[action] == 0 }
   }
 
+  // No weight is as much as a 256th away from its share.
+  claim every action in 0..max_actions {
+    (result.weights[action] * shares.sum() - shares[action] * 256).abs() < shares.sum()
+  }
+
   total = shares.sum()
   var weights: [Weight; max_actions] = [0; max_actions], lost = [0; max_actions], given = 0
   for action in 0..max_actions {
@@ -73,6 +78,8 @@ pub fn Mix.rounded(shares: [Share; max_actions]) -> Mix {
     invariant every i in 0..max_actions {
       if i >= action or shares[i] == 0 { weights[i] == 0 and lost[i] == 0 }
     }
+
+    invariant every i in 0..action { lost[i] == shares[i] * whole - weights[i] * total }
 
     if shares[action] == 0 { continue }
     weights[action] = shares[action] * whole / total
@@ -85,6 +92,10 @@ pub fn Mix.rounded(shares: [Share; max_actions]) -> Mix {
     invariant lost.sum() == (whole - given) * total
     invariant every i in 0..max_actions {
       if shares[i] == 0 { weights[i] == 0 and lost[i] == 0 }
+    }
+
+    invariant every i in 0..max_actions {
+      lost[i] == shares[i] * whole - weights[i] * total and -total < lost[i] < total
     }
 
     var neediest = 0
