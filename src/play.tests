@@ -1,12 +1,15 @@
 // These tests play against the real main, on a simulated machine.
 import codec
+import random
 import sha256
-import server/scenarios { becomes_true, run_command, start_command }
+import server/scenarios { becomes_true, read_file_bytes, run_command, start_command }
+import ./description
 import ./main
+import ./model
 import ./samples
 
-fn with_table(description: Str, scene: fn()) {
-  scenarios.run(main.main, autostart: false, files: [("duel", description)], () => {
+fn with_table(text: Str, scene: fn()) {
+  scenarios.run(main.main, autostart: false, files: [("duel", text)], () => {
     expect run_command("solve duel -o t").exit_code == 0
     scene()
   })
@@ -154,4 +157,75 @@ test "the end of the input ends the duel" with scenarios {
     expect played.exit_code == 0 and played.stdout.ends_with("? \nYou left the duel.\n")
     expect played.stdout.contains("Splat! You lose 2 warmth.")
   })
+}
+
+fn model_standings(at: Position) -> Text { "  You       {at.me}\n  Computer  {at.rival}\n" }
+
+fn model_hits(from: Position, to: Position) -> Text {
+  match (from.me.warmth - to.me.warmth, from.rival.warmth - to.rival.warmth) {
+    (0, 0) => "Nobody is hit."
+    (yours, 0) => "Splat! You lose {yours} warmth."
+    (0, its) => "Splat! The computer loses {its} warmth."
+    (yours, its) => "Splat, splat! You lose {yours} warmth, and the computer loses {its}."
+  }
+}
+
+// Makes random legal moves. Each time that the program waits, it has printed just what the model
+// has, so nothing but the seal can tell of the computer's choice.
+fn expect_play_as_in_model(rules: Duel, weights: Map<Position, List<Int>>, edit rng: random.Rng) {
+  game = start_command("play t")
+  var at = rules.start(), screen = wording.rules(rules)
+  expect becomes_true(1s, () => game.stdout().ends_with("? "))
+  while model.final_score(rules, at) is none {
+    waiting = game.stdout()
+    legal = model.legal(rules, at.me)
+    yours = legal[rng.below(legal.size)]
+    game.type_text("{rules.actions[yours].name}\n")
+    expect becomes_true(1s, () => openings(game.stdout()).size == at.round)
+
+    opening = "{openings(game.stdout())[at.round - 1]}"
+    screen.add("\nRound {at.round} of {rules.rounds}\n{model_standings(at)}")
+    screen.add("Sealed: {codec.hex(sha256.sha256(opening))}\n")
+    screen.add("Your move ({legal.map(id => rules.actions[id].name).join(", ")})? ")
+    expect waiting == screen
+
+    its = rules.actions.find_where(action => action.name == opening.cut(' ').0)
+      else panic("an opening names an action")
+    its_mix = weights[Position { round: at.round, me: at.rival, rival: at.me }]
+    picked = model.legal(rules, at.rival).filter(id => its_mix[id] > 0)
+    expect picked.has(its)
+
+    next = model.next(rules, at, yours, its)
+    odds = picked.map(id => "{rules.actions[id].name} {its_mix[id]}/256").join(", ")
+    screen.add("You: {rules.actions[yours].name}. Computer: {rules.actions[its].name}. ")
+    screen.add("{model_hits(at, next)}\n  Its mix was {odds}.\n")
+    screen.add("  The seal is the SHA-256 of \"{opening}\".\n")
+    at = next
+  }
+
+  ending = match (at.me.warmth - at.rival.warmth).sign() {
+    1 => "You win!"
+    0 => "It's a draw."
+    else => "The computer wins."
+  }
+
+  expect game.wait_for_exit(1s) == 0
+  expect game.stdout() == "{screen}\n{model_standings(at)}{ending}\n"
+}
+
+test "any duel is played and shown as the model has it" (seed: Int) with scenarios {
+  text = samples.random_duel(seed)
+  with_table(text, () => {
+    saved = read_file_bytes("t") else panic("it was saved")
+    weights = samples.stored_weights(Table.read(saved))
+    var rng = random.new(seed)
+    for _ in 0..3 {
+      expect_play_as_in_model(description.parse(text), weights, edit rng)
+    }
+  })
+}
+
+test "the rules give each capacity under its own name" {
+  rules = description.parse(pelting.replace("\nstamina 1", "\nstamina 5"))
+  expect wording.rules(rules).contains("You can hold 5 stamina and 1 snowball.")
 }
