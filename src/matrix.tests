@@ -30,6 +30,26 @@ test "of two safe choices, each player takes the one that punishes mistakes" {
   expect is_near(solution.columns, [0.0, 1.0, 0.0])
 }
 
+test "equally safe choices are compared on all of their cells, and then the first is taken" {
+  rows: List<List<F64>> = [[0.0, 0.0, 0.75], [0.0, 0.5, 0.5], [0.0, 0.75, 0.0], [0.0, 0.5, 0.5]]
+  expect is_near(matrix_of(rows).solve().rows, [0.0, 1.0, 0.0, 0.0])
+
+  other_side = List.filled_by(3, j => rows.map(row => -row[j]))
+  expect is_near(matrix_of(other_side).solve().columns, [0.0, 1.0, 0.0, 0.0])
+}
+
+test "the check refuses either player's mix if it's off by over a billionth, or isn't a mix" {
+  pennies = matrix_of([[1.0, -1.0], [-1.0, 1.0]])
+  even: Vector = [0.5, 0.5, 0.0, 0.0, 0.0, 0.0, 0.0, 0.0]
+  expect pennies.checked(even, even) is not none
+
+  var bad: Vector = [0.0; max_actions]
+  (bad[0], bad[1]) =
+    each((0.5 + 1e-9, 0.5 - 1e-9), (0.0, 0.0), (F64.infinity(), 1.0), (F64.nan(), 1.0))
+  expect pennies.checked(bad, even) is none
+  expect pennies.checked(even, bad) is none
+}
+
 // The definition of a solution: no row does better than the value, and no column either.
 fn expect_solved(game: Matrix, solution: Solution) {
   for (chances, count) in [(solution.rows, game.rows), (solution.columns, game.columns)] {
@@ -94,4 +114,16 @@ test "floating point seldom fails, and the matrix is solved when it does" {
   }
 
   expect 1 <= failures <= 150
+}
+
+// The exact solver would hide a slip here, and make a large duel far slower.
+test "floating point alone solves ordinary matrices of every shape" {
+  (height, width) = (each(1..=8), each(1..=8))
+  var rng = random.new(8 * height + width)
+  for _ in 0..20 {
+    game =
+      matrix_of(List.filled_by(height, _ => List.filled_by(width, _ => 2.0 * rng.float() - 1.0)))
+    (rows, columns) = game.simplex() else panic("it gave up")
+    expect_solved(game, game.checked(rows, columns) else panic("it isn't a solution"))
+  }
 }
