@@ -51,11 +51,17 @@ test "mistakes in the settings" {
   expect complaint("\nround 3") == "2: `round` isn't a known word"
   expect complaint("rounds") == "1: expected `rounds N`"
   expect complaint("rounds 0") == "1: expected a number from 1 to 65535, but found `0`"
+  expect complaint("warmth 0") == "1: expected a number from 1 to 65535, but found `0`"
   expect complaint("stamina 65536") == "1: expected a number from 0 to 65535, but found `65536`"
   expect complaint("stamina -1") == "1: expected a number from 0 to 65535, but found `-1`"
   expect complaint("rounds 1\r\nrounds 1") == "2: rounds is set twice"
   expect complaint("{settings}starting_snowballs 3\naction rest")
     == "starting_snowballs is more than a player can hold"
+}
+
+test "every setting but starting_snowballs has to be given" {
+  name = each("rounds", "warmth", "stamina", "snowballs")
+  expect complaint(settings.replace(name, "#") + "action rest") == "{name} isn't set"
 }
 
 test "mistakes in the actions" {

@@ -16,6 +16,14 @@ test "a gain that's only noise isn't traced to a position" {
   expect rounding(solved).ends_with("  0.000000 from the start\n  0.000000 at most\n")
 }
 
+test "a position is named as soon as its gain prints as more than zero" {
+  (gain, line) = each((0.49e-6, "0.000000 at most\n"), (0.51e-6, "0.000001 at most, from round 1"))
+  fighter = Fighter { warmth: 1, stamina: 0, snowballs: 0 }
+  weakest = Weakest { gain, position: Position { round: 1, me: fighter, rival: fighter } }
+  start = Worth { value: 0.0, secured: 0.0 }
+  expect rounding(Solved { mixes: [], start, findings: Findings { weakest } }).contains(line)
+}
+
 test "each gain and each fighter is printed under its own label" {
   position = Position {
     round: 7,

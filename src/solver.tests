@@ -89,3 +89,31 @@ test "an action is useless just when no reachable position needs it" (seed: Int)
     expect (solved.findings.legal[action], solved.findings.picked[action]) == (legal, picked)
   }
 }
+
+// In a duel where one more point of stamina is worth `edge`, that's what resting is worth.
+fn is_rest_useless(edge: F64) -> Bool {
+  rules = description.parse(
+    "rounds 2\nwarmth 1\nstamina 1\nsnowballs 0\naction rest\ngains 1 stamina\naction wait"
+  )
+  numbers = Numbering(rules)
+  moves = Moves(rules, numbers)
+  reachable = BitSet.of([pair_id(0, 0)])
+  later = [0.0, edge, -edge, 0.0].map(score => settled(score))
+  round = Round {
+    number: 1,
+    duel: proof_only(rules),
+    numbers,
+    moves,
+    action_count: 2,
+    reachable,
+    later,
+  }
+
+  var worths = [settled(0.0)]
+  round.solve_shell(0, edit worths, 0).findings.is_useless(0)
+}
+
+test "an action is useless unless it's worth more than a millionth of a win" {
+  expect is_rest_useless(0.9e-6)
+  expect not is_rest_useless(1.1e-6)
+}
