@@ -102,3 +102,18 @@ test "the same, where the greatest gain comes late and is against one side only"
     expect not prints_as(gains[weakest.mirrored()], said.at_most)
   })
 }
+
+const backyard: [u8] = embed "../duels/backyard.duel"
+
+test "the same, on the README's duel, which is far larger than a generated one" with scenarios {
+  set_time_limit(120s)
+  expect_true_report(backyard.utf8_lossy(), (said, _) => {
+    weakest = Position {
+      round: 7,
+      me: Fighter { warmth: 1, stamina: 5, snowballs: 3 },
+      rival: Fighter { warmth: 2, stamina: 6, snowballs: 2 },
+    }
+
+    expect said == Reading { from_start: 0.007033, at_most: 0.008878, weakest }
+  })
+}
