@@ -113,8 +113,6 @@ pub fn Table.read(file: [u8]) -> Table {
     every mixes: List<u8> {
       if file == layout(text, mixes) { has_parts(file, text, mixes) }
     }
-  } by {
-    layout_has_its_parts(text, mixes)
   }
 
   if not file.starts_with(magic) { fail Unreadable.not_a_table }
@@ -164,13 +162,7 @@ pub proof fn a_changed_byte_is_noticed(file: [u8], at: Size, byte: u8) {
   claim not is_intact(file.with_item_at(at, byte))
 
   end = file.size - 4
-  if at < end {
-    crc.crc32_shows_change(0, file[..end], at, byte)
-    prove file.with_item_at(at, byte)[..end] == file[..end].with_item_at(at, byte)
-    prove file.with_item_at(at, byte)[end..] == file[end..]
-  } else {
-    prove file.with_item_at(at, byte)[..end] == file[..end]
-  }
+  if at < end { crc.crc32_shows_change(0, file[..end], at, byte) }
 }
 
 // So `mix_at` refuses no position of a table that the solver filled.

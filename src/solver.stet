@@ -67,6 +67,7 @@ pub fn solve(duel: Duel, numbers: Numbering) -> Solved {
   mixes.reserve(numbers.position_count() * packed_size(action_count))
 
   for at, reachable in reverse reach.reachable(duel, numbers, moves) {
+    // In an invariant, `at` is one more than in the body, so it's the round to be solved next.
     invariant are_legal_mixes(mixes, duel, numbers, 0, numbers.round_start(at))
 
     round = Round {
@@ -84,10 +85,6 @@ pub fn solve(duel: Duel, numbers: Numbering) -> Solved {
     })
 
     spec start = numbers.round_start(round.number)
-    prove every high, shell in shells {
-      round.is_covered(shell.mixes, high * high, (high + 1) * (high + 1))
-    }
-
     for high, shell in shells {
       invariant are_legal_mixes(mixes, duel, numbers, 0, start + high * high)
 
@@ -129,6 +126,7 @@ fn Round.solve_shell(self, high: FighterId, edit worths: [Worth], needed: Action
   var shell = Shell { findings: Findings { needed } }, game = Matrix.new()
   shell.mixes.reserve(worths.size * packed_size(@action_count))
   for low in 0..=high {
+    // Each pass stores a pair and then its mirror image.
     invariant @is_covered(shell.mixes, high * high, high * high + 2 * low)
 
     @fill(edit game, high, low)

@@ -7,11 +7,6 @@ pub fn file_of(text: Str, mixes: [u8]) -> List<u8> {
 
   var file = List<u8>()
   write(text, mixes, piece => file.extend(piece))
-  proof crc.crc32_of_concatenation(
-    0,
-    magic.bytes + u64(text.size).le_bytes()[..] + text.bytes,
-    mixes,
-  )
   file
 }
 
@@ -23,8 +18,4 @@ spec fn has_parts(file: [u8], text: Str, mixes: [u8]) -> Bool {
     and file[16..16 + text.size] == text.bytes
     and file[16 + text.size..end] == mixes
     and little_endian(file[end..]) == crc.crc32_of(0, file[..end])
-}
-
-proof fn layout_has_its_parts(text: Str, mixes: [u8]) {
-  claim has_parts(layout(text, mixes), text, mixes)
 }
