@@ -31,3 +31,9 @@ while read -r line; do
 done < screen
 wait $game
 [ $opened -ge 2 ]
+
+# Each run has random bytes of its own, so an earlier duel's openings give nothing away.
+for _ in 1 2 3 4 5 6 7 8; do
+  "$PROGRAM" play backyard.table < /dev/null | grep '^Sealed:'
+done > seals
+[ "$(sort -u seals | wc -l)" -eq 8 ]
