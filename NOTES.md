@@ -18,6 +18,8 @@
 5. A perfect opponent can gain what the report says from the rounding, and no more.
 6. An action is called useless just when I could do as well without it.
 7. A damaged table is refused, and a failed save never spoils the table that I had.
+8. The seal holds the action that's played, and I can't work out which it is before I move.
+9. The computer draws from the mix for its own side of the position.
 
 ## Other rules
 - A win counts the same however wide or early it is.

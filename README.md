@@ -68,8 +68,8 @@ opponent who knows the table. So 0.007 is seven more wins than losses in a thous
 ## Playing
 
 Type an action's name, or its first letters. Before it reads your move, the computer prints a seal,
-and afterward it prints the text that was sealed: its action and some random digits. Pipe that text
-to `sha256sum`, with no newline, to see that it didn't peek.
+and afterward it prints the text that was sealed: its action and 16 random bytes, in hex. Pipe that
+text to `sha256sum`, with no newline, to see that it didn't peek.
 
 ## The table
 
@@ -79,26 +79,56 @@ of the positions, and src/mix.stet the bytes of a mix.
 
 ## How it's checked
 
-Proved:
-- Every mix adds up to exactly 256, and reads back from its bytes as it was written.
-- The legal actions are just those that a player can pay for, and the solver's rounding gives
-  nothing to an action outside the legal set that it's handed. That each mix is made for the right
-  position, and stored at its number, is only tested.
-- Every position has a number of its own, and no number is unused.
-- The rules treat both players alike.
-- In each round, the computer draws its action and prints a seal before it reads anything, and then
-  plays that action. The draw is one roll of a 256-sided die, on which each action has as many faces
-  as its weight. What the seal holds, and which position's mix is used, are only tested.
+### Proved
 
-Checked at run time:
+A proof about an answer covers the calls that give one. That the program finishes, and doesn't panic,
+is only tested. The proofs begin after the description has been parsed.
+
+The table:
+- Every position has a number of its own, and no number is unused. The start has one, and so does
+  each position that legal play leads to, until the duel is over.
+- The solver stores a mix at every number. It adds up to exactly 256, and gives nothing to an action
+  that the player can't pay for in the position with that number. That it's a *good* mix for that
+  position is only tested.
+- Rounding moves no action's share by as much as a 256th. Making those shares from a matrix's
+  solution is only tested.
+- `solve` writes those mixes with the description that they were made for, and what's written reads
+  back as the same duel and the same mixes. A lookup returns the mix at the position's number, and
+  refuses none of them. The bytes' trip to the disk and back is only tested.
+- A table in which any one byte has changed is refused.
+
+The rules:
+- They treat both players alike, and the legal actions are just those that a player can pay for.
+- The moves that the solver works out ahead are just the legal ones, and lead where the rules do.
+  That the rules do what "Describing a duel" says is only tested, and so is the solver's use of the
+  moves to fill its matrices.
+
+Playing:
+- The first round begins at the start, and each other one where the last ended.
+- In each round, the computer draws its action and prints a seal before it reads anything, and then
+  plays that action.
+- It draws from the mix that's stored for its own side of the position. The draw is one roll of a
+  256-sided die, on which each action has as many faces as its weight.
+- The seal is the SHA-256 of that action's name and all of 16 newly drawn random bytes, and that's
+  the text which is shown afterward. It's assumed that the system's random bytes can't be foreseen,
+  and that SHA-256 is sound.
+- Between the seal and your move, only the code that asks for your move prints, and it's given
+  nothing but the rules and your own state.
+
+### Checked at run time
 - Each matrix's solution is within a billionth of the best for both players. If floating point
   doesn't manage that, the matrix is solved again in whole numbers.
-- A table's checksum is checked when it's opened, and a mix is refused if it gives anything to an
-  action that its player can't afford.
+- A table's checksum is checked when it's opened. It's a CRC-32, which random damage to many bytes
+  passes about once in four billion times, and which doesn't stop a forger. So a mix is also refused
+  if it gives anything to an action that its player can't afford.
 
-Only tested:
+### Only tested
 - The stored mixes, the gains, the positions that can come up and the useless actions agree with a
   plain solver's, on generated duels.
-- Reading descriptions, the printed text, and that a crash or a failing disk leaves the old table or
-  the new one.
+- The two gains and the weakest position, as the report prints them, are what that solver gets from
+  the saved file, on generated duels and on duels/backyard.duel.
+- Each round's screen in `play`, and the verdict, agree with a plain copy of the rules, on generated
+  duels.
+- Reading descriptions, the rest of the printed text, that a table which was cut short is refused,
+  and that a crash or a failing disk leaves the old table or the new one.
 - slow/largest.sh solves the largest duels. Run it by hand, with the built program in `PROGRAM`.
