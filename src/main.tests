@@ -93,9 +93,21 @@ test "solve says what's wrong with its input, and saves nothing" with scenarios 
     expect run_command("solve missing -o t")
       == CommandResult { exit_code: 2, stderr: "duel: \"missing\": no such file or folder\n" }
     expect read_file("t") is none
+  })
+}
 
-    expect run_command("solve a -o ./a") == refused("the table would overwrite the description")
+test "saving a table over its own description is a bad command line" with scenarios {
+  with_tool(() => {
+    expect run_command("solve a -o ./a")
+      == CommandResult { exit_code: 2, stderr: "duel: the table would overwrite the description\n" }
     expect read_file("a") == samples.guessing
+  })
+}
+
+test "a description that isn't UTF-8 is a bad description, and its line is named" with scenarios {
+  with_tool(() => {
+    write_file("latin", concat(["rounds 3\n# caf", [u8(0xe9)], "\nwarmth 2\n"]))
+    expect run_command("solve latin -o t") == refused("latin:2: this line isn't UTF-8 text")
   })
 }
 
