@@ -111,6 +111,23 @@ test "a description that isn't UTF-8 is a bad description, and its line is named
   })
 }
 
+test "any description that can be read is solved, or is refused as a bad one" (
+  at: u8,
+  junk: [u8; 2],
+) with scenarios {
+  var damaged = copy samples.guessing.bytes
+  damaged[at % (damaged.size - 1)..][..2].copy_from(junk)
+  with_tool(() => {
+    write_file("damaged", damaged)
+    solved = run_command("solve damaged -o t")
+    if read_file_bytes("t") is none {
+      expect solved.exit_code == 1 and solved.stderr.starts_with("duel: damaged:")
+    } else {
+      expect solved.exit_code == 0 and run_command("show t").exit_code == 0
+    }
+  })
+}
+
 test "whatever fails, the table is the old one or the new one" with scenarios {
   with_tool(() => {
     expect run_command("solve a -o t").exit_code == 0
