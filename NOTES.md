@@ -30,8 +30,9 @@
 - A position can come up if any legal play leads to it, however foolish. The table holds the others
   too.
 - An action is legal even if its gain would be lost.
-- An action's name has only a to z, _ and -. A number in a description is at most 65,535. Indenting
-  means nothing, and a setting, a cost, a gain or a hit that's given twice is a mistake.
+- A description is in UTF-8, comments included. An action's name has only a to z, _ and -, and a
+  number is at most 65,535. Indenting means nothing, and a setting, a cost, a gain or a hit that's
+  given twice is a mistake.
 - `solve` replaces an existing table, and refuses to overwrite its own description.
 - A move that's mistyped or can't be afforded is asked for again, under the same seal. If the input
   ends, the duel is left unfinished, and the exit code is 0.

@@ -28,6 +28,13 @@ data Draft {
 
 type Reader { line: Int = 0, settings: Map<Setting, Amount> = Map(), drafts: List<Draft> = [] }
 
+pub fn decode(file: [u8]) -> Str {
+  if file.utf8() is some(text) { return text }
+  at = file.split('\n').list().find_where(line => line.utf8() is none)
+    else panic("a line break is never inside a character")
+  fail Mistake { line: at + 1, message: "this line isn't UTF-8 text" }
+}
+
 pub fn parse(text: Str) -> Duel {
   var reader = Reader {}
   for line in text.lines() {

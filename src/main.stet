@@ -46,15 +46,16 @@ Options is cli.Cli { command as "COMMAND" }
 Solve is cli.Cli { out as "-o --out TABLE" }
 Show is cli.Cli { me as "--me W,S,B", rival as "--rival W,S,B" }
 
-// Input that the user has to mend.
-type Refusal { message: Text }
+// Input that the user has to mend. The exit code is 2 if the mistake is in the command line itself.
+type Refusal { message: Text, exit_code: u8 = 1 }
 
 fn solve(source: cli.File, out: cli.File) {
-  text = io.read_text(source.path())
+  file = io.read(source.path())
   if io.is_same_file(source.path(), out.path()) {
-    fail Refusal { message: "the table would overwrite the description" }
+    fail Refusal { message: "the table would overwrite the description", exit_code: 2 }
   }
 
+  text = description.decode(file) catch mistake { fail refuse_mistake(source, mistake) }
   rules = description.parse(text) catch mistake { fail refuse_mistake(source, mistake) }
   numbers = Numbering(rules) catch size { fail refuse_size(source, size) }
   solved = solver.solve(rules, numbers)
@@ -117,7 +118,8 @@ fn main() -> u8 {
   options = cli.read<Options>("duel") catch e { return cli.report(e) }
   run(options.command) catch failure {
     return match failure {
-      Refusal(refusal) => io.report(1, "duel: {system.unquoted_line(refusal.message)}")
+      Refusal(refusal) =>
+        io.report(refusal.exit_code, "duel: {system.unquoted_line(refusal.message)}")
       Unreadable(reason) => io.report(1, "duel: {reason.message}")
       io.Error(error) => io.report(2, "duel: {error}")
     }

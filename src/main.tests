@@ -115,7 +115,10 @@ test "any description that can be read is solved, or is refused as a bad one" (
   at: u8,
   junk: [u8; 2],
 ) with scenarios {
-  var damaged = copy samples.guessing.bytes
+  var damaged = concat([
+    "# Damage to this comment can be harmless, unlike damage to the rest.\n",
+    samples.guessing,
+  ])
   damaged[at % (damaged.size - 1)..][..2].copy_from(junk)
   with_tool(() => {
     write_file("damaged", damaged)
