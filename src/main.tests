@@ -1,7 +1,9 @@
 // These tests run the real main on a simulated machine.
+import io
+import unix
 import server/scenarios {
   CommandResult, check_all_or_nothing, check_concurrent, read_file, read_file_bytes, run_command,
-  write_file,
+  set_disk_fault, start_command, write_file,
 }
 import ./samples
 
@@ -135,6 +137,24 @@ test "whatever fails, the table is the old one or the new one" with scenarios {
   with_tool(() => {
     expect run_command("solve a -o t").exit_code == 0
     check_all_or_nothing("solve b -o t")
+  })
+}
+
+test "whenever solve is asked to stop, it leaves a whole table and no other file" with scenarios {
+  signal: unix.SignalKind = each(:int, :term, :hup)
+  with_tool(() => {
+    expect run_command("solve a -o t").exit_code == 0
+    names = io.list_names(".")
+
+    // The save syncs the file and then its folder, and each now takes a second.
+    set_disk_fault(:slow(1s), optional: true)
+    solving = start_command("solve b -o t")
+    scenarios.wait(each(0ms, 500ms, 1500ms))
+    solving.signal(signal)
+    expect solving.wait_for_exit(10s) == Int(signal.exit_code())
+    expect solving.stderr() == ""
+    expect io.list_names(".") == names
+    expect run_command("show t").exit_code == 0
   })
 }
 
