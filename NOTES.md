@@ -34,5 +34,7 @@
   number is at most 65,535. Indenting means nothing, and a setting, a cost, a gain or a hit that's
   given twice is a mistake.
 - `solve` replaces an existing table, and refuses to overwrite its own description.
+- Ctrl-C during a save removes the half-written file. After `kill -9` or a crash it stays, hidden,
+  until the next save under that name.
 - A move that's mistyped or can't be afforded is asked for again, under the same seal. If the input
   ends, the duel is left unfinished, and the exit code is 0.

@@ -1,7 +1,9 @@
 // The command line, and the files that it names.
 import cli
 import io
+import sockets
 import system
+import tasks
 import ./description { Mistake }
 import ./duel { Fighter, Position }
 import ./mix_table { Table, Unreadable }
@@ -59,8 +61,26 @@ fn solve(source: cli.File, out: cli.File) {
   rules = description.parse(text) catch mistake { fail refuse_mistake(source, mistake) }
   numbers = Numbering(rules) catch size { fail refuse_size(source, size) }
   solved = solver.solve(rules, numbers)
-  io.save_with(out.path(), add => mix_table.write(text, solved.mixes, add))
+  save_table(out.path(), text, solved.mixes)
   io.write_stdout(report.text(rules, numbers, solved))
+}
+
+// Long enough for a slow disk to sync the largest table. A second Ctrl-C doesn't wait for it.
+const time_to_clean_up = 1m
+
+// A signal still ends the program, but first the save removes its half-written file.
+fn save_table(path: Path, text: Str, mixes: [u8]) {
+  (_, received) = sockets.until_signal([:int, :term, :hup], time_to_clean_up, () => {
+    io.save_with(
+      path,
+      add => mix_table.write(text, mixes, add),
+    ) catch io.Error { reason: :canceled, .. } {}
+  })
+
+  if received is some(signal) {
+    Signals.exit_with_signal(signal)
+    tasks.quit(signal.exit_code())
+  }
 }
 
 fn refuse_mistake(source: cli.File, mistake: Mistake) -> Refusal {
