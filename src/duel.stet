@@ -68,6 +68,11 @@ pub fn Duel.start(self) -> Position {
 
 // Finds the action with this name, or else the only one whose name starts this way.
 pub fn Duel.find_action(self, typed: Str) -> ActionId? {
+  claim if result is some(id) { id < @actions.size and @actions[id].name.starts_with(typed) }
+  claim if any action in @actions { action.name == typed } {
+    result is some(id) and @actions[id].name == typed
+  }
+
   if @actions.find_where(action => action.name == typed) is some(id) { return id }
   if typed.is_empty() or @actions.count(action => action.name.starts_with(typed)) > 1 {
     return none

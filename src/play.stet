@@ -24,9 +24,26 @@ pub fn play(stored: Table) {
     }
   }
 
+  // It goes on until the user leaves or the duel is over, and then gives the rules' verdict.
+  claim before play_round(_, from) { stored.duel.outcome(from) is none }
+  claim if succeeds {
+    last play_round returned reached
+      and if reached is some(end) {
+        stored.duel.outcome(end) is some(outcome)
+          and last io.write_stdout(shown) returned _
+          and shown.ends_with("{verdict(outcome)}\n")
+      }
+  }
+
   io.write_stdout(wording.rules(stored.duel))
   var position = stored.duel.start()
   loop {
+    invariant if play_round called {
+      last play_round returned reached and reached == position
+    } else {
+      position == stored.duel.start()
+    }
+
     if stored.duel.outcome(position) is some(outcome) {
       io.write_stdout("\n{standings(position)}{verdict(outcome)}\n")
       return
@@ -72,6 +89,7 @@ fn play_round(stored: Table, position: Position) -> Position? {
   }
 
   claim ask.calls.size <= 1
+  claim if succeeds and result is none { ask returned none }
   claim never uses Stdin except [ask]
   claim never uses Stdout except [io.write_stdout]
   claim never uses Log
@@ -103,16 +121,39 @@ fn play_round(stored: Table, position: Position) -> Position? {
 
 // Asks until the user names an action that they can afford. Returns none if the input ends.
 fn ask(duel: Duel, you: Fighter) -> ActionId? {
+  // The answer is what the last line named, and the user can pay for it.
+  claim if succeeds and result is some(id) {
+    id < duel.actions.size
+      and you.can_afford(duel.actions[id])
+      and last io.read_stdin_line(_) returned typed
+      and typed is some(line)
+      and named_action(duel, line) == id
+  }
+
+  claim if succeeds and result is none { last io.read_stdin_line(_) returned none }
+
+  // It asks again only after a line that didn't name a move the user could make.
+  claim before io.read_stdin_line(_) {
+    every io.read_stdin_line(_) returned typed {
+      typed is some(line)
+        and not (named_action(duel, line) is some(id) and you.can_afford(duel.actions[id]))
+    }
+  }
+
   names = duel.actions.filter(action => you.can_afford(action)).map(action => action.name)
   loop {
     io.write_stdout("Your move ({names.join(", ")})? ")
     line = try io.read_stdin_line(system.no_limit)
-    match duel.find_action(line.utf8_lossy().trim().lower_ascii()) {
+    match named_action(duel, line) {
       some(id) if you.can_afford(duel.actions[id]) => return id
       some(id) => io.write_stdout("You can't afford to {duel.actions[id].name}.\n")
       none => io.write_stdout("Type an action's name, or enough of its start to tell it apart.\n")
     }
   }
+}
+
+fn named_action(duel: Duel, line: [u8]) -> ActionId? {
+  duel.find_action(line.utf8_lossy().trim().lower_ascii())
 }
 
 fn standings(position: Position) -> Text {
