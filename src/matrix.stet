@@ -30,6 +30,11 @@ pub fn Matrix.new() -> Matrix {
 }
 
 pub fn Matrix.solve(self) -> Solution {
+  // Whole numbers are far slower, so they're only for what floating point has tried and failed at.
+  claim before exact.solve(_) {
+    last Matrix.simplex returned found and (found is none or last Matrix.checked returned none)
+  }
+
   if @saddle_point() is some(pure) { return pure }
   if @simplex() is some((rows, columns)) and @checked(rows, columns) is some(mixed) { return mixed }
 
