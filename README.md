@@ -95,7 +95,7 @@ The table:
 - `solve` writes those mixes with the description that they were made for, and what's written reads
   back as the same duel and the same mixes. A lookup returns the mix at the position's number, and
   refuses none of them. The bytes' trip to the disk and back is only tested.
-- A table in which any one byte has changed is refused.
+- A table in which any one byte has changed is refused, and so is one that was cut short.
 
 The rules:
 - They treat both players alike, and the legal actions are just those that a player can pay for.
@@ -138,6 +138,6 @@ Playing:
   the saved file, on generated duels and on duels/backyard.duel.
 - Each round's screen in `play`, and the verdict, agree with a plain copy of the rules, on generated
   duels.
-- Reading descriptions, the rest of the printed text, that a table which was cut short is refused,
-  and that a crash or a failing disk leaves the old table or the new one.
+- Reading descriptions, the rest of the printed text, the exit codes, that a crash or a failing disk
+  leaves the old table or the new one, and that Ctrl-C leaves no other file.
 - slow/largest.sh solves the largest duels. Run it by hand, with the built program in `PROGRAM`.

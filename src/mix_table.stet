@@ -109,6 +109,19 @@ pub fn Table.read(file: [u8]) -> Table {
     }
   }
 
+  // It's refused if it was cut short, wherever that was, even if the checksum happens to fit.
+  claim every text: Text {
+    every mixes: List<u8> {
+      if file.is_prefix_of(layout(text, mixes))
+          and file.size < layout(text, mixes).size
+          and description.parse(text) returns rules
+          and Numbering(rules) returns numbers
+          and mixes.size == numbers.position_count() * packed_size(rules.actions.size) {
+        fails
+      }
+    }
+  }
+
   prove every text: Text {
     every mixes: List<u8> {
       if file == layout(text, mixes) { has_parts(file, text, mixes) }
@@ -123,6 +136,16 @@ pub fn Table.read(file: [u8]) -> Table {
   text_size = Size.of(input.le64() catch _ { fail Unreadable.damaged }) else fail Unreadable.damaged
   bytes = input.bytes(text_size) catch _ { fail Unreadable.damaged }
   text = bytes.utf8() else fail Unreadable.damaged
+  prove every written: Text {
+    every mixes: List<u8> {
+      if file.is_prefix_of(layout(written, mixes)) {
+        text == written and layout(written, mixes).size - mixes.size == file.size - input.rest.size
+      }
+    }
+  } by {
+    a_prefix_has_the_same_head(file, written, mixes)
+  }
+
   rules = description.parse(text) catch _ { fail Unreadable.damaged }
   numbers = Numbering(rules) catch _ { fail Unreadable.damaged }
   if input.rest.size != numbers.position_count() * packed_size(rules.actions.size) {

@@ -19,3 +19,12 @@ spec fn has_parts(file: [u8], text: Str, mixes: [u8]) -> Bool {
     and file[16 + text.size..end] == mixes
     and little_endian(file[end..]) == crc.crc32_of(0, file[..end])
 }
+
+proof fn a_prefix_has_the_same_head(file: [u8], text: Str, mixes: [u8]) {
+  require file.is_prefix_of(layout(text, mixes))
+  claim layout(text, mixes).size == 20 + text.size + mixes.size
+  claim if file.size >= 16 { little_endian(file[8..16]) == text.size }
+  claim if file.size >= 16 + text.size { file[16..16 + text.size] == text.bytes }
+
+  prove has_parts(layout(text, mixes), text, mixes)
+}
