@@ -1,3 +1,4 @@
+import random
 import ./description
 import ./duel { Fighter }
 import ./mix_table { Table }
@@ -90,15 +91,16 @@ test "an action is useless just when no reachable position needs it" (seed: Int)
   }
 }
 
-// In a duel where one more point of stamina is worth `edge`, that's what resting is worth.
-fn is_rest_useless(edge: F64) -> Bool {
+// Solves the position where both players have no stamina. The scores are for when neither rests,
+// only I do, only the rival does, and both do.
+fn findings_on_resting(scores: [F64; 4]) -> Findings {
   rules = description.parse(
     "rounds 2\nwarmth 1\nstamina 1\nsnowballs 0\naction rest\ngains 1 stamina\naction wait"
   )
   numbers = Numbering(rules)
   moves = Moves(rules, numbers)
   reachable = BitSet.of([pair_id(0, 0)])
-  later = [0.0, edge, -edge, 0.0].map(score => settled(score))
+  later = scores.map(score => settled(score))
   round = Round {
     number: 1,
     duel: proof_only(rules),
@@ -110,10 +112,35 @@ fn is_rest_useless(edge: F64) -> Bool {
   }
 
   var worths = [settled(0.0)]
-  round.solve_shell(0, edit worths, 0).findings.is_useless(0)
+  round.solve_shell(0, edit worths, 0).findings
 }
+
+// In a duel where one more point of stamina is worth `edge`, that's what resting is worth.
+fn is_rest_useless(edge: F64) -> Bool { findings_on_resting([0.0, edge, -edge, 0.0]).is_useless(0) }
 
 test "an action is useless unless it's worth more than a millionth of a win" {
   expect is_rest_useless(0.9e-6)
   expect not is_rest_useless(1.1e-6)
+}
+
+// Resting has a chance of about half the edge, and adds about that much to the position's value.
+test "an action that's too rare for the table to pick can still be needed" {
+  edge = each(1e-3, 1e-5)
+  findings = findings_on_resting([edge, -1.0, 0.0, 1.0])
+  expect findings.picked[0] == 0 and not findings.is_useless(0)
+}
+
+test "each legal action's weight is within a 256th of its chance" (legal: ActionSet, seed: Int) {
+  actions = List.filled_by(max_actions, id => id).filter(id => mix.has(legal, id))
+  if actions.is_empty() { return }
+
+  // The sizes are far apart, so that some mixes are almost pure.
+  var rng = random.new(seed), chances: Vector = [0.0; max_actions]
+  sizes = actions.map(_ => rng.between(1, 1 << rng.below(12)))
+  for at, size in sizes { chances[at] = F64(size) / F64(sizes.sum()) }
+
+  weights = to_mix(legal, chances).weights
+  for at, action in actions {
+    expect (F64(weights[action]) - 256.0 * chances[at]).abs() < 1.0
+  }
 }
