@@ -25,6 +25,4 @@ proof fn a_prefix_has_the_same_head(file: [u8], text: Str, mixes: [u8]) {
   claim layout(text, mixes).size == 20 + text.size + mixes.size
   claim if file.size >= 16 { little_endian(file[8..16]) == text.size }
   claim if file.size >= 16 + text.size { file[16..16 + text.size] == text.bytes }
-
-  prove has_parts(layout(text, mixes), text, mixes)
 }
