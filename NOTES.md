@@ -9,6 +9,14 @@
   the best. Each action is judged alone, so two that can stand in for each other are both named.
 - **What does "commits" promise?** Here the computer draws its action, and prints a hash that seals
   it, before it reads anything. So the player needn't take its word.
+- **Should the only free action be called useless?** Here it is, if nobody needs it. But a duel has to
+  have a free action, so the report's advice to drop it leads to a refusal. The report could leave
+  it out, or say that it has to stay.
+- **May `solve` replace a file that isn't a table?** Here `-o` replaces any file but the description
+  being solved, even another description. It could refuse whatever isn't a table.
+- **Is there a largest input?** Here a description, a table and a typed line are each read whole, so
+  a huge or endless file that's named by mistake can use up the memory. Refusing it early would take
+  a limit on a description's size.
 
 ## Rules that must always hold
 1. Each stored mix adds up to exactly 256.
@@ -26,14 +34,15 @@
 - Where no mixing is needed and several actions are equally safe, the table picks the one that does
   best on average against the opponent's legal actions, and after that the one that's listed first.
 - Rounding takes each chance down to a 256th, and gives what's left to those that lost the most.
-- An action that's never worth more than a millionth of a win counts as useless.
+- An action counts as useless if doing without it for one round never costs more than a millionth of
+  a win. Smaller losses aren't added up over the rounds.
 - A position can come up if any legal play leads to it, however foolish. The table holds the others
   too.
 - An action is legal even if its gain would be lost.
 - A description is in UTF-8, comments included. An action's name has only a to z, _ and -, and a
   number is at most 65,535. Indenting means nothing, and a setting, a cost, a gain or a hit that's
   given twice is a mistake.
-- `solve` replaces an existing table, and refuses to overwrite its own description.
+- `solve` replaces an existing table. Naming its own description as the table is a bad command line.
 - Ctrl-C during a save removes the half-written file. After `kill -9` or a crash it stays, hidden,
   until the next save under that name.
 - A move that's mistyped or can't be afforded is asked for again, under the same seal. If the input

@@ -103,9 +103,9 @@ The rules:
   That the rules do what "Describing a duel" says is only tested, and so is the solver's use of the
   moves to fill its matrices.
 
-Matrices:
-- The slow solver in whole numbers runs only after floating point has been tried and has failed.
-  That this is rare is only tested.
+Speed:
+- A matrix is solved in whole numbers, which is slow, only after floating point has been tried and
+  has failed. That this is rare is only tested.
 
 Playing:
 - The first round begins at the start, and each other one where the last ended.
