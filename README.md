@@ -118,9 +118,8 @@ Playing:
   and that SHA-256 is sound.
 - Between the seal and your move, only the code that asks for your move prints, and it's given
   nothing but the rules and your own state.
-- Your move is the one that your last line named, and you can pay for it. A full name always means
-  that action. You're asked again only after a line that named no move that you could make. Which
-  shorter or untidy spellings count as a name is only tested.
+- Your move is the one that your last line named, and you can pay for it. You're asked again only
+  after a line that named no move that you could make. Which action a line names is only tested.
 - The duel goes on until the input ends or the rules say that it's over, and then the screen ends
   with their verdict. The verdict's wording is only tested.
 
