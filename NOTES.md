@@ -1,22 +1,7 @@
 # Notes
 
 ## Open questions about the spec
-- **What may a designer describe?** The spec names ducking, packing, throwing and stamina, and no
-  format. Here a text file sets the limits, and lists actions by what they cost, gain and hit for.
-  Both players have the same actions and the same start, and nothing is left to chance.
-- **When is an action useless?** Here it's when a perfect player never needs it: in no position that
-  a duel can reach would they do worse without it. The table may still pick it where it's as good as
-  the best. Each action is judged alone, so two that can stand in for each other are both named.
-- **What does "commits" promise?** Here the computer draws its action, and prints a hash that seals
-  it, before it reads anything. So the player needn't take its word.
-- **Should the only free action be called useless?** Here it is, if nobody needs it. But a duel has to
-  have a free action, so the report's advice to drop it leads to a refusal. The report could leave
-  it out, or say that it has to stay.
-- **May `solve` replace a file that isn't a table?** Here `-o` replaces any file but the description
-  being solved, even another description. It could refuse whatever isn't a table.
-- **Is there a largest input?** Here a description, a table and a typed line are each read whole, so
-  a huge or endless file that's named by mistake can use up the memory. Refusing it early would take
-  a limit on a description's size.
+None.
 
 ## Rules that must always hold
 1. Each stored mix adds up to exactly 256.
@@ -28,21 +13,32 @@
 7. A damaged table is refused, and a failed save never spoils the table that I had.
 8. The seal holds the action that's played, and I can't work out which it is before I move.
 9. The computer draws from the mix for its own side of the position.
+10. `solve` never destroys what's in a file that isn't a table.
+11. If I drop any one useless action that the report doesn't tell me to keep, the duel still has a
+    free action.
 
 ## Other rules
+- Both players have the same actions and the same start, and nothing in a duel is left to chance.
 - A win counts the same however wide or early it is.
 - Where no mixing is needed and several actions are equally safe, the table picks the one that does
   best on average against the opponent's legal actions, and after that the one that's listed first.
 - Rounding takes each chance down to a 256th, and gives what's left to those that lost the most.
 - An action counts as useless if doing without it for one round never costs more than a millionth of
   a win. Smaller losses aren't added up over the rounds.
+- Each action is judged alone, so two that can stand in for each other are both called useless.
+- If exactly one action costs nothing and it's useless, the report names it as useless, and then says
+  to keep it. A cost of 0 is no cost.
 - A position can come up if any legal play leads to it, however foolish. The table holds the others
   too.
 - An action is legal even if its gain would be lost.
 - A description is in UTF-8, comments included. An action's name has only a to z, _ and -, and a
   number is at most 65,535. Indenting means nothing, and a setting, a cost, a gain or a hit that's
   given twice is a mistake.
-- `solve` replaces an existing table. Naming its own description as the table is a bad command line.
+- `solve` replaces an ordinary file, or one that a link leads to, only if it's empty or begins with
+  the eight bytes that begin every table. Any other, or one that can't be read, is left as it was,
+  and the exit code is 2.
+- That refusal comes before the solving, and after any mistake in the description. Naming the
+  description as its own table is a bad command line, with a message of its own.
 - Ctrl-C during a save removes the half-written file. After `kill -9` or a crash it stays, hidden,
   until the next save under that name.
 - A move that's mistyped or can't be afforded is asked for again, under the same seal. If the input

@@ -12,6 +12,9 @@ useless, and plays against you.
 The exit code is 1 for a bad description, table or position, and 2 for a bad command line or a file
 that can't be read or written.
 
+A description has no limit on its size. Files are read whole, and so is a typed line, so a huge or
+endless one that's named by mistake can use up the memory.
+
 ## Describing a duel
 
     rounds 10
