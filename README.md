@@ -9,8 +9,11 @@ useless, and plays against you.
     tmp/main show tmp/backyard.table --round 7 --me 1,5,3 --rival 2,6,2
     tmp/main play tmp/backyard.table
 
+`solve` replaces a file only if it's empty or begins as a table does, so a damaged table can be
+solved over. For the report alone, use `-o /dev/null`.
+
 The exit code is 1 for a bad description, table or position, and 2 for a bad command line or a file
-that can't be read or written.
+that can't be read, written or replaced.
 
 A description has no limit on its size. Files are read whole, and so is a typed line, so a huge or
 endless one that's named by mistake can use up the memory.

@@ -60,9 +60,25 @@ fn solve(source: cli.File, out: cli.File) {
   text = description.decode(file) catch mistake { fail refuse_mistake(source, mistake) }
   rules = description.parse(text) catch mistake { fail refuse_mistake(source, mistake) }
   numbers = Numbering(rules) catch size { fail refuse_size(source, size) }
+  check_replaceable(out)
   solved = solver.solve(rules, numbers)
   save_table(out.path(), text, solved.mixes)
   io.write_stdout(report.text(rules, numbers, solved))
+}
+
+fn check_replaceable(out: cli.File) {
+  if holds_other_data(out.path()) {
+    fail Refusal { message: "{out.text()} isn't a table, so it wasn't replaced", exit_code: 2 }
+  }
+}
+
+// Whether the path leads to an ordinary file that's neither empty nor a table. Only its first bytes
+// count, since a table may be huge, or damaged further on.
+fn holds_other_data(path: Path) -> Bool {
+  if io.stat(path)?.kind != :file { return false }
+  var start = List.filled(mix_table.magic.size, u8(0))
+  size = io.open(path).read_at(0, edit start)
+  size > 0 and start[..size] != mix_table.magic.bytes
 }
 
 // Long enough for a slow disk to sync the largest table. A second Ctrl-C doesn't wait for it.

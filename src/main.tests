@@ -1,4 +1,5 @@
 // These tests run the real main on a simulated machine.
+import file_details
 import io
 import unix
 import server/scenarios {
@@ -103,6 +104,71 @@ test "saving a table over its own description is a bad command line" with scenar
     expect run_command("solve a -o ./a")
       == CommandResult { exit_code: 2, stderr: "duel: the table would overwrite the description\n" }
     expect read_file("a") == samples.guessing
+  })
+}
+
+fn not_replaced(path: Str) -> CommandResult {
+  CommandResult { exit_code: 2, stderr: "duel: {path} isn't a table, so it wasn't replaced\n" }
+}
+
+test "another description isn't replaced, and is named as it was typed" with scenarios {
+  with_tool(() => {
+    write_file("a.duel", samples.shoving)
+    write_file("b.duel", samples.taunting)
+    file_details.make_symlink("b.duel", "link")
+    names = io.list_names(".")
+    path = each("b.duel", "./b.duel", "link")
+    expect run_command("solve a.duel -o {path}") == not_replaced(path)
+    expect read_file("b.duel") == samples.taunting and io.list_names(".") == names
+  })
+}
+
+test "a file that only begins almost like a table isn't replaced" with scenarios {
+  contents =
+    each("DUEL\n", "D", "DUELMIX", "DUELMIX2 and more", "duelmix1", " DUELMIX1", "\0", "\n")
+  with_tool(() => {
+    write_file("notes", contents)
+    expect run_command("solve a -o notes") == not_replaced("notes")
+    expect read_file("notes") == contents
+  })
+}
+
+test "an empty file or a table is replaced, even if it's damaged or behind a link" with scenarios {
+  with_tool(() => {
+    expect run_command("solve b -o other").exit_code == 0
+    whole = read_file_bytes("other") else panic("it was saved")
+    fresh = run_command("solve a -o fresh")
+    file_details.make_symlink("t", "link")
+    path = each("t", "link")
+    for contents in [whole[..], whole[..0], whole[..8], "DUELMIX1 and then damage".bytes] {
+      write_file("t", contents)
+      expect run_command("solve a -o {path}") == fresh
+      expect read_file_bytes("t") == read_file_bytes("fresh")
+    }
+  })
+}
+
+test "a file that can't be read isn't replaced, whatever it holds" with scenarios {
+  contents = each("notes", "", "DUELMIX1")
+  with_tool(() => {
+    write_file("t", contents)
+    file_details.chmod("t", 0o200)
+    expect run_command("solve a -o t")
+      == CommandResult { exit_code: 2, stderr: "duel: \"t\": access is denied\n" }
+    file_details.chmod("t", 0o600)
+    expect read_file("t") == contents
+  })
+}
+
+test "a mistake in the description is reported before a file that isn't a table" with scenarios {
+  with_tool(() => {
+    file_details.chmod("b", each(0o600, 0o200))
+    write_file("typo", "rounds two\n")
+    expect run_command("solve typo -o b")
+      == refused("typo:1: expected a number from 1 to 65535, but found `two`")
+    write_file("long", "rounds 251\nwarmth 1000\nstamina 0\nsnowballs 0\naction rest")
+    expect run_command("solve long -o b")
+      == refused("long: there are 251,000,000 positions, and the limit is 250,000,000")
   })
 }
 

@@ -15,7 +15,7 @@ import ./numbering { Numbering }
 
 part proofs/layout, proofs/mix_runs
 
-const magic = "DUELMIX1"
+pub const magic = "DUELMIX1"
 const checksum_size = 4
 
 pub table Unreadable | message: LogLine {

@@ -39,6 +39,35 @@ pub const rock_paper_scissors = """
     hits paper for 1
   """
 
+// Waiting is the only free action, and nobody needs it: there's stamina to shove in every round.
+pub const shoving = """
+  rounds 2
+  warmth 2
+  stamina 2
+  snowballs 0
+  starting_snowballs 0
+  action shove
+    costs 1 stamina
+    hits for 1
+  action wait
+  """
+
+// Resting is the only free action, and it's needed.
+pub const taunting = """
+  rounds 2
+  warmth 2
+  stamina 1
+  snowballs 0
+  starting_snowballs 0
+  action shove
+    costs 1 stamina
+    hits for 1
+  action taunt
+    costs 1 stamina
+  action rest
+    gains 1 stamina
+  """
+
 // Describes a duel with up to 8 actions and about 1,000 positions. Each attack misses some actions,
 // so that there's often something to guess.
 pub fn random_duel(seed: Int) -> Text {

@@ -9,6 +9,30 @@ duels=$(dirname "$0")/../duels
 grep -q '^Solved 188,160 positions' report
 grep -q '^Useless actions: none$' report
 
+"$PROGRAM" solve "$duels/backyard.duel" -o /dev/null | cmp - report
+
+# The arguments are a description, and a path that solve has to refuse within five seconds.
+refuses() {
+  status=0
+  timeout 5 "$PROGRAM" solve "$1" -o "$2" > printed 2> complaint || status=$?
+  [ $status -eq 2 ]
+  [ ! -s printed ]
+}
+
+# This duel has 250 million positions, so there's no time to solve it first.
+{
+  printf 'rounds 250\nwarmth 10\nstamina 9\nsnowballs 9\n'
+  sed -n '/^action/,$p' "$duels/blizzard.duel"
+} > largest.duel
+cp "$duels/backyard.duel" 'my "best" duel'
+refuses largest.duel './my "best" duel'
+[ "$(cat complaint)" = "duel: ./my \"best\" duel isn't a table, so it wasn't replaced" ]
+cmp 'my "best" duel' "$duels/backyard.duel"
+
+# Looking for a table in a pipe would wait for a writer.
+mkfifo pipe
+refuses "$duels/backyard.duel" pipe
+
 # Plays through pipes, and answers only once the seal has arrived. If it were held in a buffer, the
 # two sides would wait for each other until the timeout.
 mkfifo moves screen
