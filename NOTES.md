@@ -39,6 +39,9 @@ None.
   and the exit code is 2.
 - That refusal comes before the solving, and after any mistake in the description. Naming the
   description as its own table is a bad command line, with a message of its own.
+- A file that gets the table's name while `solve` is at work is refused in the same way, once the new
+  table has been written. One that comes in the last step, as that table is synced and renamed, isn't
+  noticed.
 - Ctrl-C during a save removes the half-written file. After `kill -9` or a crash it stays, hidden,
   until the next save under that name.
 - A move that's mistyped or can't be afforded is asked for again, under the same seal. If the input

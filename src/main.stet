@@ -62,7 +62,7 @@ fn solve(source: cli.File, out: cli.File) {
   numbers = Numbering(rules) catch size { fail refuse_size(source, size) }
   check_replaceable(out)
   solved = solver.solve(rules, numbers)
-  save_table(out.path(), text, solved.mixes)
+  save_table(out, text, solved.mixes)
   io.write_stdout(report.text(rules, numbers, solved))
 }
 
@@ -85,12 +85,14 @@ fn holds_other_data(path: Path) -> Bool {
 const time_to_clean_up = 1m
 
 // A signal still ends the program, but first the save removes its half-written file.
-fn save_table(path: Path, text: Str, mixes: [u8]) {
+fn save_table(out: cli.File, text: Str, mixes: [u8]) {
   (_, received) = sockets.until_signal([:int, :term, :hup], time_to_clean_up, () => {
-    io.save_with(
-      path,
-      add => mix_table.write(text, mixes, add),
-    ) catch io.Error { reason: :canceled, .. } {}
+    io.save_with(out.path(), add => {
+      mix_table.write(text, mixes, add)
+
+      // Solving and writing can take half a minute, in which another file may have got this name.
+      check_replaceable(out)
+    }) catch io.Error { reason: :canceled, .. } {}
   })
 
   if received is some(signal) {

@@ -1,10 +1,11 @@
 // These tests run the real main on a simulated machine.
 import file_details
 import io
+import sim
 import unix
 import server/scenarios {
-  CommandResult, check_all_or_nothing, check_concurrent, read_file, read_file_bytes, run_command,
-  set_disk_fault, start_command, write_file,
+  CommandResult, check_all_or_nothing, check_concurrent, read_file, read_file_bytes, remove_file,
+  run_command, set_disk_fault, start_command, write_file,
 }
 import ./samples
 
@@ -169,6 +170,34 @@ test "a mistake in the description is reported before a file that isn't a table"
     write_file("long", "rounds 251\nwarmth 1000\nstamina 0\nsnowballs 0\naction rest")
     expect run_command("solve long -o b")
       == refused("long: there are 251,000,000 positions, and the limit is 250,000,000")
+  })
+}
+
+// A save writes to a hidden file first.
+fn is_saving() -> Bool { io.list_names(".").any(name => name.starts_with(".t.")) }
+
+// Another program writes the file just before each of solve's file operations in turn, until the
+// save is under way.
+test "a file that appears while solve is at work isn't replaced" with scenarios {
+  with_tool(() => {
+    for operation in 1..100 {
+      (solved, was_saving) = sim.pause_at_file_operation(
+        operation,
+        1m,
+        () => run_command("solve a -o t"),
+        _ => {
+          write_file("t", "notes")
+          is_saving()
+        },
+      )
+
+      expect solved == not_replaced("t")
+      expect read_file("t") == "notes" and not is_saving()
+      if was_saving == true { return }
+      remove_file("t")
+    }
+
+    panic("the save never began")
   })
 }
 
