@@ -66,7 +66,8 @@ and the largest duels take about 30 seconds and 2.3 GB of memory.
         the opponent has 2 warmth, 6 stamina, 2 snowballs
 
 An action is *useless* if there's no position that can come up in which a perfect player would do
-worse without it. The table may still pick it where it makes no difference.
+worse without it. The table may still pick it where it makes no difference. If it's the only action
+that costs nothing, the report adds that you have to keep it.
 
 Each mix is rounded to 256ths. The *gain* is what that gives away, over the rest of the duel, to an
 opponent who knows the table. So 0.007 is seven more wins than losses in a thousand duels.

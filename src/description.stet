@@ -131,7 +131,7 @@ fn Reader.finish(self) -> Duel {
   }
 
   actions = @drafts.map(draft => @action(draft))
-  if not actions.any(action => action.cost == Supplies {}) {
+  if not actions.any(action => action.is_free()) {
     fail Mistake {
       line: none,
       message: "some action has to cost nothing, or a player may be stuck",

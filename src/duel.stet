@@ -54,6 +54,8 @@ pub table Outcome | score: Int {
   win             | 1
 }
 
+pub fn Action.is_free(self) -> Bool { @cost == Supplies {} }
+
 pub fn Fighter.can_afford(self, action: Action) -> Bool {
   @stamina >= action.cost.stamina and @snowballs >= action.cost.snowballs
 }

@@ -32,6 +32,7 @@ test "solve prints a report" with scenarios {
 
       Useless actions: throw, pack
         A perfect player does as well without any one of them. Drop one, and solve again.
+        Keep pack, though: it's the only action that costs nothing.
 
       What a perfect opponent gains from the rounding, if a win is 1 and a loss is -1:
         0.000000 from the start
@@ -77,6 +78,100 @@ test "the report names useless actions" with scenarios {
     expect useless_line("{roomy}\naction bury\ncosts 5 snowballs\nhits for 1")
       == "Useless actions: bury"
     expect useless_line("{base}\naction scoop\ngains 1 snowball") == "Useless actions: pack, scoop"
+  })
+}
+
+// The argument is the middle of the report, from the first action to the advice.
+fn report_with(positions: Int, reachable: Int, middle: Str) -> CommandResult {
+  stdout = """
+    Solved {positions} positions, and stored each mix in 2 bytes.
+    Of those, {reachable} can come up in a duel, and the rest of this is about them.
+
+    action  legal in  picked in
+    {middle}
+
+    What a perfect opponent gains from the rounding, if a win is 1 and a loss is -1:
+      0.000000 from the start
+      0.000000 at most
+
+    """
+  CommandResult { stdout }
+}
+
+test "the report says to keep the only free action, if it's useless" with scenarios {
+  with_tool(() => {
+    write_file("shoving", samples.shoving)
+    expected = """
+      shove          5          5
+      wait           5          0
+
+      Useless actions: wait
+        A perfect player does as well without it.
+        Keep wait, though: it's the only action that costs nothing.
+      """
+    expect run_command("solve shoving -o t") == report_with(72, 5, expected)
+  })
+}
+
+test "the same, if it's one of several useless actions" with scenarios {
+  with_tool(() => {
+    hurling = """
+      rounds 1
+      warmth 1
+      stamina 1
+      snowballs 1
+      starting_snowballs 1
+      action throw
+        costs 1 snowballs
+        hits for 1
+      action rest
+        gains 1 stamina
+      action hurl
+        costs 1 stamina
+        costs 1 snowballs
+        hits for 1
+      """
+    write_file("hurling", hurling)
+    expected = """
+      throw          1          1
+      rest           1          0
+      hurl           1          0
+
+      Useless actions: throw, rest, hurl
+        A perfect player does as well without any one of them. Drop one, and solve again.
+        Keep rest, though: it's the only action that costs nothing.
+      """
+    expect run_command("solve hurling -o t") == report_with(16, 1, expected)
+  })
+}
+
+test "no action has to be kept if two are free, and a cost of 0 is no cost" with scenarios {
+  with_tool(() => {
+    write_file("idling", "{samples.shoving}\naction idle\n  costs 0 stamina\n")
+    expected = """
+      shove          5          5
+      wait           5          0
+      idle           5          0
+
+      Useless actions: wait, idle
+        A perfect player does as well without any one of them. Drop one, and solve again.
+      """
+    expect run_command("solve idling -o t") == report_with(72, 5, expected)
+  })
+}
+
+test "the report doesn't say to keep a free action that's needed" with scenarios {
+  with_tool(() => {
+    write_file("taunting", samples.taunting)
+    expected = """
+      shove          4          4
+      taunt          4          0
+      rest          10          6
+
+      Useless actions: taunt
+        A perfect player does as well without it.
+      """
+    expect run_command("solve taunting -o t") == report_with(32, 10, expected)
   })
 }
 

@@ -2,7 +2,7 @@
 import unicode
 import ./duel { Duel }
 import ./findings { Findings }
-import ./mix { packed_size }
+import ./mix { ActionId, packed_size }
 import ./numbering { Numbering }
 import ./solver { Solved }
 
@@ -46,7 +46,19 @@ fn useless(duel: Duel, findings: Findings) -> Text {
     "A perfect player does as well without any one of them. Drop one, and solve again."
   }
 
-  "Useless actions: {names.join(", ")}\n  {advice}\n"
+  var out = "Useless actions: {names.join(", ")}\n  {advice}\n"
+  if action_to_keep(duel, findings) is some(id) {
+    out.add("  Keep {duel.actions[id].name}, though: it's the only action that costs nothing.\n")
+  }
+
+  out
+}
+
+// A duel has to have a free action, so its only one has to stay, even if it's useless.
+fn action_to_keep(duel: Duel, findings: Findings) -> ActionId? {
+  id = try duel.actions.find_where(action => action.is_free())
+  is_only = duel.actions.count(action => action.is_free()) == 1
+  if is_only and findings.is_useless(id) { id } else { none }
 }
 
 fn rounding(solved: Solved) -> Text {
