@@ -104,6 +104,18 @@ The table:
   refuses none of them. The bytes' trip to the disk and back is only tested.
 - A table in which any one byte has changed is refused, and so is one that was cut short.
 
+Your other files:
+- `solve` changes no file but by one all-or-nothing save. It looks at the path after `-o` before it
+  solves, and again when the new table has been written, and goes on only if there's no ordinary
+  file there, or one that's empty or begins as a table does. None of those is refused as not being
+  a table. But a file that another program puts there after the second look, while the table is
+  being synced and renamed, is replaced.
+
+The report:
+- It picks an action for you to keep just when that action is useless and is the only free one. So
+  if a duel has a free action, it still has one without any other useless action. That the report
+  prints the line, with that action's name, is only tested.
+
 The rules:
 - They treat both players alike, and the legal actions are just those that a player can pay for.
 - The moves that the solver works out ahead are just the legal ones, and lead where the rules do.
@@ -146,4 +158,5 @@ Playing:
   duels.
 - Reading descriptions, the rest of the printed text, the exit codes, that a crash or a failing disk
   leaves the old table or the new one, and that Ctrl-C leaves no other file.
+- That a refusal comes after any mistake in the description, and leaves no new file.
 - slow/largest.sh solves the largest duels. Run it by hand, with the built program in `PROGRAM`.

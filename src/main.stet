@@ -26,6 +26,9 @@ claim before mix_table.write(text, mixes, _) {
 // Only an all-or-nothing save can touch the table that was there.
 claim never uses files except [files.read, io.save_with]
 
+// And it only begins if the file that it would replace was found to hold no other data.
+claim before io.save_with(path, _, _) { last holds_other_data(path) returned false }
+
 // Solves a snowball duel in which both players choose at once.
 data Options { command: Command }
 
@@ -52,6 +55,9 @@ Show is cli.Cli { me as "--me W,S,B", rival as "--rival W,S,B" }
 type Refusal { message: Text, exit_code: u8 = 1 }
 
 fn solve(source: cli.File, out: cli.File) {
+  // A refusal doesn't wait for the solving.
+  claim before solver.solve(_, _) { last holds_other_data(out.path()) returned false }
+
   file = io.read(source.path())
   if io.is_same_file(source.path(), out.path()) {
     fail Refusal { message: "the table would overwrite the description", exit_code: 2 }
@@ -67,6 +73,8 @@ fn solve(source: cli.File, out: cli.File) {
 }
 
 fn check_replaceable(out: cli.File) {
+  claim if fails Refusal(_) { holds_other_data(out.path()) returned true }
+
   if holds_other_data(out.path()) {
     fail Refusal { message: "{out.text()} isn't a table, so it wasn't replaced", exit_code: 2 }
   }
@@ -75,6 +83,20 @@ fn check_replaceable(out: cli.File) {
 // Whether the path leads to an ordinary file that's neither empty nor a table. Only its first bytes
 // count, since a table may be huge, or damaged further on.
 fn holds_other_data(path: Path) -> Bool {
+  claim never uses files except [io.stat, io.open, io.File.read_at]
+  claim if succeeds {
+    any io.stat(asked) returned _ { asked == path }
+  }
+
+  claim every contents: List<u8> {
+    every io.stat(_) returned found {
+      if succeeds and io.holds(path.display(), contents) {
+        result
+          == (found?.kind == :file and contents.size > 0 and not contents.starts_with("DUELMIX1"))
+      }
+    }
+  }
+
   if io.stat(path)?.kind != :file { return false }
   var start = List.filled(mix_table.magic.size, u8(0))
   size = io.open(path).read_at(0, edit start)
@@ -88,6 +110,12 @@ const time_to_clean_up = 1m
 fn save_table(out: cli.File, text: Str, mixes: [u8]) {
   (_, received) = sockets.until_signal([:int, :term, :hup], time_to_clean_up, () => {
     io.save_with(out.path(), add => {
+      claim if succeeds {
+        after mix_table.write(_, _, _) returned _ {
+          last holds_other_data(out.path()) returned false
+        }
+      }
+
       mix_table.write(text, mixes, add)
 
       // Solving and writing can take half a minute, in which another file may have got this name.

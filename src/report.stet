@@ -54,8 +54,31 @@ fn useless(duel: Duel, findings: Findings) -> Text {
   out
 }
 
+spec fn costs_nothing(duel: Duel, id: Int) -> Bool {
+  0 <= id < duel.actions.size
+    and duel.actions[id].cost.stamina == 0
+    and duel.actions[id].cost.snowballs == 0
+}
+
+spec fn has_other_free(duel: Duel, id: Int) -> Bool {
+  any other in 0..duel.actions.size { other != id and costs_nothing(duel, other) }
+}
+
 // A duel has to have a free action, so its only one has to stay, even if it's useless.
 fn action_to_keep(duel: Duel, findings: Findings) -> ActionId? {
+  claim if result is some(id) { id < duel.actions.size }
+  claim every id in 0..duel.actions.size {
+    (result == id)
+      == (findings.is_useless(id) and costs_nothing(duel, id) and not has_other_free(duel, id))
+  }
+
+  // Dropping any other useless action leaves a free one.
+  claim if any id in 0..duel.actions.size { costs_nothing(duel, id) } {
+    every dropped in 0..duel.actions.size {
+      if findings.is_useless(dropped) and result != dropped { has_other_free(duel, dropped) }
+    }
+  }
+
   id = try duel.actions.find_where(action => action.is_free())
   is_only = duel.actions.count(action => action.is_free()) == 1
   if is_only and findings.is_useless(id) { id } else { none }
