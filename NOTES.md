@@ -26,8 +26,8 @@ None.
 - An action counts as useless if doing without it for one round never costs more than a millionth of
   a win. Smaller losses aren't added up over the rounds.
 - Each action is judged alone, so two that can stand in for each other are both called useless.
-- If exactly one action costs nothing and it's useless, the report names it as useless, and then says
-  to keep it. A cost of 0 is no cost.
+- If exactly one action costs nothing and it's useless, the report names it as useless, and then
+  says to keep it. A cost of 0 is no cost.
 - A position can come up if any legal play leads to it, however foolish. The table holds the others
   too.
 - An action is legal even if its gain would be lost.
@@ -39,9 +39,9 @@ None.
   and the exit code is 2.
 - That refusal comes before the solving, and after any mistake in the description. Naming the
   description as its own table is a bad command line, with a message of its own.
-- A file that gets the table's name while `solve` is at work is refused in the same way, once the new
-  table has been written. One that comes in the last step, as that table is synced and renamed, isn't
-  noticed.
+- A file that gets the table's name while `solve` is at work is refused in the same way, once the
+  new table has been written. One that comes in the last step, as that table is synced and renamed,
+  isn't noticed.
 - Ctrl-C during a save removes the half-written file. After `kill -9` or a crash it stays, hidden,
   until the next save under that name.
 - A move that's mistyped or can't be afforded is asked for again, under the same seal. If the input

@@ -113,8 +113,8 @@ Your other files:
 
 The report:
 - It picks an action for you to keep just when that action is useless and is the only free one. So
-  if a duel has a free action, it still has one without any other useless action. That the report
-  prints the line, with that action's name, is only tested.
+  if a duel has a free action, dropping any one useless action that wasn't picked leaves it with
+  one. That the report prints the line, with that action's name, is only tested.
 
 The rules:
 - They treat both players alike, and the legal actions are just those that a player can pay for.
