@@ -5,7 +5,7 @@ None.
 
 ## Rules that must always hold
 1. Each stored mix adds up to exactly 256.
-2. No mix gives anything to an action that its player can't afford.
+2. No mix gives anything to an action that its player lacks or can't afford, and nobody plays one.
 3. The computer has made its choice before it reads mine, and it plays the choice that it made.
 4. Every position has a number of its own, and no number is left unused.
 5. A perfect opponent can gain what the report says from the rounding, and no more.
@@ -16,9 +16,16 @@ None.
 10. `solve` never destroys what's in a file that isn't a table.
 11. If I drop any one useless action that the report doesn't tell me to keep, the duel still has a
     free action.
+12. With two fighters, each rule above holds for each side. Dropping an action that's useless to a
+    fighter means making that fighter lack it, since the other may still need it.
+13. Listing the fighters in the other order never changes who's ahead, or by how much.
+14. Two identical fighters are even.
+15. A duel without fighters has the answers and the table that it had before there were fighters,
+    as fast and in as little memory, and its old tables still open.
 
 ## Other rules
-- Both players have the same actions and the same start, and nothing in a duel is left to chance.
+- Without fighters, both players have the same actions and the same start. Nothing in a duel is left
+  to chance.
 - A win counts the same however wide or early it is.
 - Where no mixing is needed and several actions are equally safe, the table picks the one that does
   best on average against the opponent's legal actions, and after that the one that's listed first.
@@ -34,6 +41,13 @@ None.
 - A description is in UTF-8, comments included. An action's name has only a to z, _ and -, and a
   number is at most 65,535. Indenting means nothing, and a setting, a cost, a gain or a hit that's
   given twice is a mistake.
+- A lone fighter, a third one, or one that's left without a required setting is a mistake at its
+  `fighter` line. A fighter may have an action's name.
+- The shared settings needn't agree with each other, so long as each fighter's own do.
+- A fighter with over 4,096 combinations is named in the refusal.
+- A fighter's mixes and its part of the report are the same whichever is listed first. Two identical
+  fighters each get those of the same duel without fighters.
+- The whole name of an action that I lack is refused, even if it also begins one that I have.
 - `solve` replaces an ordinary file, or one that a link leads to, only if it's empty or begins with
   the eight bytes that begin every table. Any other, or one that can't be read, is left as it was,
   and the exit code is 2.
