@@ -1,5 +1,5 @@
 // Reads the text in which a designer describes a duel. README.md has the format.
-import ./duel { Action, Amount, Duel, Supplies, max_amount }
+import ./duel { Action, Amount, Duel, Profile, Supplies, max_amount }
 import ./mix { max_actions }
 
 // A mistake in a description. It has no line if it's about the whole.
@@ -138,7 +138,7 @@ fn Reader.finish(self) -> Duel {
     }
   }
 
-  Duel { rounds, warmth, capacity, starting_snowballs, actions }
+  Duel { rounds, sides: [Profile { warmth, capacity, starting_snowballs }], actions }
 }
 
 fn Reader.setting(self, setting: Setting) -> Amount {

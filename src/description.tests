@@ -23,9 +23,9 @@ test "a description with every kind of line" {
     """
   expect parse(text) == Duel {
     rounds: 5,
-    warmth: 3,
-    capacity: Supplies { stamina: 4, snowballs: 2 },
-    starting_snowballs: 1,
+    sides: [
+      Profile { warmth: 3, capacity: Supplies { stamina: 4, snowballs: 2 }, starting_snowballs: 1 },
+    ],
     actions: [
       Action {
         name: "throw",

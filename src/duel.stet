@@ -18,16 +18,26 @@ pub data Action {
 
 pub type Actions = List<Action> where 1 <= it.size <= max_actions
 
-pub data Duel {
-  rounds: Positive,
+// What a player starts with, can hold and can't do. Only a fighter's profile has a name.
+pub data Profile {
+  name: Text? = none,
   warmth: Positive,
   capacity: Supplies,
   starting_snowballs: Amount,
-  actions: Actions,
+  lacks: ActionSet = 0,
 } where starting_snowballs <= capacity.snowballs
 
-// The shape that one player is in. With no warmth left, they're out.
-pub data Fighter { warmth: Amount, stamina: Amount, snowballs: Amount }
+// A duel has a side for each fighter, in the description's order. Without fighters it has just one,
+// which both players are on.
+pub const max_sides = 2
+
+pub type Side = Int where 0 <= it < max_sides
+pub type Sides = List<Profile> where 1 <= it.size <= max_sides
+
+pub data Duel { rounds: Positive, sides: Sides, actions: Actions }
+
+// Who one player is, and the shape that they're in. With no warmth left, they're out.
+pub data Fighter { side: Side = 0, warmth: Amount, stamina: Amount, snowballs: Amount }
 
 pub Fighter is Shown {
   fn text(self) -> Text {
@@ -63,9 +73,41 @@ pub fn Fighter.can_afford(self, action: Action) -> Bool {
 // The same position, as the other player sees it.
 pub fn Position.mirrored(self) -> Position { Position { round: @round, me: @rival, rival: @me } }
 
-pub fn Duel.start(self) -> Position {
-  fresh = Fighter { warmth: @warmth, stamina: @capacity.stamina, snowballs: @starting_snowballs }
-  Position { round: 1, me: fresh, rival: fresh }
+pub fn Duel.has_fighters(self) -> Bool { @sides.size == 2 }
+
+pub fn Duel.rival_side(self, side: Side) -> Side { @sides.size - 1 - side }
+
+// The first position, as the player on this side sees it.
+pub fn Duel.start(self, side: Side) -> Position {
+  require side < @sides.size
+
+  Position { round: 1, me: @fresh(side), rival: @fresh(@rival_side(side)) }
+}
+
+fn Duel.fresh(self, side: Side) -> Fighter {
+  profile = @sides[side]
+  Fighter {
+    side,
+    warmth: profile.warmth,
+    stamina: profile.capacity.stamina,
+    snowballs: profile.starting_snowballs,
+  }
+}
+
+// Whether there's such an action, and this side doesn't lack it.
+pub fn Duel.has_action(self, side: Side, id: ActionId) -> Bool {
+  side < @sides.size and id < @actions.size and not mix.has(@sides[side].lacks, id)
+}
+
+pub fn Duel.is_legal(self, fighter: Fighter, id: ActionId) -> Bool {
+  claim result
+    == (fighter.side < @sides.size
+      and id < @actions.size
+      and not mix.has(@sides[fighter.side].lacks, id)
+      and @actions[id].cost.stamina <= fighter.stamina
+      and @actions[id].cost.snowballs <= fighter.snowballs)
+
+  @has_action(fighter.side, id) and fighter.can_afford(@actions[id])
 }
 
 // Finds the action with this name, or else the only one whose name starts this way.
@@ -84,29 +126,20 @@ pub fn Duel.find_action(self, typed: Str) -> ActionId? {
 }
 
 pub fn Duel.legal_actions(self, fighter: Fighter) -> ActionSet {
-  claim every id in 0..max_actions {
-    mix.has(result, id)
-      == (id < @actions.size
-        and @actions[id].cost.stamina <= fighter.stamina
-        and @actions[id].cost.snowballs <= fighter.snowballs)
-  }
+  claim every id in 0..max_actions { mix.has(result, id) == @is_legal(fighter, id) }
 
   var legal: ActionSet = 0
   for id in 0..max_actions {
-    if id < @actions.size and fighter.can_afford(@actions[id]) { legal |= mix.only(id) }
+    if @is_legal(fighter, id) { legal |= mix.only(id) }
   }
 
   legal
 }
 
-// Whether the mix gives weight only to actions that exist, and that the fighter can pay for.
+// Whether the mix gives weight only to actions that the fighter has, and can pay for.
 pub spec fn Duel.allows(self, fighter: Fighter, chosen: Mix) -> Bool {
   every id in 0..max_actions {
-    if chosen.weights[id] > 0 {
-      id < @actions.size
-        and @actions[id].cost.stamina <= fighter.stamina
-        and @actions[id].cost.snowballs <= fighter.snowballs
-    }
+    if chosen.weights[id] > 0 { @is_legal(fighter, id) }
   }
 }
 
@@ -116,10 +149,11 @@ pub fn Duel.after_acting(self, fighter: Fighter, action: Action) -> Fighter {
 
   stamina = fighter.stamina - action.cost.stamina + action.gain.stamina
   snowballs = fighter.snowballs - action.cost.snowballs + action.gain.snowballs
+  capacity = @sides[fighter.side].capacity
   Fighter {
-    warmth: fighter.warmth,
-    stamina: min(stamina, @capacity.stamina),
-    snowballs: min(snowballs, @capacity.snowballs),
+    ..fighter,
+    stamina: min(stamina, capacity.stamina),
+    snowballs: min(snowballs, capacity.snowballs),
   }
 }
 
@@ -146,11 +180,10 @@ pub fn Duel.outcome(self, position: Position) -> Outcome? {
   if mine > theirs { :win } else if mine < theirs { :loss } else { :draw }
 }
 
-// The rules favor neither player. The solver relies on that to solve a position and its mirror
-// image together.
+// A round goes the same way whichever player sees it. The solver relies on that to solve a position
+// and its mirror image together.
 pub proof fn rules_are_fair(duel: Duel, position: Position, mine: ActionId, theirs: ActionId) {
-  require mine < duel.actions.size and position.me.can_afford(duel.actions[mine])
-  require theirs < duel.actions.size and position.rival.can_afford(duel.actions[theirs])
+  require duel.is_legal(position.me, mine) and duel.is_legal(position.rival, theirs)
   require position.round <= duel.rounds
   claim duel.advance(position.mirrored(), theirs, mine)
     == duel.advance(position, mine, theirs).mirrored()

@@ -5,9 +5,9 @@ const pack = 2
 fn sample() -> Duel {
   Duel {
     rounds: 5,
-    warmth: 3,
-    capacity: Supplies { stamina: 4, snowballs: 2 },
-    starting_snowballs: 1,
+    sides: [
+      Profile { warmth: 3, capacity: Supplies { stamina: 4, snowballs: 2 }, starting_snowballs: 1 },
+    ],
     actions: [
       Action {
         name: "throw",
@@ -33,11 +33,11 @@ test "an action is legal if it can be paid for" {
 
 test "both actions happen at once, and a gain past the capacity is lost" {
   duel = sample()
-  expect duel.advance(duel.start(), throw, throw)
+  expect duel.advance(duel.start(0), throw, throw)
     == Position { round: 2, me: fighter(2, 3, 0), rival: fighter(2, 3, 0) }
-  expect duel.advance(duel.start(), throw, duck)
+  expect duel.advance(duel.start(0), throw, duck)
     == Position { round: 2, me: fighter(3, 3, 0), rival: fighter(3, 2, 1) }
-  expect duel.advance(duel.start(), pack, throw)
+  expect duel.advance(duel.start(0), pack, throw)
     == Position { round: 2, me: fighter(1, 4, 2), rival: fighter(3, 3, 0) }
 }
 
@@ -58,4 +58,33 @@ test "an action can be named by its start, if no other starts that way" {
   expect named.find_action("d") == 2
   expect named.find_action("pack") == 1
   expect named.find_action(each("pa", "", "ducks")) is none
+}
+
+fn giant_and_imp() -> Duel {
+  giant = Profile {
+    name: "giant",
+    warmth: 6,
+    capacity: Supplies { stamina: 2, snowballs: 1 },
+    starting_snowballs: 0,
+    lacks: mix.only(duck),
+  }
+
+  Duel { ..sample(), sides: [giant, Profile { ..sample().sides[0], name: "imp" }] }
+}
+
+fn imp(warmth: Amount, stamina: Amount, snowballs: Amount) -> Fighter {
+  Fighter { side: 1, warmth, stamina, snowballs }
+}
+
+test "an action is illegal for just the fighter that lacks it" {
+  expect giant_and_imp().legal_actions(fighter(1, 2, 1)) == 0b101
+  expect giant_and_imp().legal_actions(imp(1, 2, 1)) == 0b111
+}
+
+test "each fighter has its own start and its own capacity" {
+  duel = giant_and_imp()
+  expect duel.start(0) == Position { round: 1, me: fighter(6, 2, 0), rival: imp(3, 4, 1) }
+  expect duel.start(1) == duel.start(0).mirrored()
+  expect duel.advance(duel.start(0), pack, pack)
+    == Position { round: 2, me: fighter(6, 2, 1), rival: imp(3, 4, 2) }
 }

@@ -145,7 +145,7 @@ fn refuse_size(source: cli.File, size: TooLarge) -> Refusal {
 }
 
 fn show(stored: Table, options: Show) {
-  start = stored.duel.start()
+  start = stored.duel.start(0)
   position = Position {
     round: options.round,
     me: if options.me is some(text) { parse_fighter(text) } else { start.me },

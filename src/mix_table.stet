@@ -37,7 +37,7 @@ pub spec fn stored_mix(mixes: [u8], action_count: Int, number: Int) -> Mix? {
 }
 
 // The bytes are one mix for each of the positions with these numbers, in order, and each mix gives
-// weight only to what the player in its position can pay for.
+// weight only to what the player in its position has and can pay for.
 pub spec fn are_legal_mixes(
   mixes: [u8],
   duel: Duel,
@@ -159,13 +159,7 @@ pub fn Table.read(file: [u8]) -> Table {
 // still not be the solver's, so this doesn't take the mix on trust.
 pub fn Table.mix_at(self, position: Position) -> Mix {
   require @numbering.has(position)
-  claim if succeeds {
-    every id in 0..max_actions {
-      if result.weights[id] > 0 {
-        id < @duel.actions.size and position.me.can_afford(@duel.actions[id])
-      }
-    }
-  }
+  claim if succeeds { @duel.allows(position.me, result) }
 
   // It's the mix at the position's number, which is refused only if it's unreadable or illegal.
   spec held = stored_mix(@mixes, @duel.actions.size, @numbering.number(position))

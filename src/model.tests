@@ -5,19 +5,19 @@ import ./duel { Action, Duel, Fighter, Position }
 pub fn legal(duel: Duel, fighter: Fighter) -> List<Int> {
   List.filled_by(duel.actions.size, id => id).filter(id => {
     cost = duel.actions[id].cost
-    cost.stamina <= fighter.stamina and cost.snowballs <= fighter.snowballs
+    is_lacked = (duel.sides[fighter.side].lacks >> id) % 2 == 1
+    not is_lacked and cost.stamina <= fighter.stamina and cost.snowballs <= fighter.snowballs
   })
 }
 
 fn changed(duel: Duel, fighter: Fighter, action: Action, hit: Int) -> Fighter {
+  capacity = duel.sides[fighter.side].capacity
   Fighter {
+    side: fighter.side,
     warmth: max(0, fighter.warmth - hit),
-    stamina: min(
-      duel.capacity.stamina,
-      fighter.stamina + action.gain.stamina - action.cost.stamina,
-    ),
+    stamina: min(capacity.stamina, fighter.stamina + action.gain.stamina - action.cost.stamina),
     snowballs: min(
-      duel.capacity.snowballs,
+      capacity.snowballs,
       fighter.snowballs + action.gain.snowballs - action.cost.snowballs,
     ),
   }
@@ -115,7 +115,7 @@ pub fn matrix_value(rows: [List<F64>]) -> F64 {
 
 // Every position that can come up before the duel is over.
 pub fn reachable(duel: Duel) -> Set<Position> {
-  var found = Set<Position>(), waiting: List<Position> = [duel.start()]
+  var found = Set<Position>(), waiting: List<Position> = [duel.start(0)]
   while waiting.pop() is some(at) {
     if final_score(duel, at) is not none or found.has(at) { continue }
     found.add(at)

@@ -50,18 +50,17 @@ pub fn Moves.new(duel: Duel, numbers: Numbering) -> Moves {
 }
 
 spec fn Move.is_open_to(self, duel: Duel, numbers: Numbering, fighter: Fighter) -> Bool {
-  @action < duel.actions.size
-    and fighter.can_afford(duel.actions[@action])
+  duel.is_legal(fighter, @action)
     and @next < numbers.fighter_count
     and numbers.fighter(@next) == duel.after_acting(fighter, duel.actions[@action])
 }
 
-// There's one move for each action that the fighter can pay for, in order, and no other.
+// There's one move for each of the fighter's legal actions, in order, and no other.
 spec fn lists_moves(moves: [Move], duel: Duel, numbers: Numbering, fighter: Fighter) -> Bool {
   (every move in moves { move.is_open_to(duel, numbers, fighter) })
     and (every i in 1..moves.size { moves[i - 1].action < moves[i].action })
-    and every id, action in duel.actions {
-      if fighter.can_afford(action) {
+    and every id in 0..duel.actions.size {
+      if duel.is_legal(fighter, id) {
         any move in moves { move.action == id }
       }
     }

@@ -29,28 +29,29 @@ pub type Numbering {
 
 pub spec fn Numbering.is_for(self, duel: Duel) -> Bool {
   @rounds == duel.rounds
-    and @warmth_levels == duel.warmth
-    and @stamina_levels == duel.capacity.stamina + 1
-    and @snowball_levels == duel.capacity.snowballs + 1
+    and @warmth_levels == duel.sides[0].warmth
+    and @stamina_levels == duel.sides[0].capacity.stamina + 1
+    and @snowball_levels == duel.sides[0].capacity.snowballs + 1
 }
 
 pub fn Numbering.new(duel: Duel) -> Numbering {
   claim if succeeds { result.is_for(duel) }
 
-  spec fighters = duel.warmth * (duel.capacity.stamina + 1) * (duel.capacity.snowballs + 1)
+  spec fighters = duel.sides[0].warmth * (duel.sides[0].capacity.stamina + 1)
+    * (duel.sides[0].capacity.snowballs + 1)
   claim succeeds == (fighters <= 4096 and duel.rounds * fighters * fighters <= 250_000_000)
 
-  stamina_levels = duel.capacity.stamina + 1
-  snowball_levels = duel.capacity.snowballs + 1
+  stamina_levels = duel.sides[0].capacity.stamina + 1
+  snowball_levels = duel.sides[0].capacity.snowballs + 1
   warmth_step = stamina_levels * snowball_levels
-  fighter_count = duel.warmth * warmth_step
+  fighter_count = duel.sides[0].warmth * warmth_step
   if fighter_count > max_fighters { fail TooLarge.fighters(fighter_count) }
   position_count = duel.rounds * fighter_count * fighter_count
   if position_count > max_positions { fail TooLarge.positions(position_count) }
 
   Numbering {
     rounds: duel.rounds,
-    warmth_levels: duel.warmth,
+    warmth_levels: duel.sides[0].warmth,
     stamina_levels,
     snowball_levels,
     warmth_step,
@@ -132,7 +133,7 @@ pub proof fn no_number_is_unused(numbering: Numbering, number: Size) {
 // With the next lemma, this says that every position that can come up has a number.
 pub proof fn the_start_has_a_number(numbering: Numbering, duel: Duel) {
   require numbering.is_for(duel)
-  claim numbering.has(duel.start())
+  claim numbering.has(duel.start(0))
 }
 
 pub proof fn play_stays_within_the_numbers(
@@ -143,8 +144,7 @@ pub proof fn play_stays_within_the_numbers(
   theirs: ActionId,
 ) {
   require numbering.is_for(duel) and numbering.has(position)
-  require mine < duel.actions.size and position.me.can_afford(duel.actions[mine])
-  require theirs < duel.actions.size and position.rival.can_afford(duel.actions[theirs])
+  require duel.is_legal(position.me, mine) and duel.is_legal(position.rival, theirs)
 
   spec next = duel.advance(position, mine, theirs)
   claim numbering.has(next) == (duel.outcome(next) is none)

@@ -20,7 +20,7 @@ pub fn play(stored: Table) {
     if play_round called {
       last play_round returned reached and reached == from
     } else {
-      from == stored.duel.start()
+      from == stored.duel.start(0)
     }
   }
 
@@ -36,12 +36,12 @@ pub fn play(stored: Table) {
   }
 
   io.write_stdout(wording.rules(stored.duel))
-  var position = stored.duel.start()
+  var position = stored.duel.start(0)
   loop {
     invariant if play_round called {
       last play_round returned reached and reached == position
     } else {
-      position == stored.duel.start()
+      position == stored.duel.start(0)
     }
 
     if stored.duel.outcome(position) is some(outcome) {

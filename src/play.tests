@@ -174,7 +174,7 @@ fn model_hits(from: Position, to: Position) -> Text {
 // has, so nothing but the seal can tell of the computer's choice.
 fn expect_play_as_in_model(rules: Duel, weights: Map<Position, List<Int>>, edit rng: random.Rng) {
   game = start_command("play t")
-  var at = rules.start(), screen = wording.rules(rules)
+  var at = rules.start(0), screen = wording.rules(rules)
   expect becomes_true(1s, () => game.stdout().ends_with("? "))
   while model.final_score(rules, at) is none {
     waiting = game.stdout()

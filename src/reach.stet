@@ -12,7 +12,7 @@ const parts = 16
 pub fn reachable(duel: Duel, numbers: Numbering, moves: Moves) -> List<BitSet> {
   claim result.size == duel.rounds
 
-  fresh = numbers.fighter_id(duel.start().me)
+  fresh = numbers.fighter_id(duel.start(0).me)
   var rounds: List<BitSet> = [BitSet.of([pair_id(fresh, fresh)])]
   while rounds.size < duel.rounds {
     now = rounds[rounds.size - 1]

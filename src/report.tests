@@ -82,10 +82,10 @@ fn expect_true_report(written: Str, check_more: fn(Reading, Map<Position, F64>))
     rules = description.parse(written)
     gains = model.gains(rules, samples.stored_weights(Table.read(saved)))
 
-    expect prints_as(gains[rules.start()], said.from_start)
+    expect prints_as(gains[rules.start(0)], said.from_start)
     expect prints_as(gains.values().max() else panic("there's a start"), said.at_most)
     expect (said.weakest is none) == (said.at_most == 0.0)
-    expect prints_as(gains[said.weakest else rules.start()], said.at_most)
+    expect prints_as(gains[said.weakest else rules.start(0)], said.at_most)
     check_more(said, gains)
   })
 }

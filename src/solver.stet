@@ -97,7 +97,7 @@ pub fn solve(duel: Duel, numbers: Numbering) -> Solved {
     swap(edit worths, edit later)
   }
 
-  fresh = numbers.fighter_id(duel.start().me)
+  fresh = numbers.fighter_id(duel.start(0).me)
   Solved { mixes, start: later[pair_id(fresh, fresh)], findings }
 }
 

@@ -51,10 +51,10 @@ fn expect_gains_as_in_model(text: Str) -> F64 {
   rules = description.parse(text)
   (solved, weights) = solve_and_read(text)
   gains = model.gains(rules, weights)
-  expect (solved.start.gain() - gains[rules.start()]).abs() < 1e-8
+  expect (solved.start.gain() - gains[rules.start(0)]).abs() < 1e-8
   greatest = solved.findings.greatest_gain()
   expect gains.all((_, gain) => gain < greatest + 1e-8)
-  expect (greatest - gains[solved.findings.weakest?.position else rules.start()]).abs() < 1e-8
+  expect (greatest - gains[solved.findings.weakest?.position else rules.start(0)]).abs() < 1e-8
   solved.start.gain()
 }
 

@@ -14,8 +14,8 @@ pub fn odds(duel: Duel, chosen: Mix) -> Text {
 }
 
 pub fn ranges(duel: Duel) -> Text {
-  "the round is 1 to {duel.rounds}, warmth 1 to {duel.warmth}, "
-    + "stamina 0 to {duel.capacity.stamina} and snowballs 0 to {duel.capacity.snowballs}"
+  "the round is 1 to {duel.rounds}, warmth 1 to {duel.sides[0].warmth}, "
+    + "stamina 0 to {duel.sides[0].capacity.stamina} and snowballs 0 to {duel.sides[0].capacity.snowballs}"
 }
 
 // What a player needs to know before the first round.
@@ -27,7 +27,7 @@ pub fn rules(duel: Duel) -> Text {
 
   """
     Leave the computer with no warmth, or be the warmer after {duel.rounds.with_noun("round")}.
-    You can hold {duel.capacity.stamina} stamina and {duel.capacity.snowballs.with_noun("snowball")}. To leave, press Ctrl-D.
+    You can hold {duel.sides[0].capacity.stamina} stamina and {duel.sides[0].capacity.snowballs.with_noun("snowball")}. To leave, press Ctrl-D.
 
     {unicode.format_table(rows, [:left, :left, :left, :left])}
     """
