@@ -1,6 +1,7 @@
 // Reads the text in which a designer describes a duel. README.md has the format.
-import ./duel { Action, Amount, Duel, Profile, Supplies, max_amount }
-import ./mix { max_actions }
+import ./duel { Action, Amount, Duel, Profile, Supplies, max_amount, max_sides }
+import ./mix { ActionId, ActionSet, max_actions }
+import ./wording
 
 // A mistake in a description. It has no line if it's about the whole.
 pub data Mistake { line: Int?, message: Text }
@@ -26,7 +27,25 @@ data Draft {
   hits: List<Hit> = [],
 }
 
-type Reader { line: Int = 0, settings: Map<Setting, Amount> = Map(), drafts: List<Draft> = [] }
+// A `lacks` line, whose action may not have been read yet.
+data Lack { line: Int, action: Text }
+
+// A fighter's own lines. The one side of a duel without fighters has none, and no name.
+data SideDraft {
+  line: Int? = none,
+  name: Text? = none,
+  settings: Map<Setting, Amount> = Map(),
+  lacks: List<Lack> = [],
+}
+
+type Reader {
+  line: Int = 0,
+  settings: Map<Setting, Amount> = Map(),
+  drafts: List<Draft> = [],
+  fighters: List<SideDraft> = [],
+  // The place of the fighter that the current line is about, if any.
+  current_fighter: Size? = none,
+}
 
 pub fn decode(file: [u8]) -> Str {
   if file.utf8() is some(text) { return text }
@@ -49,11 +68,17 @@ fn Reader.read(edit self, words: [Str]) {
   match words {
     [] => {}
     ["action", name] => @begin_action(name)
+    ["fighter", name] => @begin_fighter(name)
+    ["rounds" | "costs" | "gains" | "hits", ..] if @current_fighter is not none =>
+      fail @mistake("`{words[0]}` can't be one of a fighter's lines")
+    ["lacks", action] => @add_lack(action)
     ["costs", number, supply] => @add_cost(@supply(supply), @amount(number))
     ["gains", number, supply] => @add_gain(@supply(supply), @amount(number))
     ["hits", "for", number] => @add_hit(none, @amount(number))
     ["hits", target, "for", number] => @add_hit(target, @amount(number))
     ["action", ..] => fail @mistake("expected `action NAME`")
+    ["fighter", ..] => fail @mistake("expected `fighter NAME`")
+    ["lacks", ..] => fail @mistake("expected `lacks ACTION`")
     ["costs" | "gains", ..] => fail @mistake("expected a number, and then stamina or snowballs")
     ["hits", ..] => fail @mistake("expected `hits for N` or `hits ACTION for N`")
     [name, ..] => @set(name, words[1..])
@@ -78,15 +103,46 @@ fn Reader.supply(self, word: Str) -> Supply {
 fn Reader.set(edit self, name: Str, rest: [Str]) {
   setting = Setting.from_name(name) else fail @mistake("`{name}` isn't a known word")
   [number] = rest else fail @mistake("expected `{name} N`")
-  if @settings.has(setting) { fail @mistake("{name} is set twice") }
-  @settings[setting] = @amount(number, setting.least)
+  if @current_settings().has(setting) { fail @mistake("{name} is set twice") }
+  amount = @amount(number, setting.least)
+  @current_settings()[setting] = amount
+}
+
+fn Reader.current_settings(self) -> edit Map<Setting, Amount> {
+  if @current_fighter is some(at) { @fighters[at].settings } else { @settings }
+}
+
+fn Reader.check_spelling(self, name: Str, owner: Str) {
+  if not name.bytes.all(byte => byte is 'a'..='z' | '_' | '-') {
+    fail @mistake("{owner}'s name can only have the letters a to z, _ and -")
+  }
+}
+
+fn Reader.begin_fighter(edit self, name: Str) {
+  @check_spelling(name, "a fighter")
+  if @fighters.any(fighter => fighter.name == name) {
+    fail @mistake("there are two fighters named {name}")
+  }
+
+  if @fighters.size == max_sides {
+    fail @mistake("a duel has two fighters or none, and this is a third")
+  }
+
+  @current_fighter = @fighters.size
+  @fighters.push(SideDraft { line: @line, name })
+}
+
+fn Reader.add_lack(edit self, action: Str) {
+  at = @current_fighter else fail @mistake("`lacks` has to be one of a fighter's lines")
+  if @fighters[at].lacks.any(lack => lack.action == action) {
+    fail @mistake("`lacks {action}` is given twice")
+  }
+
+  @fighters[at].lacks.push(Lack { line: @line, action })
 }
 
 fn Reader.begin_action(edit self, name: Str) {
-  if not name.bytes.all(byte => byte is 'a'..='z' | '_' | '-') {
-    fail @mistake("an action's name can only have the letters a to z, _ and -")
-  }
-
+  @check_spelling(name, "an action")
   if @drafts.any(draft => draft.name == name) {
     fail @mistake("there are two actions named {name}")
   }
@@ -95,6 +151,7 @@ fn Reader.begin_action(edit self, name: Str) {
     fail @mistake("a duel can have at most {max_actions} actions")
   }
 
+  @current_fighter = none
   @drafts.push(Draft { name })
 }
 
@@ -122,29 +179,55 @@ fn Reader.add_hit(edit self, take target: Text?, damage: Amount) {
 }
 
 fn Reader.finish(self) -> Duel {
-  rounds = @setting(:rounds)
-  warmth = @setting(:warmth)
-  capacity = Supplies { stamina: @setting(:stamina), snowballs: @setting(:snowballs) }
-  starting_snowballs = @setting(:starting_snowballs)
-  if starting_snowballs > capacity.snowballs {
-    fail Mistake { line: none, message: "starting_snowballs is more than a player can hold" }
-  }
-
-  actions = @drafts.map(draft => @action(draft))
-  if not actions.any(action => action.is_free()) {
+  if @fighters is [lone] {
     fail Mistake {
-      line: none,
-      message: "some action has to cost nothing, or a player may be stuck",
+      line: lone.line,
+      message: "a duel has two fighters or none, and this is the only one",
     }
   }
 
-  Duel { rounds, sides: [Profile { warmth, capacity, starting_snowballs }], actions }
+  nameless = SideDraft {}
+  rounds = @setting(nameless, :rounds)
+  var sides = @fighters.map(fighter => @profile(fighter))
+  if sides.is_empty() { sides.push(@profile(nameless)) }
+
+  actions = @drafts.map(draft => @action(draft))
+  for profile in sides {
+    if not has_free_action(profile, actions) {
+      message = "some action has to cost nothing, or a player may be stuck"
+      fail Mistake { line: none, message: wording.about(profile.name, message) }
+    }
+  }
+
+  Duel { rounds, sides, actions }
 }
 
-fn Reader.setting(self, setting: Setting) -> Amount {
-  if @settings.get(setting) is some(amount) { return amount }
+fn has_free_action(profile: Profile, actions: [Action]) -> Bool {
+  for id, action in actions {
+    if action.is_free() and not mix.has(profile.lacks, id) { return true }
+  }
+
+  false
+}
+
+fn Reader.profile(self, side: SideDraft) -> Profile {
+  warmth = @setting(side, :warmth)
+  capacity = Supplies { stamina: @setting(side, :stamina), snowballs: @setting(side, :snowballs) }
+  starting_snowballs = @setting(side, :starting_snowballs)
+  if starting_snowballs > capacity.snowballs {
+    message = "starting_snowballs is more than a player can hold"
+    fail Mistake { line: none, message: wording.about(side.name, message) }
+  }
+
+  var lacks: ActionSet = 0
+  for lack in side.lacks { lacks |= mix.only(@action_id(lack.action, lack.line)) }
+  Profile { name: side.name, warmth, capacity, starting_snowballs, lacks }
+}
+
+fn Reader.setting(self, side: SideDraft, setting: Setting) -> Amount {
+  if (side.settings.get(setting) else @settings.get(setting)) is some(amount) { return amount }
   if setting.is_required {
-    fail Mistake { line: none, message: "{setting.name} isn't set" }
+    fail Mistake { line: side.line, message: wording.about(side.name, "{setting.name} isn't set") }
   }
 
   0
@@ -156,13 +239,15 @@ fn Reader.action(self, draft: Draft) -> Action {
   damage[..@drafts.size].fill(usual)
   for hit in draft.hits {
     target = hit.target else continue
-    id = @drafts.find_where(other => other.name == target)
-      else fail Mistake { line: hit.line, message: "there's no action named `{target}`" }
-
-    damage[id] = hit.damage
+    damage[@action_id(target, hit.line)] = hit.damage
   }
 
   Action { name: draft.name, cost: supplies(draft.costs), gain: supplies(draft.gains), damage }
+}
+
+fn Reader.action_id(self, name: Str, line: Int) -> ActionId {
+  @drafts.find_where(draft => draft.name == name)
+    else fail Mistake { line, message: "there's no action named `{name}`" }
 }
 
 fn supplies(amounts: Map<Supply, Amount>) -> Supplies {

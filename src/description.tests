@@ -88,3 +88,93 @@ test "a duel has at most eight actions" {
   expect parse("{settings}{eight}").actions.size == 8
   expect complaint("{eight}action i") == "9: a duel can have at most 8 actions"
 }
+
+test "a fighter's own settings come before the shared ones, wherever those are" {
+  text = """
+    rounds 5
+    warmth 3
+    action rest
+    fighter giant
+      warmth 6
+      starting_snowballs 2
+      lacks duck
+      lacks rest
+    action duck
+    stamina 4
+    snowballs 2
+    action wait
+    fighter duck
+      snowballs 1
+      stamina 0
+      lacks duck
+    """
+  expect parse(text).sides == [
+    Profile {
+      name: "giant",
+      warmth: 6,
+      capacity: Supplies { stamina: 4, snowballs: 2 },
+      starting_snowballs: 2,
+      lacks: 0b011,
+    },
+    Profile {
+      name: "duck",
+      warmth: 3,
+      capacity: Supplies { stamina: 0, snowballs: 1 },
+      starting_snowballs: 0,
+      lacks: 0b010,
+    },
+  ]
+}
+
+test "a shared setting is required only if a fighter leaves it out" {
+  own = "warmth 1\nstamina 1\nsnowballs 1\n"
+  start = "action rest\nfighter giant\n{own}fighter imp\n"
+  expect complaint("rounds 1\n{start}{own}") == "nothing"
+  expect complaint("{start}{own}") == "rounds isn't set"
+  name = each("warmth", "stamina", "snowballs")
+  expect complaint("rounds 1\n{start}{own.replace(name, "#")}") == "7: for imp, {name} isn't set"
+}
+
+test "mistakes in naming the fighters" {
+  expect complaint(each("fighter", "fighter big giant")) == "1: expected `fighter NAME`"
+  expect complaint("fighter Imp") == "1: a fighter's name can only have the letters a to z, _ and -"
+  expect complaint("fighter a\nfighter a") == "2: there are two fighters named a"
+  expect complaint("fighter a\nfighter b\nfighter c")
+    == "3: a duel has two fighters or none, and this is a third"
+  expect complaint("{settings}fighter a\naction rest")
+    == "5: a duel has two fighters or none, and this is the only one"
+}
+
+test "a fighter's lines can't set the rounds, or add to the action before it" {
+  line = each("rounds 3", "costs 1 stamina", "gains 1 stamina", "hits for 1", "hits a for 1")
+  expect complaint("action a\nfighter imp\n{line}")
+    == "3: `{line.cut(' ').0}` can't be one of a fighter's lines"
+}
+
+test "other mistakes in a fighter's lines" {
+  expect complaint("warmth 1\nfighter a\nwarmth 1\nwarmth 1") == "4: warmth is set twice"
+  expect complaint("fighter a\nwarmth 0") == "2: expected a number from 1 to 65535, but found `0`"
+  expect complaint("lacks a") == "1: `lacks` has to be one of a fighter's lines"
+  expect complaint("fighter a\naction b\nlacks b")
+    == "3: `lacks` has to be one of a fighter's lines"
+  expect complaint("fighter a\n{each("lacks", "lacks b c")}") == "2: expected `lacks ACTION`"
+  expect complaint("fighter a\nlacks b\nlacks b") == "3: `lacks b` is given twice"
+  expect complaint("{settings}fighter a\nlacks fly\nfighter b\naction rest")
+    == "6: there's no action named `fly`"
+}
+
+test "each fighter needs a free action, and room for its starting snowballs" {
+  start = "{settings}action rest\naction duck\ncosts 1 stamina\n"
+  (line, message) = each(
+    ("lacks rest", "some action has to cost nothing, or a player may be stuck"),
+    ("starting_snowballs 3", "starting_snowballs is more than a player can hold"),
+  )
+  expect complaint("{start}fighter giant\n{line}\nfighter imp") == "for giant, {message}"
+  expect complaint("{start}fighter giant\nfighter imp\n{line}") == "for imp, {message}"
+}
+
+test "shared starting snowballs have to fit each fighter, and not the shared capacity" {
+  start = "{settings}starting_snowballs 3\naction rest\nfighter giant\nsnowballs 3\nfighter imp\n"
+  expect complaint(start) == "for imp, starting_snowballs is more than a player can hold"
+  expect complaint("{start}starting_snowballs 0") == "nothing"
+}

@@ -3,6 +3,11 @@ import unicode
 import ./duel { Action, Duel, Supplies }
 import ./mix { Mix, whole }
 
+// Begins a complaint with the fighter that it's about, if there is one.
+pub fn about(fighter: Text?, complaint: Str) -> Text {
+  if fighter is some(name) { "for {name}, {complaint}" } else { complaint }
+}
+
 // Such as "throw 96/256, duck 160/256". It leaves out the actions that are never picked.
 pub fn odds(duel: Duel, chosen: Mix) -> Text {
   var parts = List<Text>()
