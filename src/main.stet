@@ -5,11 +5,12 @@ import sockets
 import system
 import tasks
 import ./description { Mistake }
-import ./duel { Fighter, Position }
+import ./duel { Duel, Fighter, Position }
 import ./mix_table { Table, Unreadable }
-import ./numbering { Numbering, TooLarge, max_fighters, max_positions }
+import ./numbering { Numbering, TooLarge, max_positions }
 import ./play
 import ./report
+import ./shapes { max_fighters }
 import ./solver
 import ./wording
 
@@ -66,7 +67,7 @@ fn solve(source: cli.File, out: cli.File) {
   text = description.decode(file) catch mistake { fail refuse_mistake(source, mistake) }
   rules = description.parse(text) catch mistake { fail refuse_mistake(source, mistake) }
   if rules.has_fighters() { fail Refusal { message: "two fighters can't be solved yet" } }
-  numbers = Numbering(rules) catch size { fail refuse_size(source, size) }
+  numbers = Numbering(rules) catch size { fail refuse_size(source, rules, size) }
   check_replaceable(out)
   solved = solver.solve(rules, numbers)
   save_table(out, text, solved.mixes)
@@ -135,14 +136,20 @@ fn refuse_mistake(source: cli.File, mistake: Mistake) -> Refusal {
   Refusal { message: "{source.text()}{place}: {mistake.message}" }
 }
 
-fn refuse_size(source: cli.File, size: TooLarge) -> Refusal {
-  (count, what, limit) = match size {
-    :fighters(count) => (count, "combinations of warmth, stamina and snowballs", max_fighters)
-    :positions(count) => (count, "positions", max_positions)
+fn refuse_size(source: cli.File, rules: Duel, size: TooLarge) -> Refusal {
+  complaint = match size {
+    :fighters(side, count) => {
+      what = "combinations of warmth, stamina and snowballs"
+      wording.about(rules.sides[side].name, excess(count, what, max_fighters))
+    }
+    :positions(count) => excess(count, "positions", max_positions)
   }
 
-  excess = "{count.with_commas()} {what}, and the limit is {limit.with_commas()}"
-  Refusal { message: "{source.text()}: there are {excess}" }
+  Refusal { message: "{source.text()}: {complaint}" }
+}
+
+fn excess(count: Int, what: Str, limit: Int) -> Text {
+  "there are {count.with_commas()} {what}, and the limit is {limit.with_commas()}"
 }
 
 fn show(stored: Table, options: Show) {

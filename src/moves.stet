@@ -2,7 +2,7 @@
 // subtractions.
 import ./duel { Amount, Duel, Fighter, Position }
 import ./mix { ActionId, ActionSet, max_actions }
-import ./numbering { FighterId, Numbering }
+import ./shapes { FighterId, Shapes }
 
 pub data Move {
   action: ActionId,
@@ -19,13 +19,13 @@ type Drop = Int where 0 <= it < 1 << 28
 pub type Moves { pub readonly choices: List<Choices>, drops: [[Drop; max_actions]; max_actions] }
 
 // Each fighter's number leads to that fighter's legal set.
-pub spec fn Moves.has_legal_sets(self, duel: Duel, numbers: Numbering) -> Bool {
-  @choices.size == numbers.fighter_count
+pub spec fn Moves.has_legal_sets(self, duel: Duel, numbers: Shapes) -> Bool {
+  @choices.size == numbers.count
     and every id, choices in @choices { choices.legal == duel.legal_actions(numbers.fighter(id)) }
 }
 
 // It also leads to that fighter's moves, and each hit takes off its damage.
-pub spec fn Moves.has_moves(self, duel: Duel, numbers: Numbering) -> Bool {
+pub spec fn Moves.has_moves(self, duel: Duel, numbers: Shapes) -> Bool {
   (every id, choices in @choices {
     lists_moves(choices.moves, duel, numbers, numbers.fighter(id))
   })
@@ -36,7 +36,7 @@ pub spec fn Moves.has_moves(self, duel: Duel, numbers: Numbering) -> Bool {
     }
 }
 
-pub fn Moves.new(duel: Duel, numbers: Numbering) -> Moves {
+pub fn Moves.new(duel: Duel, numbers: Shapes) -> Moves {
   claim result.has_legal_sets(duel, numbers)
   claim result.has_moves(duel, numbers)
 
@@ -45,18 +45,18 @@ pub fn Moves.new(duel: Duel, numbers: Numbering) -> Moves {
     for target, damage in action.damage { drops[id][target] = damage * numbers.warmth_step }
   }
 
-  choices = List.filled_by(numbers.fighter_count, id => choices_of(duel, numbers, id))
+  choices = List.filled_by(numbers.count, id => choices_of(duel, numbers, id))
   Moves { choices, drops }
 }
 
-spec fn Move.is_open_to(self, duel: Duel, numbers: Numbering, fighter: Fighter) -> Bool {
+spec fn Move.is_open_to(self, duel: Duel, numbers: Shapes, fighter: Fighter) -> Bool {
   duel.is_legal(fighter, @action)
-    and @next < numbers.fighter_count
+    and @next < numbers.count
     and numbers.fighter(@next) == duel.after_acting(fighter, duel.actions[@action])
 }
 
 // There's one move for each of the fighter's legal actions, in order, and no other.
-spec fn lists_moves(moves: [Move], duel: Duel, numbers: Numbering, fighter: Fighter) -> Bool {
+spec fn lists_moves(moves: [Move], duel: Duel, numbers: Shapes, fighter: Fighter) -> Bool {
   (every move in moves { move.is_open_to(duel, numbers, fighter) })
     and (every i in 1..moves.size { moves[i - 1].action < moves[i].action })
     and every id in 0..duel.actions.size {
@@ -66,7 +66,7 @@ spec fn lists_moves(moves: [Move], duel: Duel, numbers: Numbering, fighter: Figh
     }
 }
 
-fn choices_of(duel: Duel, numbers: Numbering, id: FighterId) -> Choices {
+fn choices_of(duel: Duel, numbers: Shapes, id: FighterId) -> Choices {
   claim result.legal == duel.legal_actions(numbers.fighter(id))
   claim lists_moves(result.moves, duel, numbers, numbers.fighter(id))
 
@@ -89,13 +89,14 @@ pub inline fn Moves.play(self, mine: Move, theirs: Move) -> (Int, Int) {
 // The solver's shortcut plays a round just as the rules do, from any position and for any moves.
 pub proof fn moves_follow_the_rules(
   duel: Duel,
-  numbers: Numbering,
+  numbers: Shapes,
   moves: Moves,
   from: Position,
   mine: Move,
   theirs: Move,
 ) {
-  require numbers.has(from)
+  require numbers.has(from.me)
+    and numbers.has(from.rival)
     and moves.has_legal_sets(duel, numbers)
     and moves.has_moves(duel, numbers)
   require mine.is_open_to(duel, numbers, from.me) and theirs.is_open_to(duel, numbers, from.rival)
@@ -108,13 +109,13 @@ pub proof fn moves_follow_the_rules(
   a_hit_lowers_the_number(numbers, theirs.next, duel.actions[mine.action].damage[theirs.action])
 }
 
-spec fn stands_for(numbers: Numbering, id: Int, fighter: Fighter) -> Bool {
+spec fn stands_for(numbers: Shapes, id: Int, fighter: Fighter) -> Bool {
   if fighter.warmth == 0 { return id < 0 }
-  0 <= id < numbers.fighter_count and numbers.fighter(id) == fighter
+  0 <= id < numbers.count and numbers.fighter(id) == fighter
 }
 
-proof fn a_hit_lowers_the_number(numbers: Numbering, id: FighterId, damage: Amount) {
-  require id < numbers.fighter_count
+proof fn a_hit_lowers_the_number(numbers: Shapes, id: FighterId, damage: Amount) {
+  require id < numbers.count
 
   spec was = numbers.fighter(id)
   claim stands_for(numbers, id - damage * numbers.warmth_step, Fighter {

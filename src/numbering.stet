@@ -1,109 +1,119 @@
 // Gives every position of a duel that isn't over a number, from 0 up and with no gaps.
 //
-// Fighters are numbered by warmth, then stamina, then snowballs. A pair of fighters has a number
-// within its round, and the rounds run from last to first, which is the order they're solved in.
-import ./duel { Duel, Fighter, Position, Positive }
+// A pair of fighters has a number within its round, and the rounds run from last to first, which is
+// the order they're solved in.
+import ./duel { Duel, Position, Positive, Side, max_sides }
 import ./mix { ActionId }
+import ./shapes { FighterId, Shapes, combinations, max_fighters }
 
-// The solver works in memory, and these keep it to about 2.5 GB.
-pub const max_fighters = 4096
+// The solver works in memory. This and `max_fighters` keep it to about 3 GB.
 pub const max_positions = 250_000_000
 
-pub type FighterId = Int where 0 <= it < max_fighters
 pub type PairId = Int where 0 <= it < max_fighters * max_fighters
-type Count = Int where 1 <= it <= max_fighters
 
-pub type TooLarge = fighters(Int) | positions(Int)
+pub type TooLarge = fighters(Side, Int) | positions(Int)
 
 pub type Numbering {
   pub readonly rounds: Positive,
-  pub readonly warmth_levels: Count,
-  pub readonly stamina_levels: Count,
-  pub readonly snowball_levels: Count,
-  // How much a fighter's number falls with each point of warmth that they lose.
-  pub readonly warmth_step: Count,
-  pub readonly fighter_count: Count,
+  pub readonly side_count: Int where 1 <= it <= max_sides,
+  // A lone side is here twice, so a side's rival is always at `1 - side`.
+  pub readonly shapes: [Shapes; max_sides],
 }
-  claim @warmth_step == @stamina_levels * @snowball_levels
-  claim @fighter_count == @warmth_levels * @warmth_step
+  claim @shapes[0].side == 0
+  claim if @side_count == 1 { @shapes[1] == @shapes[0] } else { @shapes[1].side == 1 }
 
 pub spec fn Numbering.is_for(self, duel: Duel) -> Bool {
   @rounds == duel.rounds
-    and @warmth_levels == duel.sides[0].warmth
-    and @stamina_levels == duel.sides[0].capacity.stamina + 1
-    and @snowball_levels == duel.sides[0].capacity.snowballs + 1
+    and @side_count == duel.sides.size
+    and @shapes[0].is_for(duel.sides[0])
+    and @shapes[1].is_for(duel.sides[@side_count - 1])
 }
 
 pub fn Numbering.new(duel: Duel) -> Numbering {
   claim if succeeds { result.is_for(duel) }
 
-  spec fighters = duel.sides[0].warmth * (duel.sides[0].capacity.stamina + 1)
-    * (duel.sides[0].capacity.snowballs + 1)
-  claim succeeds == (fighters <= 4096 and duel.rounds * fighters * fighters <= 250_000_000)
+  spec first = combinations(duel.sides[0])
+  spec second = combinations(duel.sides[duel.sides.size - 1])
+  claim succeeds
+    == (max(first, second) <= 4096
+      and duel.sides.size * duel.rounds * first * second <= 250_000_000)
 
-  stamina_levels = duel.sides[0].capacity.stamina + 1
-  snowball_levels = duel.sides[0].capacity.snowballs + 1
-  warmth_step = stamina_levels * snowball_levels
-  fighter_count = duel.sides[0].warmth * warmth_step
-  if fighter_count > max_fighters { fail TooLarge.fighters(fighter_count) }
-  position_count = duel.rounds * fighter_count * fighter_count
-  if position_count > max_positions { fail TooLarge.positions(position_count) }
-
-  Numbering {
+  numbers = Numbering {
     rounds: duel.rounds,
-    warmth_levels: duel.sides[0].warmth,
-    stamina_levels,
-    snowball_levels,
-    warmth_step,
-    fighter_count,
+    side_count: duel.sides.size,
+    shapes: [shapes_of(duel, 0), shapes_of(duel, duel.rival_side(0))],
   }
+
+  if numbers.position_count() > max_positions { fail TooLarge.positions(numbers.position_count()) }
+  numbers
 }
 
-pub fn Numbering.pair_count(self) -> Size { @fighter_count * @fighter_count }
+fn shapes_of(duel: Duel, side: Side) -> Shapes {
+  Shapes.of(duel.sides[side], side)
+    else fail TooLarge.fighters(side, combinations(duel.sides[side]))
+}
+
+pub fn Numbering.pair_count(self) -> Size { @side_count * @shapes[0].count * @shapes[1].count }
 
 pub fn Numbering.position_count(self) -> Size { @rounds * @pair_count() }
 
-pub fn Numbering.has_fighter(self, fighter: Fighter) -> Bool {
-  1 <= fighter.warmth <= @warmth_levels
-    and fighter.stamina < @stamina_levels
-    and fighter.snowballs < @snowball_levels
-}
-
 pub fn Numbering.has(self, position: Position) -> Bool {
-  1 <= position.round <= @rounds and @has_fighter(position.me) and @has_fighter(position.rival)
+  side = position.me.side
+  1 <= position.round <= @rounds
+    and @shapes[side].has(position.me)
+    and @shapes[1 - side].has(position.rival)
 }
 
-pub fn Numbering.fighter_id(self, fighter: Fighter) -> FighterId {
-  require @has_fighter(fighter)
-  claim result < @fighter_count
-  claim @fighter(result) == fighter
-
-  (fighter.warmth - 1) * @warmth_step + fighter.stamina * @snowball_levels + fighter.snowballs
+// A position is next to its mirror image, which the same payoff matrix solves. With two sides,
+// pairs go by the first side's fighter, then by the second's, and then by the side that sees them.
+pub inline fn Numbering.pair_id(self, side: Side, me: FighterId, rival: FighterId) -> Size {
+  if @side_count == 1 { return shell_pair_id(me, rival) }
+  (first, second) = if side == 0 { (me, rival) } else { (rival, me) }
+  2 * (first * @shapes[1].count + second) + side
 }
 
-pub fn Numbering.fighter(self, id: FighterId) -> Fighter {
-  supplies = id % @warmth_step
-  Fighter {
-    warmth: id / @warmth_step + 1,
-    stamina: supplies / @snowball_levels,
-    snowballs: supplies % @snowball_levels,
+// Returns the side that sees a pair, its own fighter, and the rival.
+pub fn Numbering.pair(self, id: Size) -> (Side, FighterId, FighterId) {
+  require id < @pair_count()
+
+  if @side_count == 1 {
+    (me, rival) = shell_pair(id)
+    return (0, me, rival)
   }
+
+  (first, second) = (id / 2 / @shapes[1].count, id / 2 % @shapes[1].count)
+  if id % 2 == 0 { (0, first, second) } else { (1, second, first) }
 }
 
-// Pairs are numbered in shells. Shell n has those whose higher fighter is n, in the order (n, 0),
-// (0, n), (n, 1), (1, n) … (n, n), and starts at n². So a position is next to its mirror image,
-// which the same payoff matrix solves, and each shell is a run that one thread can fill.
-pub inline fn pair_id(me: FighterId, rival: FighterId) -> PairId {
+// With one side, pairs are numbered in shells. Shell n has those whose higher fighter is n, in the
+// order (n, 0), (0, n), (n, 1), (1, n) … (n, n), and starts at n². So each shell is a run that one
+// thread can fill.
+pub inline fn shell_pair_id(me: FighterId, rival: FighterId) -> PairId {
   shell = max(me, rival)
   shell * shell + 2 * min(me, rival) + Int(me < rival)
 }
 
-pub fn pair(id: PairId) -> (FighterId, FighterId) {
-  claim pair_id(result.0, result.1) == id
+pub fn shell_pair(id: PairId) -> (FighterId, FighterId) {
+  claim shell_pair_id(result.0, result.1) == id
 
   shell = id.isqrt()
   offset = id - shell * shell
   if offset % 2 == 0 { (shell, offset / 2) } else { (offset / 2, shell) }
+}
+
+// A position's number within its round.
+pub fn Numbering.pair_id_of(self, position: Position) -> Size {
+  side = position.me.side
+  @pair_id(
+    side,
+    @shapes[side].fighter_id(position.me),
+    @shapes[1 - side].fighter_id(position.rival),
+  )
+}
+
+pub fn Numbering.position_in(self, round: Int, pair_id: Size) -> Position {
+  (side, me, rival) = @pair(pair_id)
+  Position { round, me: @shapes[side].fighter(me), rival: @shapes[1 - side].fighter(rival) }
 }
 
 pub fn Numbering.number(self, position: Position) -> Size {
@@ -111,17 +121,11 @@ pub fn Numbering.number(self, position: Position) -> Size {
   claim result < @position_count()
   claim @position(result) == position
 
-  me = @fighter_id(position.me)
-  rival = @fighter_id(position.rival)
-  number = (@rounds - position.round) * @pair_count() + pair_id(me, rival)
-  prove pair_id(me, rival) < @pair_count()
-  proof pairs_read_back(me, rival)
-  number
+  (@rounds - position.round) * @pair_count() + @pair_id_of(position)
 }
 
 pub fn Numbering.position(self, number: Size) -> Position {
-  (me, rival) = pair(number % @pair_count())
-  Position { round: @rounds - number / @pair_count(), me: @fighter(me), rival: @fighter(rival) }
+  @position_in(@rounds - number / @pair_count(), number % @pair_count())
 }
 
 pub proof fn no_number_is_unused(numbering: Numbering, number: Size) {
@@ -131,9 +135,9 @@ pub proof fn no_number_is_unused(numbering: Numbering, number: Size) {
 }
 
 // With the next lemma, this says that every position that can come up has a number.
-pub proof fn the_start_has_a_number(numbering: Numbering, duel: Duel) {
-  require numbering.is_for(duel)
-  claim numbering.has(duel.start(0))
+pub proof fn the_start_has_a_number(numbering: Numbering, duel: Duel, side: Side) {
+  require numbering.is_for(duel) and side < duel.sides.size
+  claim numbering.has(duel.start(side))
 }
 
 pub proof fn play_stays_within_the_numbers(
@@ -156,20 +160,25 @@ pub spec fn Numbering.round_start(self, round: Int) -> Int { (@rounds - round) *
 pub proof fn a_pair_has_its_place(
   numbering: Numbering,
   round: Positive,
+  side: Side,
   me: FighterId,
   rival: FighterId,
 ) {
-  require round <= numbering.rounds and max(me, rival) < numbering.fighter_count
+  spec mine = numbering.shapes[side]
+  spec theirs = numbering.shapes[1 - side]
 
-  spec number = numbering.round_start(round) + pair_id(me, rival)
+  require round <= numbering.rounds and side < numbering.side_count
+  require me < mine.count and rival < theirs.count
+
+  spec number = numbering.round_start(round) + numbering.pair_id(side, me, rival)
   claim 0 <= number < numbering.position_count()
   claim numbering.position(number)
-    == Position { round, me: numbering.fighter(me), rival: numbering.fighter(rival) }
+    == Position { round, me: mine.fighter(me), rival: theirs.fighter(rival) }
 
-  prove pair_id(me, rival) < numbering.pair_count()
+  prove numbering.pair_id(side, me, rival) < numbering.pair_count()
   pairs_read_back(me, rival)
 }
 
 proof fn pairs_read_back(me: FighterId, rival: FighterId) {
-  claim pair(pair_id(me, rival)) == (me, rival)
+  claim shell_pair(shell_pair_id(me, rival)) == (me, rival)
 }

@@ -3,7 +3,8 @@ import bitset { BitSet }
 import parallel
 import ./duel { Duel }
 import ./moves { Moves }
-import ./numbering { FighterId, Numbering, pair_id }
+import ./numbering { Numbering }
+import ./shapes { FighterId }
 
 // Each part of the work fills a set of its own, and the sets are then joined.
 const parts = 16
@@ -12,15 +13,15 @@ const parts = 16
 pub fn reachable(duel: Duel, numbers: Numbering, moves: Moves) -> List<BitSet> {
   claim result.size == duel.rounds
 
-  fresh = numbers.fighter_id(duel.start(0).me)
-  var rounds: List<BitSet> = [BitSet.of([pair_id(fresh, fresh)])]
+  fresh = numbers.shapes[0].fighter_id(duel.start(0).me)
+  var rounds: List<BitSet> = [BitSet.of([numbers.pair_id(0, fresh, fresh)])]
   while rounds.size < duel.rounds {
     now = rounds[rounds.size - 1]
     next = parallel.fold(
-      numbers.fighter_count,
+      numbers.shapes[0].count,
       parts,
       BitSet.new(),
-      (edit found, shell) => add_successors(edit found, now, moves, shell),
+      (edit found, shell) => add_successors(edit found, now, numbers, moves, shell),
       (edit found, take part) => found.add_all(part),
     )
 
@@ -32,14 +33,20 @@ pub fn reachable(duel: Duel, numbers: Numbering, moves: Moves) -> List<BitSet> {
 }
 
 // Both players start alike, so a pair is reachable just when its mirror image is.
-fn add_successors(edit found: BitSet, now: BitSet, moves: Moves, high: FighterId) {
+fn add_successors(
+  edit found: BitSet,
+  now: BitSet,
+  numbers: Numbering,
+  moves: Moves,
+  high: FighterId,
+) {
   for low in 0..=high {
-    if not now.has(pair_id(high, low)) { continue }
+    if not now.has(numbers.pair_id(0, high, low)) { continue }
     for mine in moves.choices[high].moves {
       for theirs in moves.choices[low].moves {
         (me, rival) = moves.play(mine, theirs)
-        if me >= 0 and rival >= 0 and found.add(pair_id(me, rival)) {
-          found.add(pair_id(rival, me))
+        if me >= 0 and rival >= 0 and found.add(numbers.pair_id(0, me, rival)) {
+          found.add(numbers.pair_id(0, rival, me))
         }
       }
     }

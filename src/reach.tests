@@ -7,11 +7,8 @@ fn expect_same_as_model(text: Str) {
   rules = description.parse(text)
   numbers = Numbering(rules)
   var found = Set<Position>()
-  for at, pairs in reachable(rules, numbers, Moves(rules, numbers)) {
-    for id in pairs.iter() {
-      (me, rival) = numbering.pair(id)
-      found.add(Position { round: at + 1, me: numbers.fighter(me), rival: numbers.fighter(rival) })
-    }
+  for at, pairs in reachable(rules, numbers, Moves(rules, numbers.shapes[0])) {
+    for id in pairs.iter() { found.add(numbers.position_in(at + 1, id)) }
   }
 
   expect found == model.reachable(rules)

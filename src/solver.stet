@@ -9,7 +9,8 @@ import ./matrix { Matrix, Vector, lesser }
 import ./mix { ActionSet, Mix, Share, max_actions, packed_size, whole }
 import ./mix_table { append_mix, are_legal_mixes, legal_runs_join }
 import ./moves { Choices, Moves }
-import ./numbering { FighterId, Numbering, pair_id }
+import ./numbering { Numbering }
+import ./shapes { FighterId }
 import ./reach
 
 // An action is needed where doing without it costs more than this, which is well above the error in
@@ -42,7 +43,7 @@ type Round {
   later: [Worth],
 }
   claim 1 <= @number <= @numbers.rounds
-  claim @action_count == @duel.actions.size and @moves.has_legal_sets(@duel, @numbers)
+  claim @action_count == @duel.actions.size and @moves.has_legal_sets(@duel, @numbers.shapes[0])
 
 // The bytes are legal mixes for this round's pairs from `first` up to `end`.
 spec fn Round.is_covered(self, mixes: [u8], first: Int, end: Int) -> Bool {
@@ -59,9 +60,9 @@ pub fn solve(duel: Duel, numbers: Numbering) -> Solved {
   // Every position has a mix at its number, which gives nothing to what its player can't afford.
   claim are_legal_mixes(result.mixes, duel, numbers, 0, numbers.position_count())
 
-  moves = Moves(duel, numbers)
+  moves = Moves(duel, numbers.shapes[0])
   action_count = duel.actions.size
-  shell_starts = List.filled_by(numbers.fighter_count + 1, shell => shell * shell)
+  shell_starts = List.filled_by(numbers.shapes[0].count + 1, shell => shell * shell)
   var later = final_worths(duel, numbers), worths = List.filled(numbers.pair_count(), settled(0.0))
   var mixes = List<u8>(), findings = Findings {}
   mixes.reserve(numbers.position_count() * packed_size(action_count))
@@ -97,8 +98,8 @@ pub fn solve(duel: Duel, numbers: Numbering) -> Solved {
     swap(edit worths, edit later)
   }
 
-  fresh = numbers.fighter_id(duel.start(0).me)
-  Solved { mixes, start: later[pair_id(fresh, fresh)], findings }
+  fresh = numbers.shapes[0].fighter_id(duel.start(0).me)
+  Solved { mixes, start: later[numbers.pair_id(0, fresh, fresh)], findings }
 }
 
 inline fn settled(score: F64) -> Worth { Worth { value: score, secured: score } }
@@ -106,13 +107,7 @@ inline fn settled(score: F64) -> Worth { Worth { value: score, secured: score } 
 // What each pair of fighters is worth once the rounds are used up.
 fn final_worths(duel: Duel, numbers: Numbering) -> List<Worth> {
   parallel.filled_by(numbers.pair_count(), id => {
-    (me, rival) = numbering.pair(id)
-    end = Position {
-      round: duel.rounds + 1,
-      me: numbers.fighter(me),
-      rival: numbers.fighter(rival),
-    }
-
+    end = numbers.position_in(duel.rounds + 1, id)
     settled(F64(duel.outcome(end)?.score else panic("the rounds are used up")))
   })
 }
@@ -120,7 +115,7 @@ fn final_worths(duel: Duel, numbers: Numbering) -> List<Worth> {
 // Fills in the worths of one shell's positions. It doesn't look again into the actions that are
 // already known to be needed.
 fn Round.solve_shell(self, high: FighterId, edit worths: [Worth], needed: ActionSet) -> Shell {
-  proved require high < @numbers.fighter_count
+  proved require high < @numbers.shapes[0].count
   claim @is_covered(result.mixes, high * high, (high + 1) * (high + 1))
 
   var shell = Shell { findings: Findings { needed } }, game = Matrix.new()
@@ -155,7 +150,7 @@ fn Round.fill(self, edit game: Matrix, me: FighterId, rival: FighterId) {
 
 inline fn Round.worth(self, fighters: (Int, Int)) -> Worth {
   (me, rival) = fighters
-  if me >= 0 and rival >= 0 { return @later[pair_id(me, rival)] }
+  if me >= 0 and rival >= 0 { return @later[@numbers.pair_id(0, me, rival)] }
   settled(F64(Int(me >= 0) - Int(rival >= 0)))
 }
 
@@ -170,16 +165,16 @@ fn Round.store(
 ) -> Worth {
   // The mix goes in at this pair's own place in the shell.
   spec first = max(me, rival) * max(me, rival)
-  proved require max(me, rival) < @numbers.fighter_count
-  proved require @is_covered(shell.mixes, first, pair_id(me, rival))
-  claim @is_covered(shell.mixes, first, pair_id(me, rival) + 1)
+  proved require max(me, rival) < @numbers.shapes[0].count
+  proved require @is_covered(shell.mixes, first, @numbers.pair_id(0, me, rival))
+  claim @is_covered(shell.mixes, first, @numbers.pair_id(0, me, rival) + 1)
 
   choices = @moves.choices[me]
   chosen = to_mix(choices.legal, chances)
   append_mix(edit shell.mixes, chosen, @action_count)
-  prove @is_covered(shell.mixes, first, pair_id(me, rival) + 1) by {
+  prove @is_covered(shell.mixes, first, @numbers.pair_id(0, me, rival) + 1) by {
     start = @numbers.round_start(@number)
-    numbering.a_pair_has_its_place(@numbers, @number, me, rival)
+    numbering.a_pair_has_its_place(@numbers, @number, 0, me, rival)
     mix_table.one_more_legal_mix(
       old shell.mixes,
       shell.mixes,
@@ -187,12 +182,12 @@ fn Round.store(
       @duel,
       @numbers,
       start + first,
-      start + pair_id(me, rival),
+      start + @numbers.pair_id(0, me, rival),
     )
   }
 
   worth = Worth { value, secured: @secured(chosen, choices, @moves.choices[rival]) }
-  if not @reachable.has(pair_id(me, rival)) { return worth }
+  if not @reachable.has(@numbers.pair_id(0, me, rival)) { return worth }
 
   edit findings = shell.findings
   findings.count(choices.legal, chosen)
@@ -211,7 +206,11 @@ fn Round.store(
 }
 
 fn Round.position(self, me: FighterId, rival: FighterId) -> Position {
-  Position { round: @number, me: @numbers.fighter(me), rival: @numbers.fighter(rival) }
+  Position {
+    round: @number,
+    me: @numbers.shapes[0].fighter(me),
+    rival: @numbers.shapes[0].fighter(rival),
+  }
 }
 
 // Whether a position that has this value would be worth less without one of the player's moves.

@@ -98,8 +98,8 @@ fn findings_on_resting(scores: [F64; 4]) -> Findings {
     "rounds 2\nwarmth 1\nstamina 1\nsnowballs 0\naction rest\ngains 1 stamina\naction wait"
   )
   numbers = Numbering(rules)
-  moves = Moves(rules, numbers)
-  reachable = BitSet.of([pair_id(0, 0)])
+  moves = Moves(rules, numbers.shapes[0])
+  reachable = BitSet.of([numbers.pair_id(0, 0, 0)])
   later = scores.map(score => settled(score))
   round = Round {
     number: 1,
