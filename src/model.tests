@@ -113,9 +113,9 @@ pub fn matrix_value(rows: [List<F64>]) -> F64 {
   1.0 / tableau[height][width] - 2.0
 }
 
-// Every position that can come up before the duel is over.
+// Every position that can come up before the duel is over, as each side sees it.
 pub fn reachable(duel: Duel) -> Set<Position> {
-  var found = Set<Position>(), waiting: List<Position> = [duel.start(0)]
+  var found = Set<Position>(), waiting = List.filled_by(duel.sides.size, side => duel.start(side))
   while waiting.pop() is some(at) {
     if final_score(duel, at) is not none or found.has(at) { continue }
     found.add(at)

@@ -2,7 +2,7 @@
 import bitset { BitSet }
 import parallel
 import ./duel { Duel }
-import ./moves { Moves }
+import ./moves { BothMoves }
 import ./numbering { Numbering }
 import ./shapes { FighterId }
 
@@ -10,18 +10,18 @@ import ./shapes { FighterId }
 const parts = 16
 
 // Returns the pairs of fighters that each round can begin with, first round first.
-pub fn reachable(duel: Duel, numbers: Numbering, moves: Moves) -> List<BitSet> {
+pub fn reachable(duel: Duel, numbers: Numbering, moves: BothMoves) -> List<BitSet> {
   claim result.size == duel.rounds
 
-  fresh = numbers.shapes[0].fighter_id(duel.start(0).me)
-  var rounds: List<BitSet> = [BitSet.of([numbers.pair_id(0, fresh, fresh)])]
+  starts = List.filled_by(duel.sides.size, side => numbers.pair_id_of(duel.start(side)))
+  var rounds: List<BitSet> = [BitSet.of(starts)]
   while rounds.size < duel.rounds {
     now = rounds[rounds.size - 1]
     next = parallel.fold(
       numbers.shapes[0].count,
       parts,
       BitSet.new(),
-      (edit found, shell) => add_successors(edit found, now, numbers, moves, shell),
+      (edit found, first) => add_successors(edit found, now, numbers, moves, first),
       (edit found, take part) => found.add_all(part),
     )
 
@@ -32,21 +32,23 @@ pub fn reachable(duel: Duel, numbers: Numbering, moves: Moves) -> List<BitSet> {
   rounds
 }
 
-// Both players start alike, so a pair is reachable just when its mirror image is.
+// A pair is reachable just when its mirror image is, so only one of the two is played: the one that
+// the first side sees, or with one side, the one that the higher fighter sees.
 fn add_successors(
   edit found: BitSet,
   now: BitSet,
   numbers: Numbering,
-  moves: Moves,
-  high: FighterId,
+  moves: BothMoves,
+  first: FighterId,
 ) {
-  for low in 0..=high {
-    if not now.has(numbers.pair_id(0, high, low)) { continue }
-    for mine in moves.choices[high].moves {
-      for theirs in moves.choices[low].moves {
-        (me, rival) = moves.play(mine, theirs)
+  rival_count = if numbers.side_count == 1 { first + 1 } else { numbers.shapes[1].count }
+  for second in 0..rival_count {
+    if not now.has(numbers.pair_id(0, first, second)) { continue }
+    for mine in moves[0].choices[first].moves {
+      for theirs in moves[1].choices[second].moves {
+        (me, rival) = (moves[0].after(mine, theirs), moves[1].after(theirs, mine))
         if me >= 0 and rival >= 0 and found.add(numbers.pair_id(0, me, rival)) {
-          found.add(numbers.pair_id(0, rival, me))
+          found.add(numbers.pair_id(1, rival, me))
         }
       }
     }

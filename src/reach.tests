@@ -7,7 +7,7 @@ fn expect_same_as_model(text: Str) {
   rules = description.parse(text)
   numbers = Numbering(rules)
   var found = Set<Position>()
-  for at, pairs in reachable(rules, numbers, Moves(rules, numbers.shapes[0])) {
+  for at, pairs in reachable(rules, numbers, moves.of_both_sides(rules, numbers)) {
     for id in pairs.iter() { found.add(numbers.position_in(at + 1, id)) }
   }
 
@@ -16,6 +16,10 @@ fn expect_same_as_model(text: Str) {
 
 test "it finds the positions that a plain search does" (seed: Int) {
   expect_same_as_model(samples.random_duel(seed))
+}
+
+test "the same, from both sides of a duel between two fighters" (seed: Int) {
+  expect_same_as_model(samples.random_match(seed))
 }
 
 test "a long duel, whose rounds settle down" {

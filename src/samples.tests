@@ -1,5 +1,6 @@
 // Small duels for the tests of several modules, and a way to read their tables.
 import random
+import ./description
 import ./duel { Position }
 import ./mix_table { Table }
 
@@ -90,6 +91,32 @@ pub fn random_duel(seed: Int) -> Text {
   }
 
   text
+}
+
+// A fighter for a duel that has none. It may have any setting of its own, and may lack any action
+// but the first free one.
+pub fn random_fighter(base: Str, name: Str, seed: Int) -> Text {
+  var rng = random.new(seed), text = "fighter {name}\n"
+  if rng.chance(0.4) { text.add("warmth {rng.between(1, 3)}\n") }
+  if rng.chance(0.5) { text.add("stamina {rng.between(0, 2)}\n") }
+  if rng.chance(0.5) {
+    snowballs = rng.between(0, 2)
+    text.add("snowballs {snowballs}\nstarting_snowballs {rng.between(0, snowballs)}\n")
+  }
+
+  actions = description.parse(base).actions
+  free = actions.find_where(action => action.is_free())
+  for id, action in actions {
+    if id != free and rng.chance(0.25) { text.add("lacks {action.name}\n") }
+  }
+
+  text
+}
+
+// A random duel between a giant and an imp.
+pub fn random_match(seed: Int) -> Text {
+  base = random_duel(seed)
+  base + random_fighter(base, "giant", seed ^ 1) + random_fighter(base, "imp", seed ^ 2)
 }
 
 pub fn stored_weights(stored: Table) -> Map<Position, List<Int>> {

@@ -8,7 +8,7 @@ import ./findings { Findings, Weakest }
 import ./matrix { Matrix, Vector, lesser }
 import ./mix { ActionSet, Mix, Share, max_actions, packed_size, whole }
 import ./mix_table { append_mix, are_legal_mixes, legal_runs_join }
-import ./moves { Choices, Moves }
+import ./moves { Choices, Move, Moves, of_both_sides }
 import ./numbering { Numbering }
 import ./shapes { FighterId }
 import ./reach
@@ -60,7 +60,7 @@ pub fn solve(duel: Duel, numbers: Numbering) -> Solved {
   // Every position has a mix at its number, which gives nothing to what its player can't afford.
   claim are_legal_mixes(result.mixes, duel, numbers, 0, numbers.position_count())
 
-  moves = Moves(duel, numbers.shapes[0])
+  moves = of_both_sides(duel, numbers)
   action_count = duel.actions.size
   shell_starts = List.filled_by(numbers.shapes[0].count + 1, shell => shell * shell)
   var later = final_worths(duel, numbers), worths = List.filled(numbers.pair_count(), settled(0.0))
@@ -75,7 +75,7 @@ pub fn solve(duel: Duel, numbers: Numbering) -> Solved {
       number: at + 1,
       duel: proof_only(duel),
       numbers,
-      moves,
+      moves: moves[0],
       action_count,
       reachable,
       later,
@@ -142,14 +142,12 @@ fn Round.fill(self, edit game: Matrix, me: FighterId, rival: FighterId) {
   game.rows = mine.size
   game.columns = theirs.size
   for i, my_move in mine {
-    for j, their_move in theirs {
-      game.cells[i][j] = @worth(@moves.play(my_move, their_move)).value
-    }
+    for j, their_move in theirs { game.cells[i][j] = @worth(my_move, their_move).value }
   }
 }
 
-inline fn Round.worth(self, fighters: (Int, Int)) -> Worth {
-  (me, rival) = fighters
+inline fn Round.worth(self, mine: Move, theirs: Move) -> Worth {
+  (me, rival) = (@moves.after(mine, theirs), @moves.after(theirs, mine))
   if me >= 0 and rival >= 0 { return @later[@numbers.pair_id(0, me, rival)] }
   settled(F64(Int(me >= 0) - Int(rival >= 0)))
 }
@@ -247,7 +245,7 @@ fn Round.secured(self, chosen: Mix, mine: Choices, theirs: Choices) -> F64 {
     weight = chosen.weights[my_move.action]
     if weight == 0 { continue }
     for j, their_move in theirs.moves {
-      totals[j] += F64(weight) * @worth(@moves.play(my_move, their_move)).secured
+      totals[j] += F64(weight) * @worth(my_move, their_move).secured
     }
   }
 
