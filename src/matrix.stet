@@ -25,6 +25,11 @@ pub data Matrix { rows: Side, columns: Side, cells: [Vector; max_actions] }
 // The chance of picking each row, and each column.
 pub data Solution { value: F64, rows: Vector, columns: Vector }
 
+// The same solution, for the player who had the columns.
+pub fn Solution.mirrored(self) -> Solution {
+  Solution { value: -@value, rows: @columns, columns: @rows }
+}
+
 pub fn Matrix.new() -> Matrix {
   Matrix { rows: 1, columns: 1, cells: [[0.0; max_actions]; max_actions] }
 }

@@ -4,17 +4,17 @@ import ./duel { Duel }
 import ./findings { Findings }
 import ./mix { ActionId, packed_size }
 import ./numbering { Numbering }
-import ./solver { Solved }
+import ./solver { Solved, Summary }
 
 // A smaller gain prints as zero, so there's no point in saying where it is.
 const least_shown = 0.0000005
 
 pub fn text(duel: Duel, numbers: Numbering, solved: Solved) -> Text {
   [
-    sizes(duel, numbers, solved.findings),
-    usage(duel, solved.findings),
-    useless(duel, solved.findings),
-    rounding(solved),
+    sizes(duel, numbers, solved.sides[0].findings),
+    usage(duel, solved.sides[0].findings),
+    useless(duel, solved.sides[0].findings),
+    rounding(solved.sides[0]),
   ].join("\n")
 }
 
@@ -84,11 +84,11 @@ fn action_to_keep(duel: Duel, findings: Findings) -> ActionId? {
   if is_only and findings.is_useless(id) { id } else { none }
 }
 
-fn rounding(solved: Solved) -> Text {
+fn rounding(summary: Summary) -> Text {
   var out = "What a perfect opponent gains from the rounding, if a win is 1 and a loss is -1:\n"
-  out.add("  {solved.start.gain().to_fixed(6)} from the start\n")
-  out.add("  {solved.findings.greatest_gain().to_fixed(6)} at most")
-  if solved.findings.weakest is some(weakest) and weakest.gain >= least_shown {
+  out.add("  {summary.start.gain().to_fixed(6)} from the start\n")
+  out.add("  {summary.findings.greatest_gain().to_fixed(6)} at most")
+  if summary.findings.weakest is some(weakest) and weakest.gain >= least_shown {
     out.add(", from round {weakest.position.round}, where\n")
     out.add("    the table's player has {weakest.position.me}\n")
     out.add("    the opponent has {weakest.position.rival}")

@@ -12,8 +12,8 @@ test "a gain that's only noise isn't traced to a position" {
   fighter = Fighter { warmth: 1, stamina: 0, snowballs: 0 }
   weakest = Weakest { gain: 1e-15, position: Position { round: 1, me: fighter, rival: fighter } }
   start = Worth { value: 0.0, secured: 1e-15 }
-  solved = Solved { mixes: [], start, findings: Findings { weakest } }
-  expect rounding(solved).ends_with("  0.000000 from the start\n  0.000000 at most\n")
+  summary = Summary { start, findings: Findings { weakest } }
+  expect rounding(summary).ends_with("  0.000000 from the start\n  0.000000 at most\n")
 }
 
 test "a position is named as soon as its gain prints as more than zero" {
@@ -21,7 +21,7 @@ test "a position is named as soon as its gain prints as more than zero" {
   fighter = Fighter { warmth: 1, stamina: 0, snowballs: 0 }
   weakest = Weakest { gain, position: Position { round: 1, me: fighter, rival: fighter } }
   start = Worth { value: 0.0, secured: 0.0 }
-  expect rounding(Solved { mixes: [], start, findings: Findings { weakest } }).contains(line)
+  expect rounding(Summary { start, findings: Findings { weakest } }).contains(line)
 }
 
 test "each gain and each fighter is printed under its own label" {
@@ -32,7 +32,7 @@ test "each gain and each fighter is printed under its own label" {
   }
 
   findings = Findings { weakest: Weakest { gain: 0.75, position } }
-  solved = Solved { mixes: [], start: Worth { value: 0.5, secured: 0.375 }, findings }
+  summary = Summary { start: Worth { value: 0.5, secured: 0.375 }, findings }
   expected = """
     What a perfect opponent gains from the rounding, if a win is 1 and a loss is -1:
       0.125000 from the start
@@ -41,7 +41,7 @@ test "each gain and each fighter is printed under its own label" {
         the opponent has 4 warmth, 5 stamina, 6 snowballs
 
     """
-  expect rounding(solved) == expected
+  expect rounding(summary) == expected
 }
 
 // What a reader takes from the end of a report.

@@ -1,17 +1,18 @@
 // Works back from the last round to the first, and solves a payoff matrix at every position.
 //
 // A win is worth 1, a draw 0 and a loss -1. Only two rounds' worths are kept at a time.
+import arrays
 import bitset { BitSet }
 import parallel
-import ./duel { Duel, Position }
+import ./duel { Duel, Position, Side, max_sides }
 import ./findings { Findings, Weakest }
-import ./matrix { Matrix, Vector, lesser }
+import ./matrix { Matrix, Solution, Vector, lesser }
 import ./mix { ActionSet, Mix, Share, max_actions, packed_size, whole }
 import ./mix_table { append_mix, are_legal_mixes, legal_runs_join }
 import ./moves { Choices, Move, Moves, of_both_sides }
 import ./numbering { Numbering }
-import ./shapes { FighterId }
 import ./reach
+import ./shapes { FighterId }
 
 // An action is needed where doing without it costs more than this, which is well above the error in
 // a matrix's value.
@@ -29,21 +30,26 @@ pub data Worth {
 // What a perfect rival gains from the rounding. Only noise could make the difference negative.
 pub fn Worth.gain(self) -> F64 { matrix.greater(@value - @secured, 0.0) }
 
-pub data Solved { mixes: List<u8>, start: Worth, findings: Findings }
+// What the solver found out about one side, with that side as the table's player.
+pub data Summary { start: Worth, findings: Findings }
 
-// One round's work, which all of the threads read.
+pub data Solved { mixes: List<u8>, sides: List<Summary> }
+
+// One round's work as one side sees it, which all of the threads read.
 type Round {
   number: Int,
+  side: Side,
   duel: ProofOnly<Duel>,
   numbers: Numbering,
   moves: read Moves,
+  rival_moves: read Moves,
   action_count: Int,
   reachable: read BitSet,
   // The worths of the round after this one.
   later: [Worth],
 }
-  claim 1 <= @number <= @numbers.rounds
-  claim @action_count == @duel.actions.size and @moves.has_legal_sets(@duel, @numbers.shapes[0])
+  claim 1 <= @number <= @numbers.rounds and @side < @numbers.side_count
+  claim @action_count == @duel.actions.size and @moves.has_legal_sets(@duel, @numbers.shapes[@side])
 
 // The bytes are legal mixes for this round's pairs from `first` up to `end`.
 spec fn Round.is_covered(self, mixes: [u8], first: Int, end: Int) -> Bool {
@@ -51,20 +57,37 @@ spec fn Round.is_covered(self, mixes: [u8], first: Int, end: Int) -> Bool {
   are_legal_mixes(mixes, @duel, @numbers, start + first, start + end)
 }
 
-// What one thread makes of one shell of a round.
-type Shell { mixes: List<u8> = [], findings: Findings }
+// What one thread makes of a round's pairs, from the one that's numbered `first` on.
+type Run { first: Int, mixes: List<u8>, findings: [Findings; max_sides] }
+
+// With two sides, a run has this many pairs, half of which are the others' mirror images.
+const run_size = 512
+
+// With one side, each run is a shell.
+fn run_count(numbers: Numbering) -> Int {
+  if numbers.side_count == 1 {
+    numbers.shapes[0].count
+  } else {
+    numbers.pair_count().ceil_div(run_size)
+  }
+}
+
+fn run_start(numbers: Numbering, run: Int) -> Int {
+  if numbers.side_count == 1 { run * run } else { min(run * run_size, numbers.pair_count()) }
+}
 
 pub fn solve(duel: Duel, numbers: Numbering) -> Solved {
   proved require numbers.is_for(duel)
 
-  // Every position has a mix at its number, which gives nothing to what its player can't afford.
+  // Every position has a mix at its number, which gives nothing to what its player lacks or can't
+  // afford.
   claim are_legal_mixes(result.mixes, duel, numbers, 0, numbers.position_count())
 
   moves = of_both_sides(duel, numbers)
   action_count = duel.actions.size
-  shell_starts = List.filled_by(numbers.shapes[0].count + 1, shell => shell * shell)
+  run_starts = List.filled_by(run_count(numbers) + 1, run => run_start(numbers, run))
   var later = final_worths(duel, numbers), worths = List.filled(numbers.pair_count(), settled(0.0))
-  var mixes = List<u8>(), findings = Findings {}
+  var mixes = List<u8>(), findings = [Findings {}; max_sides]
   mixes.reserve(numbers.position_count() * packed_size(action_count))
 
   for at, reachable in reverse reach.reachable(duel, numbers, moves) {
@@ -73,33 +96,43 @@ pub fn solve(duel: Duel, numbers: Numbering) -> Solved {
 
     round = Round {
       number: at + 1,
+      side: 0,
       duel: proof_only(duel),
       numbers,
       moves: moves[0],
+      rival_moves: moves[1],
       action_count,
       reachable,
       later,
     }
 
-    shells = parallel.map_parts(edit worths, shell_starts, (high, edit part) => {
-      round.solve_shell(high, edit part, findings.needed)
+    needed = arrays.map(findings, found => found.needed)
+    runs = parallel.map_parts(edit worths, run_starts, (run, edit part) => {
+      if numbers.side_count == 1 {
+        round.solve_shell(run, edit part, needed)
+      } else {
+        round.solve_both_sides(run_starts[run], edit part, needed)
+      }
     })
 
     spec start = numbers.round_start(round.number)
-    for high, shell in shells {
-      invariant are_legal_mixes(mixes, duel, numbers, 0, start + high * high)
+    for i, run in runs {
+      invariant are_legal_mixes(mixes, duel, numbers, 0, start + run_starts[i])
 
-      spec end = start + (high + 1) * (high + 1)
-      proof legal_runs_join(mixes, shell.mixes, duel, numbers, 0, start + high * high, end)
-      mixes.extend(shell.mixes)
-      findings.merge(shell.findings)
+      spec end = start + run_starts[i + 1]
+      proof legal_runs_join(mixes, run.mixes, duel, numbers, 0, start + run_starts[i], end)
+      mixes.extend(run.mixes)
+      for side in 0..numbers.side_count { findings[side].merge(run.findings[side]) }
     }
 
     swap(edit worths, edit later)
   }
 
-  fresh = numbers.shapes[0].fighter_id(duel.start(0).me)
-  Solved { mixes, start: later[numbers.pair_id(0, fresh, fresh)], findings }
+  sides = List.filled_by(numbers.side_count, side => {
+    Summary { start: later[numbers.pair_id_of(duel.start(side))], findings: findings[side] }
+  })
+
+  Solved { mixes, sides }
 }
 
 inline fn settled(score: F64) -> Worth { Worth { value: score, secured: score } }
@@ -112,33 +145,84 @@ fn final_worths(duel: Duel, numbers: Numbering) -> List<Worth> {
   })
 }
 
-// Fills in the worths of one shell's positions. It doesn't look again into the actions that are
-// already known to be needed.
-fn Round.solve_shell(self, high: FighterId, edit worths: [Worth], needed: ActionSet) -> Shell {
-  proved require high < @numbers.shapes[0].count
+// A run doesn't look again into the actions that each side is already known to need.
+fn Round.begin_run(self, first: Int, size: Size, needed: [ActionSet; max_sides]) -> Run {
+  var mixes = List<u8>()
+  mixes.reserve(size * packed_size(@action_count))
+  Run { first, mixes, findings: arrays.map(needed, actions => Findings { needed: actions }) }
+}
+
+// Fills in the worths of one shell's positions, in a duel with one side.
+fn Round.solve_shell(
+  self,
+  high: FighterId,
+  edit worths: [Worth],
+  needed: [ActionSet; max_sides],
+) -> Run {
+  proved require @numbers.side_count == 1 and high < @numbers.shapes[0].count
   claim @is_covered(result.mixes, high * high, (high + 1) * (high + 1))
 
-  var shell = Shell { findings: Findings { needed } }, game = Matrix.new()
-  shell.mixes.reserve(worths.size * packed_size(@action_count))
+  var run = @begin_run(high * high, worths.size, needed), game = Matrix.new()
   for low in 0..=high {
     // Each pass stores a pair and then its mirror image.
-    invariant @is_covered(shell.mixes, high * high, high * high + 2 * low)
+    invariant run.first == high * high and @is_covered(run.mixes, run.first, run.first + 2 * low)
 
-    @fill(edit game, high, low)
-    solution = game.solve()
-    worths[2 * low] = @store(edit shell, high, low, solution.rows, solution.value)
+    solution = @solve_matrix(edit game, high, low)
+    worths[2 * low] = @store(edit run, high, low, solution.rows, solution.value)
     if low == high { break }
 
     // The mirror image has the same matrix, seen from the columns' side.
-    worths[2 * low + 1] = @store(edit shell, low, high, solution.columns, -solution.value)
+    worths[2 * low + 1] = @store(edit run, low, high, solution.columns, -solution.value)
   }
 
-  shell
+  run
+}
+
+// Fills in the worths of the pairs from `first` on, in a duel with two sides.
+fn Round.solve_both_sides(
+  self,
+  first: Size,
+  edit worths: [Worth],
+  needed: [ActionSet; max_sides],
+) -> Run {
+  proved require @numbers.side_count == 2 and @side == 0
+  proved require @rival_moves.has_legal_sets(@duel, @numbers.shapes[1])
+  proved require first % 2 == 0
+    and worths.size % 2 == 0
+    and first + worths.size <= @numbers.pair_count()
+  claim @is_covered(result.mixes, first, first + worths.size)
+
+  other = Round { ..self, side: 1, moves: @rival_moves, rival_moves: @moves }
+  var run = @begin_run(first, worths.size, needed), game = Matrix.new()
+  for at in 0..worths.size / 2 {
+    invariant run.first == first and @is_covered(run.mixes, first, first + 2 * at)
+
+    // A matrix's noise, and the choice among equally good mixes, depend on who has the rows. So
+    // that goes to the fighter with the higher number, and on a tie to each in turn. If it went by
+    // side, the order of the fighters would change the answers.
+    (_, me, rival) = @numbers.pair(first + 2 * at)
+    mine = if me >= rival {
+      @solve_matrix(edit game, me, rival)
+    } else {
+      other.solve_matrix(edit game, rival, me).mirrored()
+    }
+
+    theirs = if me == rival { other.solve_matrix(edit game, rival, me) } else { mine.mirrored() }
+    worths[2 * at] = @store(edit run, me, rival, mine.rows, mine.value)
+    worths[2 * at + 1] = other.store(edit run, rival, me, theirs.rows, theirs.value)
+  }
+
+  run
+}
+
+inline fn Round.solve_matrix(self, edit game: Matrix, me: FighterId, rival: FighterId) -> Solution {
+  @fill(edit game, me, rival)
+  game.solve()
 }
 
 fn Round.fill(self, edit game: Matrix, me: FighterId, rival: FighterId) {
   mine = @moves.choices[me].moves
-  theirs = @moves.choices[rival].moves
+  theirs = @rival_moves.choices[rival].moves
   game.rows = mine.size
   game.columns = theirs.size
   for i, my_move in mine {
@@ -147,47 +231,50 @@ fn Round.fill(self, edit game: Matrix, me: FighterId, rival: FighterId) {
 }
 
 inline fn Round.worth(self, mine: Move, theirs: Move) -> Worth {
-  (me, rival) = (@moves.after(mine, theirs), @moves.after(theirs, mine))
-  if me >= 0 and rival >= 0 { return @later[@numbers.pair_id(0, me, rival)] }
+  (me, rival) = (@moves.after(mine, theirs), @rival_moves.after(theirs, mine))
+  if me >= 0 and rival >= 0 { return @later[@pair_id(me, rival)] }
   settled(F64(Int(me >= 0) - Int(rival >= 0)))
+}
+
+inline fn Round.pair_id(self, me: FighterId, rival: FighterId) -> Size {
+  @numbers.pair_id(@side, me, rival)
 }
 
 // Rounds one player's chances, appends the mix, and returns what the position is worth to them.
 fn Round.store(
   self,
-  edit shell: Shell,
+  edit run: Run,
   me: FighterId,
   rival: FighterId,
   chances: Vector,
   value: F64,
 ) -> Worth {
-  // The mix goes in at this pair's own place in the shell.
-  spec first = max(me, rival) * max(me, rival)
-  proved require max(me, rival) < @numbers.shapes[0].count
-  proved require @is_covered(shell.mixes, first, @numbers.pair_id(0, me, rival))
-  claim @is_covered(shell.mixes, first, @numbers.pair_id(0, me, rival) + 1)
+  // The mix goes in at this pair's own place in the run.
+  proved require me < @numbers.shapes[@side].count and rival < @numbers.shapes[1 - @side].count
+  proved require @is_covered(run.mixes, run.first, @pair_id(me, rival))
+  claim run.first == old run.first and @is_covered(run.mixes, run.first, @pair_id(me, rival) + 1)
 
   choices = @moves.choices[me]
   chosen = to_mix(choices.legal, chances)
-  append_mix(edit shell.mixes, chosen, @action_count)
-  prove @is_covered(shell.mixes, first, @numbers.pair_id(0, me, rival) + 1) by {
+  append_mix(edit run.mixes, chosen, @action_count)
+  prove @is_covered(run.mixes, run.first, @pair_id(me, rival) + 1) by {
     start = @numbers.round_start(@number)
-    numbering.a_pair_has_its_place(@numbers, @number, 0, me, rival)
+    numbering.a_pair_has_its_place(@numbers, @number, @side, me, rival)
     mix_table.one_more_legal_mix(
-      old shell.mixes,
-      shell.mixes,
+      old run.mixes,
+      run.mixes,
       chosen,
       @duel,
       @numbers,
-      start + first,
-      start + @numbers.pair_id(0, me, rival),
+      start + run.first,
+      start + @pair_id(me, rival),
     )
   }
 
-  worth = Worth { value, secured: @secured(chosen, choices, @moves.choices[rival]) }
-  if not @reachable.has(@numbers.pair_id(0, me, rival)) { return worth }
+  worth = Worth { value, secured: @secured(chosen, choices, @rival_moves.choices[rival]) }
+  if not @reachable.has(@pair_id(me, rival)) { return worth }
 
-  edit findings = shell.findings
+  edit findings = run.findings[@side]
   findings.count(choices.legal, chosen)
   if worth.gain() > findings.greatest_gain() {
     findings.weakest = Weakest { gain: worth.gain(), position: @position(me, rival) }
@@ -206,8 +293,8 @@ fn Round.store(
 fn Round.position(self, me: FighterId, rival: FighterId) -> Position {
   Position {
     round: @number,
-    me: @numbers.shapes[0].fighter(me),
-    rival: @numbers.shapes[0].fighter(rival),
+    me: @numbers.shapes[@side].fighter(me),
+    rival: @numbers.shapes[1 - @side].fighter(rival),
   }
 }
 

@@ -26,7 +26,7 @@ test "a guessing game that was solved by hand" {
 }
 
 test "every stored mix is legal, adds up to 256 and is as good as rounding allows" (seed: Int) {
-  text = samples.random_duel(seed)
+  text = each(samples.random_duel(seed), samples.random_match(seed))
   rules = description.parse(text)
   (_, weights) = solve_and_read(text)
   var values = Map<Position, F64>()
@@ -46,32 +46,45 @@ test "every stored mix is legal, adds up to 256 and is as good as rounding allow
   }
 }
 
-// Returns the gain from the start.
+// Returns the first side's gain from the start.
 fn expect_gains_as_in_model(text: Str) -> F64 {
   rules = description.parse(text)
   (solved, weights) = solve_and_read(text)
   gains = model.gains(rules, weights)
-  expect (solved.start.gain() - gains[rules.start(0)]).abs() < 1e-8
-  greatest = solved.findings.greatest_gain()
-  expect gains.all((_, gain) => gain < greatest + 1e-8)
-  expect (greatest - gains[solved.findings.weakest?.position else rules.start(0)]).abs() < 1e-8
-  solved.start.gain()
+  for side in 0..rules.sides.size {
+    Summary { start, findings } = solved.sides[side]
+    expect (start.gain() - gains[rules.start(side)]).abs() < 1e-8
+    greatest = findings.greatest_gain()
+    expect gains.all((at, gain) => at.me.side != side or gain < greatest + 1e-8)
+    weakest = findings.weakest?.position else rules.start(side)
+    expect weakest.me.side == side and (greatest - gains[weakest]).abs() < 1e-8
+  }
+
+  solved.sides[0].start.gain()
 }
 
 test "a perfect rival gains just what the solver says" (seed: Int) {
-  _ = expect_gains_as_in_model(samples.random_duel(seed))
+  _ = expect_gains_as_in_model(each(samples.random_duel(seed), samples.random_match(seed)))
 }
 
 test "the same, in a duel that's long enough for the rounding to add up" {
   expect expect_gains_as_in_model(samples.long_guessing()) > 0.0001
 }
 
+test "the same, between fighters whose rounds take several runs each" {
+  fighters = "\nfighter giant\nstamina 4\nsnowballs 2\nfighter imp\nsnowballs 2"
+  expect run_count(Numbering(description.parse(samples.long_guessing() + fighters))) == 3
+  expect expect_gains_as_in_model(samples.long_guessing() + fighters) > 0.0001
+}
+
 test "an action is useless just when no reachable position needs it" (seed: Int) {
-  text = samples.random_duel(seed)
+  text = each(samples.random_duel(seed), samples.random_match(seed))
   rules = description.parse(text)
   (solved, weights) = solve_and_read(text)
-  reachable = model.reachable(rules)
-  expect solved.findings.reachable == reachable.size
+  side = each(0..rules.sides.size)
+  findings = solved.sides[side].findings
+  reachable = model.reachable(rules).filter(at => at.me.side == side)
+  expect findings.reachable == reachable.size
 
   var values = Map<Position, F64>()
   for action in 0..rules.actions.size {
@@ -86,8 +99,8 @@ test "an action is useless just when no reachable position needs it" (seed: Int)
       if payoffs.is_empty() or model.matrix_value(payoffs) < value - 1e-6 { is_needed = true }
     }
 
-    expect solved.findings.is_useless(action) == not is_needed
-    expect (solved.findings.legal[action], solved.findings.picked[action]) == (legal, picked)
+    expect findings.is_useless(action) == not is_needed
+    expect (findings.legal[action], findings.picked[action]) == (legal, picked)
   }
 }
 
@@ -103,16 +116,18 @@ fn findings_on_resting(scores: [F64; 4]) -> Findings {
   later = scores.map(score => settled(score))
   round = Round {
     number: 1,
+    side: 0,
     duel: proof_only(rules),
     numbers,
     moves,
+    rival_moves: moves,
     action_count: 2,
     reachable,
     later,
   }
 
   var worths = [settled(0.0)]
-  round.solve_shell(0, edit worths, 0).findings
+  round.solve_shell(0, edit worths, [0, 0]).findings[0]
 }
 
 // In a duel where one more point of stamina is worth `edge`, that's what resting is worth.
