@@ -193,21 +193,13 @@ fn Reader.finish(self) -> Duel {
 
   actions = @drafts.map(draft => @action(draft))
   for profile in sides {
-    if not has_free_action(profile, actions) {
+    if profile.free_actions(actions) == 0 {
       message = "some action has to cost nothing, or a player may be stuck"
       fail Mistake { line: none, message: wording.about(profile.name, message) }
     }
   }
 
   Duel { rounds, sides, actions }
-}
-
-fn has_free_action(profile: Profile, actions: [Action]) -> Bool {
-  for id, action in actions {
-    if action.is_free() and not mix.has(profile.lacks, id) { return true }
-  }
-
-  false
 }
 
 fn Reader.profile(self, side: SideDraft) -> Profile {

@@ -66,6 +66,20 @@ pub table Outcome | score: Int {
 
 pub fn Action.is_free(self) -> Bool { @cost == Supplies {} }
 
+// Those of the actions that cost nothing, and that this side doesn't lack.
+pub fn Profile.free_actions(self, actions: [Action]) -> ActionSet {
+  claim every id in 0..max_actions {
+    mix.has(result, id) == (id < actions.size and actions[id].is_free() and not mix.has(@lacks, id))
+  }
+
+  var free: ActionSet = 0
+  for id in 0..max_actions {
+    if id < actions.size and actions[id].is_free() { free |= mix.only(id) }
+  }
+
+  free & ~@lacks
+}
+
 pub fn Fighter.can_afford(self, action: Action) -> Bool {
   @stamina >= action.cost.stamina and @snowballs >= action.cost.snowballs
 }
@@ -74,6 +88,8 @@ pub fn Fighter.can_afford(self, action: Action) -> Bool {
 pub fn Position.mirrored(self) -> Position { Position { round: @round, me: @rival, rival: @me } }
 
 pub fn Duel.has_fighters(self) -> Bool { @sides.size == 2 }
+
+pub fn Duel.name(self, side: Side) -> Str { @sides[side].name else panic("the duel has fighters") }
 
 pub fn Duel.rival_side(self, side: Side) -> Side { @sides.size - 1 - side }
 

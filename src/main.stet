@@ -66,7 +66,6 @@ fn solve(source: cli.File, out: cli.File) {
 
   text = description.decode(file) catch mistake { fail refuse_mistake(source, mistake) }
   rules = description.parse(text) catch mistake { fail refuse_mistake(source, mistake) }
-  if rules.has_fighters() { fail Refusal { message: "two fighters can't be solved yet" } }
   numbers = Numbering(rules) catch size { fail refuse_size(source, rules, size) }
   check_replaceable(out)
   solved = solver.solve(rules, numbers)

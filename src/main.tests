@@ -392,3 +392,136 @@ test "a file that isn't a whole table is refused" with scenarios {
     expect run_command("show t") == refused("the table is damaged")
   })
 }
+
+const imp_is_ahead = """
+  Solved 1,944 positions, and stored each mix in 4 bytes.
+  Of those, 282 can come up in a duel, and the rest of this is about them.
+
+  With perfect play, imp is ahead by 0.200000.
+
+  """
+
+const for_giant = """
+  For giant:
+  action  legal in  picked in
+  throw         39         36
+  lob           39          0
+  pack          95         58
+  rest         141         53
+
+  Useless actions: lob
+    A perfect player does as well without it.
+
+  What a perfect opponent gains from the rounding, if a win is 1 and a loss is -1:
+    0.003125 from the start
+    0.003125 at most, from round 1, where
+      the table's player has 3 warmth, 2 stamina, 1 snowball
+      the opponent has 2 warmth, 2 stamina, 2 snowballs
+
+  """
+
+const for_imp = """
+  For imp:
+  action  legal in  picked in
+  throw         65         63
+  lob           65          0
+  duck          65          0
+  pack          65          0
+  rest         141         84
+
+  Useless actions: lob, duck, pack
+    A perfect player does as well without any one of them. Drop one, and solve again.
+
+  What a perfect opponent gains from the rounding, if a win is 1 and a loss is -1:
+    0.000781 from the start
+    0.000781 at most, from round 1, where
+      the table's player has 2 warmth, 2 stamina, 2 snowballs
+      the opponent has 3 warmth, 2 stamina, 1 snowball
+
+  """
+
+test "the report says who's ahead, and has a part for each fighter" with scenarios {
+  with_tool(() => {
+    write_file("match", samples.giant_and_imp)
+    expect run_command("solve match -o t")
+      == CommandResult { stdout: "{imp_is_ahead}\n{for_giant}\n{for_imp}" }
+  })
+}
+
+test "the same, with the imp listed first and only the stamina shared" with scenarios {
+  fighters = """
+    rounds 3
+    fighter imp
+      warmth 2
+      snowballs 2
+      starting_snowballs 2
+    fighter giant
+      warmth 3
+      snowballs 1
+      starting_snowballs 1
+      lacks duck
+
+    """
+  actions = samples.giant_and_imp.cut_text("fighter imp\n").1 else panic("there's an imp")
+  with_tool(() => {
+    write_file("match", "{fighters}{actions}\nstamina 2  # shared, since it follows an action\n")
+    expect run_command("solve match -o t")
+      == CommandResult { stdout: "{imp_is_ahead}\n{for_imp}\n{for_giant}" }
+  })
+}
+
+test "a fighter is told to keep the only free action that it has" with scenarios {
+  with_tool(() => {
+    write_file("match", "{samples.shoving}\nfighter giant\nlacks idle\nfighter imp\naction idle")
+    expected = """
+      Solved 144 positions, and stored each mix in 2 bytes.
+      Of those, 10 can come up in a duel, and the rest of this is about them.
+
+      With perfect play, the duel is even.
+
+      For giant:
+      action  legal in  picked in
+      shove          5          5
+      wait           5          0
+
+      Useless actions: wait
+        A perfect player does as well without it.
+        Keep wait, though: it's the only action that costs nothing.
+
+      What a perfect opponent gains from the rounding, if a win is 1 and a loss is -1:
+        0.000000 from the start
+        0.000000 at most
+
+      For imp:
+      action  legal in  picked in
+      shove          5          5
+      wait           5          0
+      idle           5          0
+
+      Useless actions: wait, idle
+        A perfect player does as well without any one of them. Drop one, and solve again.
+
+      What a perfect opponent gains from the rounding, if a win is 1 and a loss is -1:
+        0.000000 from the start
+        0.000000 at most
+
+      """
+    expect run_command("solve match -o t") == CommandResult { stdout: expected }
+  })
+}
+
+test "a refusal that's about one fighter names it" with scenarios {
+  (lines, complaint) = each(
+    ("lacks idle\nlacks wait", "some action has to cost nothing, or a player may be stuck"),
+    ("starting_snowballs 1", "starting_snowballs is more than a player can hold"),
+    (
+      "warmth 2000",
+      "there are 6,000 combinations of warmth, stamina and snowballs, and the limit is 4,096",
+    ),
+  )
+  with_tool(() => {
+    write_file("match", "{samples.shoving}\nfighter imp\nfighter giant\n{lines}\naction idle")
+    expect run_command("solve match -o t") == refused("match: for giant, {complaint}")
+    expect read_file("t") is none
+  })
+}

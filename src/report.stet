@@ -1,6 +1,6 @@
 // What the designer is told about a solved duel.
 import unicode
-import ./duel { Duel }
+import ./duel { Duel, Side }
 import ./findings { Findings }
 import ./mix { ActionId, packed_size }
 import ./numbering { Numbering }
@@ -10,33 +10,46 @@ import ./solver { Solved, Summary }
 const least_shown = 0.0000005
 
 pub fn text(duel: Duel, numbers: Numbering, solved: Solved) -> Text {
-  [
-    sizes(duel, numbers, solved.sides[0].findings),
-    usage(duel, solved.sides[0].findings),
-    useless(duel, solved.sides[0].findings),
-    rounding(solved.sides[0]),
-  ].join("\n")
+  var parts: List<Text> = [sizes(duel, numbers, solved)]
+  if duel.has_fighters() { parts.push(standing(duel, solved.lead())) }
+  for side, summary in solved.sides {
+    heading = if duel.has_fighters() { "For {duel.name(side)}:\n" } else { "" }
+    parts.push(heading + usage(duel, side, summary.findings))
+    parts.push(useless(duel, side, summary.findings))
+    parts.push(rounding(summary))
+  }
+
+  parts.join("\n")
 }
 
-fn sizes(duel: Duel, numbers: Numbering, findings: Findings) -> Text {
+fn sizes(duel: Duel, numbers: Numbering, solved: Solved) -> Text {
+  reachable = solved.sides.sum(summary => summary.findings.reachable)
   positions = numbers.position_count().with_noun("position")
   "Solved {positions}, and stored each mix in {packed_size(duel.actions.size)} bytes.\n"
-    + "Of those, {findings.reachable.with_commas()} can come up in a duel, and the rest of this is about them.\n"
+    + "Of those, {reachable.with_commas()} can come up in a duel, and the rest of this is about them.\n"
 }
 
-fn usage(duel: Duel, findings: Findings) -> Text {
+fn standing(duel: Duel, lead: F64) -> Text {
+  margin = lead.abs().to_fixed(6)
+  if margin == "0.000000" { return "With perfect play, the duel is even.\n" }
+  leader = if lead > 0.0 { 0 } else { 1 }
+  "With perfect play, {duel.name(leader)} is ahead by {margin}.\n"
+}
+
+fn usage(duel: Duel, side: Side, findings: Findings) -> Text {
   var rows: List<List<Text>> = [["action", "legal in", "picked in"]]
   for id, action in duel.actions {
+    if not duel.has_action(side, id) { continue }
     rows.push([action.name, findings.legal[id].with_commas(), findings.picked[id].with_commas()])
   }
 
   unicode.format_table(rows, [:left, :right, :right])
 }
 
-fn useless(duel: Duel, findings: Findings) -> Text {
+fn useless(duel: Duel, side: Side, findings: Findings) -> Text {
   var names = List<Str>()
   for id, action in duel.actions {
-    if findings.is_useless(id) { names.push(action.name) }
+    if duel.has_action(side, id) and findings.is_useless(id) { names.push(action.name) }
   }
 
   if names.is_empty() { return "Useless actions: none\n" }
@@ -47,41 +60,48 @@ fn useless(duel: Duel, findings: Findings) -> Text {
   }
 
   var out = "Useless actions: {names.join(", ")}\n  {advice}\n"
-  if action_to_keep(duel, findings) is some(id) {
+  if action_to_keep(duel, side, findings) is some(id) {
     out.add("  Keep {duel.actions[id].name}, though: it's the only action that costs nothing.\n")
   }
 
   out
 }
 
-spec fn costs_nothing(duel: Duel, id: Int) -> Bool {
+spec fn has_free(duel: Duel, side: Side, id: Int) -> Bool {
   0 <= id < duel.actions.size
+    and side < duel.sides.size
+    and not mix.has(duel.sides[side].lacks, id)
     and duel.actions[id].cost.stamina == 0
     and duel.actions[id].cost.snowballs == 0
 }
 
-spec fn has_other_free(duel: Duel, id: Int) -> Bool {
-  any other in 0..duel.actions.size { other != id and costs_nothing(duel, other) }
+spec fn has_other_free(duel: Duel, side: Side, id: Int) -> Bool {
+  any other in 0..duel.actions.size { other != id and has_free(duel, side, other) }
 }
 
-// A duel has to have a free action, so its only one has to stay, even if it's useless.
-fn action_to_keep(duel: Duel, findings: Findings) -> ActionId? {
+// A side has to have a free action, so its only one has to stay, even if it's useless.
+fn action_to_keep(duel: Duel, side: Side, findings: Findings) -> ActionId? {
   claim if result is some(id) { id < duel.actions.size }
   claim every id in 0..duel.actions.size {
     (result == id)
-      == (findings.is_useless(id) and costs_nothing(duel, id) and not has_other_free(duel, id))
+      == (findings.is_useless(id)
+        and has_free(duel, side, id)
+        and not has_other_free(duel, side, id))
   }
 
-  // Dropping any other useless action leaves a free one.
-  claim if any id in 0..duel.actions.size { costs_nothing(duel, id) } {
+  // Dropping any other useless action leaves the side a free one.
+  claim if any id in 0..duel.actions.size { has_free(duel, side, id) } {
     every dropped in 0..duel.actions.size {
-      if findings.is_useless(dropped) and result != dropped { has_other_free(duel, dropped) }
+      if findings.is_useless(dropped) and result != dropped { has_other_free(duel, side, dropped) }
     }
   }
 
-  id = try duel.actions.find_where(action => action.is_free())
-  is_only = duel.actions.count(action => action.is_free()) == 1
-  if is_only and findings.is_useless(id) { id } else { none }
+  free = duel.sides[side].free_actions(duel.actions)
+  for id in 0..duel.actions.size {
+    if free == mix.only(id) and findings.is_useless(id) { return id }
+  }
+
+  none
 }
 
 fn rounding(summary: Summary) -> Text {

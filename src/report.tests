@@ -147,3 +147,14 @@ test "dropping a useless action gets the duel refused just when the report says 
     expect report.lines().filter(line => line.contains("Keep")).join("\n") == expected.join("\n")
   })
 }
+
+test "a duel is even just when the lead would print as zero" {
+  (lead, ending) = each(
+    (0.49e-6, "the duel is even"),
+    (-0.49e-6, "the duel is even"),
+    (0.51e-6, "giant is ahead by 0.000001"),
+    (-0.51e-6, "imp is ahead by 0.000001"),
+  )
+  expect standing(description.parse(samples.giant_and_imp), lead)
+    == "With perfect play, {ending}.\n"
+}

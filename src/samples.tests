@@ -69,6 +69,38 @@ pub const taunting = """
     gains 1 stamina
   """
 
+// The giant is warmer, but can't duck, and holds only one snowball.
+pub const giant_and_imp = """
+  rounds 3
+  warmth 2
+  stamina 2
+  snowballs 2
+  starting_snowballs 2
+  fighter giant
+    warmth 3
+    snowballs 1
+    starting_snowballs 1
+    lacks duck
+  fighter imp
+  action throw
+    costs 1 stamina
+    costs 1 snowballs
+    hits duck for 0
+    hits rest for 2
+    hits for 1
+  action lob
+    costs 1 stamina
+    costs 1 snowballs
+    hits duck for 2
+  action duck
+    costs 1 stamina
+  action pack
+    costs 1 stamina
+    gains 2 snowballs
+  action rest
+    gains 3 stamina
+  """
+
 // Describes a duel with up to 8 actions and about 1,000 positions. Each attack misses some actions,
 // so that there's often something to guess.
 pub fn random_duel(seed: Int) -> Text {

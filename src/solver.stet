@@ -35,6 +35,11 @@ pub data Summary { start: Worth, findings: Findings }
 
 pub data Solved { mixes: List<u8>, sides: List<Summary> }
 
+// What the start is worth to the first of two sides. The second's worth is the opposite, but for
+// noise. Using both makes the result just the opposite if they trade places, and 0 if they're
+// alike.
+pub fn Solved.lead(self) -> F64 { (@sides[0].start.value - @sides[1].start.value) / 2.0 }
+
 // One round's work as one side sees it, which all of the threads read.
 type Round {
   number: Int,

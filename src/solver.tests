@@ -77,6 +77,13 @@ test "the same, between fighters whose rounds take several runs each" {
   expect expect_gains_as_in_model(samples.long_guessing() + fighters) > 0.0001
 }
 
+test "the lead is what the start is worth to the first fighter" (seed: Int) {
+  rules = description.parse(samples.random_match(seed))
+  var values = Map<Position, F64>()
+  value = model.value(rules, rules.start(0), edit values)
+  expect (solve(rules, Numbering(rules)).lead() - value).abs() < 1e-8
+}
+
 test "an action is useless just when no reachable position needs it" (seed: Int) {
   text = each(samples.random_duel(seed), samples.random_match(seed))
   rules = description.parse(text)
