@@ -2,8 +2,9 @@
 import ./duel { Position }
 import ./mix { ActionId, ActionSet, Mix, max_actions }
 
-// The position from which a perfect rival gains the most from the rounding.
-pub data Weakest { gain: F64, position: Position }
+// The position from which a perfect rival gains the most from the rounding. Of several with the
+// same gain, it's the one with the lowest rank.
+pub data Weakest { gain: F64, rank: Int = 0, position: Position }
 
 pub data Findings {
   reachable: Int = 0,
@@ -26,6 +27,11 @@ pub fn Findings.count(edit self, legal: ActionSet, chosen: Mix) {
 
 pub fn Findings.greatest_gain(self) -> F64 { @weakest?.gain else 0.0 }
 
+pub inline fn Findings.is_new_weakest(self, gain: F64, rank: Int) -> Bool {
+  known = @weakest else return gain > 0.0
+  gain > known.gain or (gain == known.gain and rank < known.rank)
+}
+
 pub fn Findings.is_useless(self, action: ActionId) -> Bool { not mix.has(@needed, action) }
 
 pub fn Findings.merge(edit self, other: Findings) {
@@ -36,5 +42,5 @@ pub fn Findings.merge(edit self, other: Findings) {
   }
 
   @needed |= other.needed
-  if other.greatest_gain() > @greatest_gain() { @weakest = other.weakest }
+  if other.weakest is some(weak) and @is_new_weakest(weak.gain, weak.rank) { @weakest = weak }
 }

@@ -101,6 +101,12 @@ pub fn shell_pair(id: PairId) -> (FighterId, FighterId) {
   if offset % 2 == 0 { (shell, offset / 2) } else { (offset / 2, shell) }
 }
 
+// Puts a side's positions in the order that they'd have in a duel without fighters. Unlike the
+// order of their numbers, it doesn't depend on which fighter is listed first.
+pub inline fn rank(round: Int, me: FighterId, rival: FighterId) -> Int {
+  shell_pair_id(me, rival) - round * max_fighters * max_fighters
+}
+
 // A position's number within its round.
 pub fn Numbering.pair_id_of(self, position: Position) -> Size {
   side = position.me.side

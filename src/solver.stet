@@ -281,8 +281,9 @@ fn Round.store(
 
   edit findings = run.findings[@side]
   findings.count(choices.legal, chosen)
-  if worth.gain() > findings.greatest_gain() {
-    findings.weakest = Weakest { gain: worth.gain(), position: @position(me, rival) }
+  rank = numbering.rank(@number, me, rival)
+  if findings.is_new_weakest(worth.gain(), rank) {
+    findings.weakest = Weakest { gain: worth.gain(), rank, position: @position(me, rival) }
   }
 
   // An action with no chance isn't needed here, since this solution does without it.

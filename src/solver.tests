@@ -84,6 +84,66 @@ test "the lead is what the start is worth to the first fighter" (seed: Int) {
   expect (solve(rules, Numbering(rules)).lead() - value).abs() < 1e-8
 }
 
+fn seen_from(side: Side, rival_side: Side, at: Position) -> Position {
+  Position {
+    round: at.round,
+    me: Fighter { ..at.me, side },
+    rival: Fighter { ..at.rival, side: rival_side },
+  }
+}
+
+// All that the solver makes of one side, with nothing left in it that says which side that is.
+fn answers_for(
+  side: Side,
+  solved: (Solved, Map<Position, List<Int>>),
+) -> (Summary, Map<Position, List<Int>>) {
+  var summary = solved.0.sides[side], weights = Map<Position, List<Int>>()
+  if edit summary.findings.weakest is some(weakest) {
+    weakest.position = seen_from(0, 0, weakest.position)
+  }
+
+  for at, stored in solved.1 {
+    if at.me.side == side { weights[seen_from(0, 0, at)] = stored }
+  }
+
+  (summary, weights)
+}
+
+// These compare floats exactly, since the least noise could change how a lead such as 1/128 prints.
+test "the order of the fighters changes nothing" (seed: Int) {
+  base = each(samples.random_duel(seed), samples.long_guessing() + "\n")
+  giant = samples.random_fighter(base, "giant", seed ^ 1)
+  imp = samples.random_fighter(base, "imp", seed ^ 2)
+  (one, other) = (solve_and_read(base + giant + imp), solve_and_read(base + imp + giant))
+  expect one.0.lead() == -other.0.lead()
+  for side in 0..2 {
+    expect answers_for(side, one) == answers_for(1 - side, other)
+  }
+}
+
+fn expect_twins_to_change_nothing(base: Str) {
+  twins = solve_and_read("{base}fighter a\nfighter b")
+  for side in 0..2 {
+    expect answers_for(side, twins) == answers_for(0, solve_and_read(base))
+  }
+}
+
+test "of two positions that are equally weak, both sides name the same one" {
+  expect_twins_to_change_nothing(samples.random_duel(-4698))
+}
+
+test "identical fighters are even, and each gets the answers of a duel without fighters" (
+  seed: Int,
+) {
+  base = samples.random_duel(seed)
+  expect_twins_to_change_nothing(base)
+
+  rules = description.parse(
+    base + samples.random_fighter(base, "a", seed ^ 1) + samples.random_fighter(base, "b", seed ^ 1)
+  )
+  expect solve(rules, Numbering(rules)).lead() == 0.0
+}
+
 test "an action is useless just when no reachable position needs it" (seed: Int) {
   text = each(samples.random_duel(seed), samples.random_match(seed))
   rules = description.parse(text)
