@@ -46,9 +46,10 @@ pub Fighter is Shown {
 }
 
 // Reads warmth, stamina and snowballs from text such as "3,5,1".
-pub fn Fighter.parse(text: Str) -> Fighter? {
+pub fn Fighter.parse(text: Str, side: Side) -> Fighter? {
   [warmth, stamina, snowballs] = text.split(',').list() else return none
   Fighter {
+    side,
     warmth: try Amount.of(try warmth.to_int()),
     stamina: try Amount.of(try stamina.to_int()),
     snowballs: try Amount.of(try snowballs.to_int()),

@@ -5,7 +5,7 @@ import sockets
 import system
 import tasks
 import ./description { Mistake }
-import ./duel { Duel, Fighter, Position }
+import ./duel { Duel, Fighter, Position, Side }
 import ./mix_table { Table, Unreadable }
 import ./numbering { Numbering, TooLarge, max_positions }
 import ./play
@@ -43,6 +43,7 @@ data Solve {
 }
 
 data Show {
+  fighter: Text?,  // the fighter that you are, if not the first
   round: Int = 1,  // the round that's about to be played
   me: Text?,       // one player's warmth, stamina and snowballs, if not as at the start
   rival: Text?,    // the same for the other player
@@ -50,7 +51,10 @@ data Show {
 
 Options is cli.Cli { command as "COMMAND" }
 Solve is cli.Cli { out as "-o --out TABLE" }
-Show is cli.Cli { me as "--me W,S,B", rival as "--rival W,S,B" }
+
+Show is cli.Cli {
+  fighter as "--as NAME", me as "--me W,S,B", rival as "--rival W,S,B"
+}
 
 // Input that the user has to mend. The exit code is 2 if the mistake is in the command line itself.
 type Refusal { message: Text, exit_code: u8 = 1 }
@@ -151,12 +155,32 @@ fn excess(count: Int, what: Str, limit: Int) -> Text {
   "there are {count.with_commas()} {what}, and the limit is {limit.with_commas()}"
 }
 
+// The side that `--as` picks.
+fn own_side(rules: Duel, fighter: Text?) -> Side {
+  claim if fighter is none { succeeds and result == 0 }
+  claim if fighter is not none {
+    succeeds == any profile in rules.sides { profile.name == fighter }
+  }
+
+  claim if succeeds and fighter is not none {
+    result < rules.sides.size and rules.sides[result].name == fighter
+  }
+
+  name = fighter else return 0
+  rules.sides.find_where(profile => profile.name == name)
+    else fail Refusal { message: "there's no fighter named {name}" }
+}
+
 fn show(stored: Table, options: Show) {
-  start = stored.duel.start(0)
+  start = stored.duel.start(own_side(stored.duel, options.fighter))
   position = Position {
     round: options.round,
-    me: if options.me is some(text) { parse_fighter(text) } else { start.me },
-    rival: if options.rival is some(text) { parse_fighter(text) } else { start.rival },
+    me: if options.me is some(text) { parse_fighter(text, start.me.side) } else { start.me },
+    rival: if options.rival is some(text) {
+      parse_fighter(text, start.rival.side)
+    } else {
+      start.rival
+    },
   }
 
   if not stored.numbering.has(position) {
@@ -167,14 +191,14 @@ fn show(stored: Table, options: Show) {
   theirs = wording.odds(stored.duel, stored.mix_at(position.mirrored()))
   io.write_stdout("""
     Round {position.round} of {stored.duel.rounds}
-    Me, with {position.me}: {mine}
-    Rival, with {position.rival}: {theirs}
+    {wording.player(stored.duel, "Me", position.me)}, with {position.me}: {mine}
+    {wording.player(stored.duel, "Rival", position.rival)}, with {position.rival}: {theirs}
 
     """)
 }
 
-fn parse_fighter(text: Str) -> Fighter {
-  Fighter.parse(text) else fail Refusal {
+fn parse_fighter(text: Str, side: Side) -> Fighter {
+  Fighter.parse(text, side) else fail Refusal {
     message: "expected warmth, stamina and snowballs, such as 3,5,1, but found `{text}`",
   }
 }

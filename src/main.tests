@@ -525,3 +525,61 @@ test "a refusal that's about one fighter names it" with scenarios {
     expect read_file("t") is none
   })
 }
+
+fn with_giant_and_imp(scene: fn()) {
+  with_tool(() => {
+    write_file("match", samples.giant_and_imp)
+    expect run_command("solve match -o t").exit_code == 0
+    scene()
+  })
+}
+
+test "show begins with each fighter at its own start, and with me as the first" with scenarios {
+  giant = "(giant), with 3 warmth, 2 stamina, 1 snowball: throw 102/256, pack 154/256"
+  imp = "(imp), with 2 warmth, 2 stamina, 2 snowballs: throw 205/256, rest 51/256"
+  (command, me, rival) =
+    each(("show t", giant, imp), ("show t --as giant", giant, imp), ("show t --as imp", imp, giant))
+  with_giant_and_imp(() => {
+    expect run_command(command)
+      == CommandResult { stdout: "Round 1 of 3\nMe {me}\nRival {rival}\n" }
+  })
+}
+
+test "show prints a later position from the second fighter's side" with scenarios {
+  with_giant_and_imp(() => {
+    expected = """
+      Round 2 of 3
+      Me (imp), with 2 warmth, 2 stamina, 1 snowball: throw 146/256, duck 85/256, pack 25/256
+      Rival (giant), with 3 warmth, 1 stamina, 1 snowball: throw 97/256, lob 49/256, rest 110/256
+
+      """
+    expect run_command("show t --as imp --round 2 --me 2,2,1 --rival 3,1,1")
+      == CommandResult { stdout: expected }
+  })
+}
+
+test "each fighter has to be within its own ranges" with scenarios {
+  ranges = "the round is 1 to 3; for giant, warmth 1 to 3, stamina 0 to 2 and snowballs 0 to 1; "
+    + "for imp, warmth 1 to 2, stamina 0 to 2 and snowballs 0 to 2"
+  with_giant_and_imp(() => {
+    for options in [
+      "--as imp --me 3,2,1",
+      "--as imp --rival 1,1,2",
+      "--me 1,1,2",
+      "--rival 3,0,0",
+    ] {
+      expect run_command("show t {options}") == refused("there's no such position: {ranges}")
+    }
+  })
+}
+
+test "--as has to be the whole name of one of the table's fighters" with scenarios {
+  with_giant_and_imp(() => {
+    for name in ["troll", "gi", "Imp"] {
+      expect run_command("show t --as {name}") == refused("there's no fighter named {name}")
+    }
+
+    expect run_command("solve a -o t").exit_code == 0
+    expect run_command("show t --as imp") == refused("there's no fighter named imp")
+  })
+}

@@ -57,8 +57,8 @@ fn read_weakest(report: Str) -> Position? {
   [_, round] = numbers_beside(report, "at most") else return none
   Position {
     round: try round.to_int(),
-    me: try Fighter.parse(numbers_beside(report, "the table's player has").join(",")),
-    rival: try Fighter.parse(numbers_beside(report, "the opponent has").join(",")),
+    me: try Fighter.parse(numbers_beside(report, "the table's player has").join(","), 0),
+    rival: try Fighter.parse(numbers_beside(report, "the opponent has").join(","), 0),
   }
 }
 

@@ -1,6 +1,6 @@
 // Puts mixes and rules into words.
 import unicode
-import ./duel { Action, Duel, Supplies }
+import ./duel { Action, Duel, Fighter, Profile, Supplies }
 import ./mix { Mix, whole }
 
 // Begins a complaint with the fighter that it's about, if there is one.
@@ -18,9 +18,20 @@ pub fn odds(duel: Duel, chosen: Mix) -> Text {
   parts.join(", ")
 }
 
+// Such as "Me (imp)", or just "Me" in a duel without fighters.
+pub fn player(duel: Duel, role: Str, fighter: Fighter) -> Text {
+  if duel.has_fighters() { "{role} ({duel.name(fighter.side)})" } else { role }
+}
+
 pub fn ranges(duel: Duel) -> Text {
-  "the round is 1 to {duel.rounds}, warmth 1 to {duel.sides[0].warmth}, "
-    + "stamina 0 to {duel.sides[0].capacity.stamina} and snowballs 0 to {duel.sides[0].capacity.snowballs}"
+  separator = if duel.has_fighters() { "; " } else { ", " }
+  sides = duel.sides.map(profile => about(profile.name, own_ranges(profile)))
+  "the round is 1 to {duel.rounds}{separator}{sides.join(separator)}"
+}
+
+fn own_ranges(profile: Profile) -> Text {
+  "warmth 1 to {profile.warmth}, "
+    + "stamina 0 to {profile.capacity.stamina} and snowballs 0 to {profile.capacity.snowballs}"
 }
 
 // What a player needs to know before the first round.
