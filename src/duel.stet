@@ -127,19 +127,26 @@ pub fn Duel.is_legal(self, fighter: Fighter, id: ActionId) -> Bool {
   @has_action(fighter.side, id) and fighter.can_afford(@actions[id])
 }
 
-// Finds the action with this name, or else the only one whose name starts this way.
-pub fn Duel.find_action(self, typed: Str) -> ActionId? {
+// Finds the action with this name, even if the side lacks it. Or else, of the actions that it has,
+// finds the only one whose name starts this way.
+pub fn Duel.find_action(self, side: Side, typed: Str) -> ActionId? {
   claim if result is some(id) { id < @actions.size and @actions[id].name.starts_with(typed) }
+  claim if result is some(id) { @actions[id].name == typed or @has_action(side, id) }
   claim if any action in @actions { action.name == typed } {
     result is some(id) and @actions[id].name == typed
   }
 
   if @actions.find_where(action => action.name == typed) is some(id) { return id }
-  if typed.is_empty() or @actions.count(action => action.name.starts_with(typed)) > 1 {
-    return none
+  if typed.is_empty() { return none }
+
+  var found: ActionId? = none
+  for id, action in @actions {
+    if not (@has_action(side, id) and action.name.starts_with(typed)) { continue }
+    if found is not none { return none }
+    found = id
   }
 
-  ActionId(try @actions.find_where(action => action.name.starts_with(typed)))
+  found
 }
 
 pub fn Duel.legal_actions(self, fighter: Fighter) -> ActionSet {

@@ -55,9 +55,9 @@ test "the warmer player wins, once someone is out or the rounds are used up" {
 
 test "an action can be named by its start, if no other starts that way" {
   named = Duel { ..sample(), actions: ["packs", "pack", "duck"].map(name => Action { name }) }
-  expect named.find_action("d") == 2
-  expect named.find_action("pack") == 1
-  expect named.find_action(each("pa", "", "ducks")) is none
+  expect named.find_action(0, "d") == 2
+  expect named.find_action(0, "pack") == 1
+  expect named.find_action(0, each("pa", "", "ducks")) is none
 }
 
 fn giant_and_imp() -> Duel {
@@ -87,4 +87,16 @@ test "each fighter has its own start and its own capacity" {
   expect duel.start(1) == duel.start(0).mirrored()
   expect duel.advance(duel.start(0), pack, pack)
     == Position { round: 2, me: fighter(6, 2, 1), rival: imp(3, 4, 2) }
+}
+
+test "an action that a fighter lacks is found only by its whole name" {
+  named = Duel {
+    ..giant_and_imp(),
+    actions: ["packs", "pack", "duck"].map(name => Action { name }),
+  }
+
+  expect named.find_action(0, "pack") == 1
+  expect named.find_action(0, "pa") == 0
+  expect named.find_action(1, "pa") is none
+  expect giant_and_imp().find_action(0, "d") is none
 }

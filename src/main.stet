@@ -36,7 +36,7 @@ data Options { command: Command }
 type Command =
   | solve(duel: cli.File, Solve)  // solve a description, save its table and print a report
   | show(table: cli.File, Show)   // print both players' mixes in one position
-  | play(table: cli.File)         // play against a table
+  | play(table: cli.File, Play)   // play against a table
 
 data Solve {
   out: cli.File,  // where to save the table
@@ -49,12 +49,18 @@ data Show {
   rival: Text?,    // the same for the other player
 }
 
+data Play {
+  fighter: Text?,  // the fighter that you are, if not the first
+}
+
 Options is cli.Cli { command as "COMMAND" }
 Solve is cli.Cli { out as "-o --out TABLE" }
 
 Show is cli.Cli {
   fighter as "--as NAME", me as "--me W,S,B", rival as "--rival W,S,B"
 }
+
+Play is cli.Cli { fighter as "--as NAME" }
 
 // Input that the user has to mend. The exit code is 2 if the mistake is in the command line itself.
 type Refusal { message: Text, exit_code: u8 = 1 }
@@ -207,7 +213,11 @@ fn run(command: Command) {
   match command {
     :solve(source, options) => solve(source, options.out)
     :show(file, options) => show(Table.read(io.read(file.path())), options)
-    :play(file) => play.play(Table.read(io.read(file.path())))
+    :play(file, options) => {
+      contents = io.read(file.path())
+      stored = Table.read(contents)
+      play.play(stored, own_side(stored.duel, options.fighter))
+    }
   }
 }
 

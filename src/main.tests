@@ -574,12 +574,14 @@ test "each fighter has to be within its own ranges" with scenarios {
 }
 
 test "--as has to be the whole name of one of the table's fighters" with scenarios {
+  command = each("show", "play")
   with_giant_and_imp(() => {
     for name in ["troll", "gi", "Imp"] {
-      expect run_command("show t --as {name}") == refused("there's no fighter named {name}")
+      expect run_command("{command} t --as {name}", input: "rest\n")
+        == refused("there's no fighter named {name}")
     }
 
     expect run_command("solve a -o t").exit_code == 0
-    expect run_command("show t --as imp") == refused("there's no fighter named imp")
+    expect run_command("{command} t --as imp") == refused("there's no fighter named imp")
   })
 }

@@ -2,7 +2,7 @@
 import io
 import system
 import ./commitment { commit }
-import ./duel { Duel, Fighter, Outcome, Position }
+import ./duel { Duel, Fighter, Outcome, Position, Side }
 import ./mix { ActionId }
 import ./mix_table { Table }
 import ./wording
@@ -13,14 +13,14 @@ table verdict(outcome: Outcome) -> Str {
   :loss => "The computer wins."
 }
 
-// In every position here, `me` is the user.
-pub fn play(stored: Table) {
+// In every position here, `me` is the user, who's on this side.
+pub fn play(stored: Table, side: Side) {
   // Each round begins where the last one ended.
   claim before play_round(_, from) {
     if play_round called {
       last play_round returned reached and reached == from
     } else {
-      from == stored.duel.start(0)
+      from == stored.duel.start(side)
     }
   }
 
@@ -35,13 +35,13 @@ pub fn play(stored: Table) {
       }
   }
 
-  io.write_stdout(wording.rules(stored.duel))
-  var position = stored.duel.start(0)
+  io.write_stdout(wording.rules(stored.duel, side))
+  var position = stored.duel.start(side)
   loop {
     invariant if play_round called {
       last play_round returned reached and reached == position
     } else {
-      position == stored.duel.start(0)
+      position == stored.duel.start(side)
     }
 
     if stored.duel.outcome(position) is some(outcome) {
@@ -70,16 +70,13 @@ fn play_round(stored: Table, position: Position) -> Position? {
     }
   }
 
-  // It draws from the mix that's stored for its own side, and so can pay for what it plays.
+  // It draws from the mix that's stored for its own side, and so plays a legal action.
   claim before commit(rules, chosen) {
     own_side = Position { round: position.round, me: position.rival, rival: position.me }
     rules == stored.duel and chosen == stored.mix_at(own_side)
   }
 
-  claim every commit returned sealed {
-    sealed.action < stored.duel.actions.size
-      and position.rival.can_afford(stored.duel.actions[sealed.action])
-  }
+  claim every commit returned sealed { stored.duel.is_legal(position.rival, sealed.action) }
 
   // Between the seal and the answer, only `ask` prints, and it's told nothing of the choice.
   claim before ask(rules, you) {
@@ -119,15 +116,14 @@ fn play_round(stored: Table, position: Position) -> Position? {
   next
 }
 
-// Asks until the user names an action that they can afford. Returns none if the input ends.
+// Asks until the user names a legal action. Returns none if the input ends.
 fn ask(duel: Duel, you: Fighter) -> ActionId? {
-  // The answer is what the last line named, and the user can pay for it.
+  // The answer is what the last line named, and the user has it and can pay for it.
   claim if succeeds and result is some(id) {
-    id < duel.actions.size
-      and you.can_afford(duel.actions[id])
+    duel.is_legal(you, id)
       and last io.read_stdin_line(_) returned typed
       and typed is some(line)
-      and named_action(duel, line) == id
+      and named_action(duel, you.side, line) == id
   }
 
   claim if succeeds and result is none { last io.read_stdin_line(_) returned none }
@@ -136,24 +132,30 @@ fn ask(duel: Duel, you: Fighter) -> ActionId? {
   claim before io.read_stdin_line(_) {
     every io.read_stdin_line(_) returned typed {
       typed is some(line)
-        and not (named_action(duel, line) is some(id) and you.can_afford(duel.actions[id]))
+        and not (named_action(duel, you.side, line) is some(id) and duel.is_legal(you, id))
     }
   }
 
-  names = duel.actions.filter(action => you.can_afford(action)).map(action => action.name)
+  var names = List<Str>()
+  for id, action in duel.actions {
+    if duel.is_legal(you, id) { names.push(action.name) }
+  }
+
   loop {
     io.write_stdout("Your move ({names.join(", ")})? ")
     line = try io.read_stdin_line(system.no_limit)
-    match named_action(duel, line) {
-      some(id) if you.can_afford(duel.actions[id]) => return id
+    match named_action(duel, you.side, line) {
+      some(id) if duel.is_legal(you, id) => return id
+      some(id) if not duel.has_action(you.side, id) =>
+        io.write_stdout("{duel.name(you.side)} can't {duel.actions[id].name}.\n")
       some(id) => io.write_stdout("You can't afford to {duel.actions[id].name}.\n")
       none => io.write_stdout("Type an action's name, or enough of its start to tell it apart.\n")
     }
   }
 }
 
-fn named_action(duel: Duel, line: [u8]) -> ActionId? {
-  duel.find_action(line.utf8_lossy().trim().lower_ascii())
+fn named_action(duel: Duel, side: Side, line: [u8]) -> ActionId? {
+  duel.find_action(side, line.utf8_lossy().trim().lower_ascii())
 }
 
 fn standings(position: Position) -> Text {

@@ -172,9 +172,14 @@ fn model_hits(from: Position, to: Position) -> Text {
 
 // Makes random legal moves. Each time that the program waits, it has printed just what the model
 // has, so nothing but the seal can tell of the computer's choice.
-fn expect_play_as_in_model(rules: Duel, weights: Map<Position, List<Int>>, edit rng: random.Rng) {
-  game = start_command("play t")
-  var at = rules.start(0), screen = wording.rules(rules)
+fn expect_play_as_in_model(
+  rules: Duel,
+  side: Side,
+  weights: Map<Position, List<Int>>,
+  edit rng: random.Rng,
+) {
+  game = start_command(if side == 0 { "play t" } else { "play t --as imp" })
+  var at = rules.start(side), screen = wording.rules(rules, side)
   expect becomes_true(1s, () => game.stdout().ends_with("? "))
   while model.final_score(rules, at) is none {
     waiting = game.stdout()
@@ -214,18 +219,54 @@ fn expect_play_as_in_model(rules: Duel, weights: Map<Position, List<Int>>, edit 
 }
 
 test "any duel is played and shown as the model has it" (seed: Int) with scenarios {
-  text = samples.random_duel(seed)
+  (text, side) = each(
+    (samples.random_duel(seed), 0),
+    (samples.random_match(seed), 0),
+    (samples.random_match(seed), 1),
+  )
   with_table(text, () => {
     saved = read_file_bytes("t") else panic("it was saved")
     weights = samples.stored_weights(Table.read(saved))
     var rng = random.new(seed)
     for _ in 0..3 {
-      expect_play_as_in_model(description.parse(text), weights, edit rng)
+      expect_play_as_in_model(description.parse(text), side, weights, edit rng)
     }
   })
 }
 
 test "the rules give each capacity under its own name" {
   rules = description.parse(pelting.replace("\nstamina 1", "\nstamina 5"))
-  expect wording.rules(rules).contains("You can hold 5 stamina and 1 snowball.")
+  expect wording.rules(rules, 0).contains("You can hold 5 stamina and 1 snowball.")
+}
+
+test "the opening says who is who, and what each can hold and lacks" with scenarios {
+  giant = "giant, who can hold 2 stamina and 1 snowball, and lacks duck."
+  imp = "imp, who can hold 2 stamina and 2 snowballs."
+  (command, you, computer) = each(("play t", giant, imp), ("play t --as imp", imp, giant))
+  with_table(samples.giant_and_imp, () => {
+    expected = """
+      Leave the computer with no warmth, or be the warmer after 3 rounds.
+      You are {you}
+      The computer is {computer}
+      To leave, press Ctrl-D.
+
+      action
+      """
+    expect run_command(command).stdout.starts_with(expected)
+  })
+}
+
+test "an action that I lack is asked for again, under the same seal" with scenarios {
+  with_table(samples.giant_and_imp, () => {
+    output = run_command("play t", input: "duck\nd\nrest\n").stdout
+    [opening] = openings(output) else panic("one round was played")
+    prompt = "Your move (throw, lob, pack, rest)?"
+    expected = """
+      Sealed: {codec.hex(sha256.sha256(opening))}
+      {prompt} giant can't duck.
+      {prompt} Type an action's name, or enough of its start to tell it apart.
+      {prompt} You: rest.
+      """
+    expect output.contains(expected)
+  })
 }

@@ -1,6 +1,6 @@
 // Puts mixes and rules into words.
 import unicode
-import ./duel { Action, Duel, Fighter, Profile, Supplies }
+import ./duel { Action, Duel, Fighter, Profile, Side, Supplies }
 import ./mix { Mix, whole }
 
 // Begins a complaint with the fighter that it's about, if there is one.
@@ -34,8 +34,8 @@ fn own_ranges(profile: Profile) -> Text {
     + "stamina 0 to {profile.capacity.stamina} and snowballs 0 to {profile.capacity.snowballs}"
 }
 
-// What a player needs to know before the first round.
-pub fn rules(duel: Duel) -> Text {
+// What the player on this side needs to know before the first round.
+pub fn rules(duel: Duel, side: Side) -> Text {
   var rows: List<List<Text>> = [["action", "costs", "gains", "hits"]]
   for action in duel.actions {
     rows.push([action.name, supplies(action.cost), supplies(action.gain), hits(duel, action)])
@@ -43,10 +43,29 @@ pub fn rules(duel: Duel) -> Text {
 
   """
     Leave the computer with no warmth, or be the warmer after {duel.rounds.with_noun("round")}.
-    You can hold {duel.sides[0].capacity.stamina} stamina and {duel.sides[0].capacity.snowballs.with_noun("snowball")}. To leave, press Ctrl-D.
+    {players(duel, side)}To leave, press Ctrl-D.
 
     {unicode.format_table(rows, [:left, :left, :left, :left])}
     """
+}
+
+fn players(duel: Duel, side: Side) -> Text {
+  if not duel.has_fighters() { return "You {abilities(duel, side)}. " }
+  other = duel.rival_side(side)
+  "You are {duel.name(side)}, who {abilities(duel, side)}.\n"
+    + "The computer is {duel.name(other)}, who {abilities(duel, other)}.\n"
+}
+
+// Such as "can hold 4 stamina and 1 snowball, and lacks duck".
+fn abilities(duel: Duel, side: Side) -> Text {
+  var lacked = List<Str>()
+  for id, action in duel.actions {
+    if not duel.has_action(side, id) { lacked.push(action.name) }
+  }
+
+  capacity = duel.sides[side].capacity
+  holds = "can hold {capacity.stamina} stamina and {capacity.snowballs.with_noun("snowball")}"
+  if lacked.is_empty() { holds } else { "{holds}, and lacks {lacked.join(", ")}" }
 }
 
 fn supplies(amounts: Supplies) -> Text {
