@@ -53,21 +53,29 @@ fn numbers_beside(report: Str, label: Str) -> List<Str> {
   words.filter(word => word.to_float() is not none)
 }
 
-fn read_weakest(report: Str) -> Position? {
+fn read_weakest(report: Str, rules: Duel, side: Side) -> Position? {
   [_, round] = numbers_beside(report, "at most") else return none
   Position {
     round: try round.to_int(),
-    me: try Fighter.parse(numbers_beside(report, "the table's player has").join(","), 0),
-    rival: try Fighter.parse(numbers_beside(report, "the opponent has").join(","), 0),
+    me: try Fighter.parse(numbers_beside(report, "the table's player has").join(","), side),
+    rival: try Fighter.parse(
+      numbers_beside(report, "the opponent has").join(","),
+      rules.rival_side(side),
+    ),
   }
 }
 
-fn read_report(report: Str) -> Reading? {
+fn read_report(whole: Str, rules: Duel, side: Side) -> Reading? {
+  report = part_for(whole, rules, side)
   Reading {
     from_start: try numbers_beside(report, "from the start")[0].to_float(),
     at_most: try numbers_beside(report, "at most")[0].to_float(),
-    weakest: read_weakest(report),
+    weakest: read_weakest(report, rules, side),
   }
+}
+
+fn part_for(report: Str, rules: Duel, side: Side) -> Str {
+  if rules.has_fighters() { report.split_text("\nFor ").list()[side + 1] } else { report }
 }
 
 // The report has six decimal places.
@@ -77,22 +85,26 @@ fn prints_as(gain: F64, printed: F64) -> Bool { (gain - printed).abs() < 0.51e-6
 // it saved. It then passes both to `check_more`.
 fn expect_true_report(written: Str, check_more: fn(Reading, Map<Position, F64>)) {
   scenarios.run(main.main, autostart: false, files: [("duel", written)], () => {
-    said = read_report(run_command("solve duel -o t").stdout) else panic("it has both gains")
+    report = run_command("solve duel -o t").stdout
     saved = read_file_bytes("t") else panic("it was saved")
     rules = description.parse(written)
     gains = model.gains(rules, samples.stored_weights(Table.read(saved)))
 
-    expect prints_as(gains[rules.start(0)], said.from_start)
-    expect prints_as(gains.values().max() else panic("there's a start"), said.at_most)
-    expect (said.weakest is none) == (said.at_most == 0.0)
-    expect prints_as(gains[said.weakest else rules.start(0)], said.at_most)
-    check_more(said, gains)
+    for side in 0..rules.sides.size {
+      said = read_report(report, rules, side) else panic("it has both gains")
+      own_gains = gains.filter_map((at, gain) => if at.me.side == side { some(gain) } else { none })
+      expect prints_as(gains[rules.start(side)], said.from_start)
+      expect prints_as(own_gains.max() else panic("there's a start"), said.at_most)
+      expect (said.weakest is none) == (said.at_most == 0.0)
+      expect prints_as(gains[said.weakest else rules.start(side)], said.at_most)
+      check_more(said, gains)
+    }
   })
 }
 
 test "the printed gains are what a perfect opponent gets from the saved table" (seed: Int)
     with scenarios {
-  expect_true_report(samples.random_duel(seed), (_, _) => {})
+  expect_true_report(each(samples.random_duel(seed), samples.random_match(seed)), (_, _) => {})
 }
 
 test "the same, where the greatest gain comes late and is against one side only" with scenarios {
@@ -157,4 +169,22 @@ test "a duel is even just when the lead would print as zero" {
   )
   expect standing(description.parse(samples.giant_and_imp), lead)
     == "With perfect play, {ending}.\n"
+}
+
+test "a fighter can lack any one of its useless actions, unless it's told to keep it" (seed: Int) {
+  written = samples.random_match(seed)
+  rules = description.parse(written)
+  numbers = Numbering(rules)
+  (side, heading) = each((0, "fighter giant\n"), (1, "fighter imp\n"))
+  lines = part_for(text(rules, numbers, solver.solve(rules, numbers)), rules, side).lines()
+  listed = lines.filter_map(line => line.strip_prefix("Useless actions: "))[0]
+  var expected = List<Text>()
+  for name in listed.split_text(", ").filter(name => name != "none") {
+    _ = description.parse(written.replace(heading, "{heading}lacks {name}\n")) catch mistake {
+      expect mistake.message.contains("some action has to cost nothing")
+      expected.push("  Keep {name}, though: it's the only action that costs nothing.")
+    }
+  }
+
+  expect lines.filter(line => line.contains("Keep")).join("\n") == expected.join("\n")
 }
