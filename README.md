@@ -78,6 +78,38 @@ Type an action's name, or its first letters. Before it reads your move, the comp
 and afterward it prints the text that was sealed: its action and 16 random bytes, in hex. Pipe that
 text to `sha256sum`, with no newline, to see that it didn't peek.
 
+## Two different fighters
+
+To find out whether a giant is fair against an imp, name both. duels/giant.duel is the backyard duel
+with these lines added:
+
+    fighter giant
+      warmth 6
+      stamina 4
+      lacks duck
+    fighter imp
+
+A description has two fighters or none. A fighter's lines run to the next `fighter` or `action`
+line. They may set its `warmth`, `stamina`, `snowballs` and `starting_snowballs`, and it gets the
+rest from the shared settings. `lacks` makes an action illegal for it. Each fighter needs a free
+action, and may have 4,096 combinations. A position counts once from each fighter's side.
+
+    tmp/main solve duels/giant.duel -o tmp/giant.table
+    tmp/main show tmp/giant.table --as imp --round 3 --rival 5,2,1
+    tmp/main play tmp/giant.table --as imp
+
+`--as` says which fighter you are, and without it you're the first. The report begins:
+
+    Solved 403,200 positions, and stored each mix in 4 bytes.
+    Of those, 262,824 can come up in a duel, and the rest of this is about them.
+
+    With perfect play, giant is ahead by 0.251861.
+
+So in a hundred duels, the giant wins about 25 more than it loses. That's before any rounding. The
+rest of the report comes once for each fighter, with that fighter as the table's player, and without
+the actions that it lacks. Here lob is useless to the imp, since it only hits someone who ducks. The
+giant still needs it, so to drop it, give the imp `lacks lob`.
+
 ## The table
 
 It holds the description, a mix for each position, and a checksum. A mix takes one byte fewer than
