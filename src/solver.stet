@@ -1,10 +1,9 @@
 // Works back from the last round to the first, and solves a payoff matrix at every position.
 //
 // A win is worth 1, a draw 0 and a loss -1. Only two rounds' worths are kept at a time.
-import arrays
 import bitset { BitSet }
 import parallel
-import ./duel { Duel, Position, Side, max_sides }
+import ./duel { Duel, Position, Side }
 import ./findings { Findings, Weakest }
 import ./matrix { Matrix, Solution, Vector, lesser }
 import ./mix { ActionSet, Mix, Share, max_actions, packed_size, whole }
@@ -62,8 +61,9 @@ spec fn Round.is_covered(self, mixes: [u8], first: Int, end: Int) -> Bool {
   are_legal_mixes(mixes, @duel, @numbers, start + first, start + end)
 }
 
-// What one thread makes of a round's pairs, from the one that's numbered `first` on.
-type Run { first: Int, mixes: List<u8>, findings: [Findings; max_sides] }
+// What one thread makes of a round's pairs, from the one that's numbered `first` on. It has
+// findings for each side.
+type Run { first: Int, mixes: List<u8>, findings: List<Findings> }
 
 // With two sides, a run has this many pairs, half of which are the others' mirror images.
 const run_size = 512
@@ -92,7 +92,7 @@ pub fn solve(duel: Duel, numbers: Numbering) -> Solved {
   action_count = duel.actions.size
   run_starts = List.filled_by(run_count(numbers) + 1, run => run_start(numbers, run))
   var later = final_worths(duel, numbers), worths = List.filled(numbers.pair_count(), settled(0.0))
-  var mixes = List<u8>(), findings = [Findings {}; max_sides]
+  var mixes = List<u8>(), findings = List.filled(numbers.side_count, Findings {})
   mixes.reserve(numbers.position_count() * packed_size(action_count))
 
   for at, reachable in reverse reach.reachable(duel, numbers, moves) {
@@ -111,7 +111,7 @@ pub fn solve(duel: Duel, numbers: Numbering) -> Solved {
       later,
     }
 
-    needed = arrays.map(findings, found => found.needed)
+    needed = findings.map(found => found.needed)
     runs = parallel.map_parts(edit worths, run_starts, (run, edit part) => {
       if numbers.side_count == 1 {
         round.solve_shell(run, edit part, needed)
@@ -127,7 +127,7 @@ pub fn solve(duel: Duel, numbers: Numbering) -> Solved {
       spec end = start + run_starts[i + 1]
       proof legal_runs_join(mixes, run.mixes, duel, numbers, 0, start + run_starts[i], end)
       mixes.extend(run.mixes)
-      for side in 0..numbers.side_count { findings[side].merge(run.findings[side]) }
+      for side, found in run.findings { findings[side].merge(found) }
     }
 
     swap(edit worths, edit later)
@@ -151,19 +151,14 @@ fn final_worths(duel: Duel, numbers: Numbering) -> List<Worth> {
 }
 
 // A run doesn't look again into the actions that each side is already known to need.
-fn Round.begin_run(self, first: Int, size: Size, needed: [ActionSet; max_sides]) -> Run {
+fn Round.begin_run(self, first: Int, size: Size, needed: [ActionSet]) -> Run {
   var mixes = List<u8>()
   mixes.reserve(size * packed_size(@action_count))
-  Run { first, mixes, findings: arrays.map(needed, actions => Findings { needed: actions }) }
+  Run { first, mixes, findings: needed.map(actions => Findings { needed: actions }) }
 }
 
 // Fills in the worths of one shell's positions, in a duel with one side.
-fn Round.solve_shell(
-  self,
-  high: FighterId,
-  edit worths: [Worth],
-  needed: [ActionSet; max_sides],
-) -> Run {
+simd fn Round.solve_shell(self, high: FighterId, edit worths: [Worth], needed: [ActionSet]) -> Run {
   proved require @numbers.side_count == 1 and high < @numbers.shapes[0].count
   claim @is_covered(result.mixes, high * high, (high + 1) * (high + 1))
 
@@ -184,12 +179,7 @@ fn Round.solve_shell(
 }
 
 // Fills in the worths of the pairs from `first` on, in a duel with two sides.
-fn Round.solve_both_sides(
-  self,
-  first: Size,
-  edit worths: [Worth],
-  needed: [ActionSet; max_sides],
-) -> Run {
+fn Round.solve_both_sides(self, first: Size, edit worths: [Worth], needed: [ActionSet]) -> Run {
   proved require @numbers.side_count == 2 and @side == 0
   proved require @rival_moves.has_legal_sets(@duel, @numbers.shapes[1])
   proved require first % 2 == 0
@@ -237,7 +227,7 @@ fn Round.fill(self, edit game: Matrix, me: FighterId, rival: FighterId) {
 
 inline fn Round.worth(self, mine: Move, theirs: Move) -> Worth {
   (me, rival) = (@moves.after(mine, theirs), @rival_moves.after(theirs, mine))
-  if me >= 0 and rival >= 0 { return @later[@pair_id(me, rival)] }
+  if min(me, rival) >= 0 { return @later[@pair_id(me, rival)] }
   settled(F64(Int(me >= 0) - Int(rival >= 0)))
 }
 
@@ -246,7 +236,7 @@ inline fn Round.pair_id(self, me: FighterId, rival: FighterId) -> Size {
 }
 
 // Rounds one player's chances, appends the mix, and returns what the position is worth to them.
-fn Round.store(
+inline fn Round.store(
   self,
   edit run: Run,
   me: FighterId,

@@ -194,7 +194,7 @@ fn findings_on_resting(scores: [F64; 4]) -> Findings {
   }
 
   var worths = [settled(0.0)]
-  round.solve_shell(0, edit worths, [0, 0]).findings[0]
+  round.solve_shell(0, edit worths, [0]).findings[0]
 }
 
 // In a duel where one more point of stamina is worth `edge`, that's what resting is worth.
