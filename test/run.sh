@@ -9,6 +9,10 @@ duels=$(dirname "$0")/../duels
 grep -q '^Solved 188,160 positions' report
 grep -q '^Useless actions: none$' report
 
+# The table and the report are still what they were before there were fighters.
+[ "$(sha256sum < backyard.table | cut -c 1-32)" = 8d62a6a2fd3e5a6b95f4182d0528a1ac ]
+[ "$(sha256sum < report | cut -c 1-32)" = fb0bbae659185a901aec65899ec0ac94 ]
+
 "$PROGRAM" solve "$duels/backyard.duel" -o /dev/null | cmp - report
 
 # The arguments are a description, and a path that solve has to refuse within five seconds.
