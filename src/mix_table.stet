@@ -148,6 +148,12 @@ pub fn Table.read(file: [u8]) -> Table {
 
   rules = description.parse(text) catch _ { fail Unreadable.damaged }
   numbers = Numbering(rules) catch _ { fail Unreadable.damaged }
+  prove every written: Text {
+    every mixes: List<u8> {
+      if file == layout(written, mixes) { text == written and input.rest.size == mixes.size }
+    }
+  }
+
   if input.rest.size != numbers.position_count() * packed_size(rules.actions.size) {
     fail Unreadable.damaged
   }

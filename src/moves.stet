@@ -109,6 +109,7 @@ pub proof fn moves_follow_the_rules(
   require shapes.has(from.me)
     and moves.has_legal_sets(duel, shapes)
     and moves.has_moves(duel, shapes)
+  require from.round <= duel.rounds
   require mine.is_open_to(duel, shapes, from.me) and duel.is_legal(from.rival, theirs.action)
 
   spec id = moves.after(mine, theirs)

@@ -2,7 +2,7 @@
 //
 // A pair of fighters has a number within its round, and the rounds run from last to first, which is
 // the order they're solved in.
-import ./duel { Duel, Position, Positive, Side, max_sides }
+import ./duel { Duel, Position, Positive, Profile, Side, max_sides }
 import ./mix { ActionId }
 import ./shapes { FighterId, Shapes, combinations, max_fighters }
 
@@ -29,11 +29,15 @@ pub spec fn Numbering.is_for(self, duel: Duel) -> Bool {
     and @shapes[1].is_for(duel.sides[@side_count - 1])
 }
 
+spec fn shape_count(profile: Profile) -> Int {
+  profile.warmth * (profile.capacity.stamina + 1) * (profile.capacity.snowballs + 1)
+}
+
 pub fn Numbering.new(duel: Duel) -> Numbering {
   claim if succeeds { result.is_for(duel) }
 
-  spec first = combinations(duel.sides[0])
-  spec second = combinations(duel.sides[duel.sides.size - 1])
+  spec first = shape_count(duel.sides[0])
+  spec second = shape_count(duel.sides[duel.sides.size - 1])
   claim succeeds
     == (max(first, second) <= 4096
       and duel.sides.size * duel.rounds * first * second <= 250_000_000)
@@ -64,6 +68,10 @@ pub fn Numbering.has(self, position: Position) -> Bool {
     and @shapes[1 - side].has(position.rival)
 }
 
+pub spec fn Numbering.has_pair(self, side: Side, me: FighterId, rival: FighterId) -> Bool {
+  side < @side_count and me < @shapes[side].count and rival < @shapes[1 - side].count
+}
+
 // A position is next to its mirror image, which the same payoff matrix solves. With two sides,
 // pairs go by the first side's fighter, then by the second's, and then by the side that sees them.
 pub inline fn Numbering.pair_id(self, side: Side, me: FighterId, rival: FighterId) -> Size {
@@ -75,6 +83,7 @@ pub inline fn Numbering.pair_id(self, side: Side, me: FighterId, rival: FighterI
 // Returns the side that sees a pair, its own fighter, and the rival.
 pub fn Numbering.pair(self, id: Size) -> (Side, FighterId, FighterId) {
   require id < @pair_count()
+  claim @has_pair(result.0, result.1, result.2) and @pair_id(result.0, result.1, result.2) == id
 
   if @side_count == 1 {
     (me, rival) = shell_pair(id)
@@ -127,6 +136,10 @@ pub fn Numbering.number(self, position: Position) -> Size {
   claim result < @position_count()
   claim @position(result) == position
 
+  spec side = position.me.side
+  spec me = @shapes[side].fighter_id(position.me)
+  spec rival = @shapes[1 - side].fighter_id(position.rival)
+  proof a_pair_has_its_place(self, position.round, side, me, rival)
   (@rounds - position.round) * @pair_count() + @pair_id_of(position)
 }
 
@@ -138,6 +151,10 @@ pub proof fn no_number_is_unused(numbering: Numbering, number: Size) {
   require number < numbering.position_count()
   claim numbering.has(numbering.position(number))
   claim numbering.number(numbering.position(number)) == number
+
+  (side, me, rival) = numbering.pair(number % numbering.pair_count())
+  shapes.no_id_is_unused(numbering.shapes[side], me)
+  shapes.no_id_is_unused(numbering.shapes[1 - side], rival)
 }
 
 // With the next lemma, this says that every position that can come up has a number.
@@ -173,18 +190,24 @@ pub proof fn a_pair_has_its_place(
   spec mine = numbering.shapes[side]
   spec theirs = numbering.shapes[1 - side]
 
-  require round <= numbering.rounds and side < numbering.side_count
-  require me < mine.count and rival < theirs.count
+  require round <= numbering.rounds and numbering.has_pair(side, me, rival)
 
   spec number = numbering.round_start(round) + numbering.pair_id(side, me, rival)
   claim 0 <= number < numbering.position_count()
   claim numbering.position(number)
     == Position { round, me: mine.fighter(me), rival: theirs.fighter(rival) }
 
-  prove numbering.pair_id(side, me, rival) < numbering.pair_count()
-  pairs_read_back(me, rival)
+  pairs_read_back(numbering, side, me, rival)
 }
 
-proof fn pairs_read_back(me: FighterId, rival: FighterId) {
+proof fn pairs_read_back(numbering: Numbering, side: Side, me: FighterId, rival: FighterId) {
+  require numbering.has_pair(side, me, rival)
+  claim numbering.pair_id(side, me, rival) < numbering.pair_count()
+  claim numbering.pair(numbering.pair_id(side, me, rival)) == (side, me, rival)
+
+  shell_pairs_read_back(me, rival)
+}
+
+proof fn shell_pairs_read_back(me: FighterId, rival: FighterId) {
   claim shell_pair(shell_pair_id(me, rival)) == (me, rival)
 }

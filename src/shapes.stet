@@ -25,8 +25,6 @@ pub spec fn Shapes.is_for(self, profile: Profile) -> Bool {
 }
 
 pub fn combinations(profile: Profile) -> Int {
-  claim result == profile.warmth * (profile.capacity.stamina + 1) * (profile.capacity.snowballs + 1)
-
   profile.warmth * (profile.capacity.stamina + 1) * (profile.capacity.snowballs + 1)
 }
 
@@ -73,4 +71,9 @@ pub fn Shapes.fighter(self, id: FighterId) -> Fighter {
     stamina: supplies / @snowball_levels,
     snowballs: supplies % @snowball_levels,
   }
+}
+
+pub proof fn no_id_is_unused(shapes: Shapes, id: FighterId) {
+  require id < shapes.count
+  claim shapes.has(shapes.fighter(id)) and shapes.fighter_id(shapes.fighter(id)) == id
 }

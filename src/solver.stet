@@ -54,6 +54,7 @@ type Round {
 }
   claim 1 <= @number <= @numbers.rounds and @side < @numbers.side_count
   claim @action_count == @duel.actions.size and @moves.has_legal_sets(@duel, @numbers.shapes[@side])
+  claim @rival_moves.has_legal_sets(@duel, @numbers.shapes[1 - @side])
 
 // The bytes are legal mixes for this round's pairs from `first` up to `end`.
 spec fn Round.is_covered(self, mixes: [u8], first: Int, end: Int) -> Bool {
@@ -113,11 +114,7 @@ pub fn solve(duel: Duel, numbers: Numbering) -> Solved {
 
     needed = findings.map(found => found.needed)
     runs = parallel.map_parts(edit worths, run_starts, (run, edit part) => {
-      if numbers.side_count == 1 {
-        round.solve_shell(run, edit part, needed)
-      } else {
-        round.solve_both_sides(run_starts[run], edit part, needed)
-      }
+      round.solve_run(run, edit part, needed)
     })
 
     spec start = numbers.round_start(round.number)
@@ -150,6 +147,14 @@ fn final_worths(duel: Duel, numbers: Numbering) -> List<Worth> {
   })
 }
 
+fn Round.solve_run(self, run: Size, edit worths: [Worth], needed: [ActionSet]) -> Run {
+  proved require @side == 0 and run < run_count(@numbers)
+  claim @is_covered(result.mixes, run_start(@numbers, run), run_start(@numbers, run + 1))
+
+  if @numbers.side_count == 1 { return @solve_shell(run, edit worths, needed) }
+  @solve_both_sides(run_start(@numbers, run), run_start(@numbers, run + 1), edit worths, needed)
+}
+
 // A run doesn't look again into the actions that each side is already known to need.
 fn Round.begin_run(self, first: Int, size: Size, needed: [ActionSet]) -> Run {
   var mixes = List<u8>()
@@ -178,18 +183,21 @@ simd fn Round.solve_shell(self, high: FighterId, edit worths: [Worth], needed: [
   run
 }
 
-// Fills in the worths of the pairs from `first` on, in a duel with two sides.
-fn Round.solve_both_sides(self, first: Size, edit worths: [Worth], needed: [ActionSet]) -> Run {
+// Fills in the worths of the pairs from `first` up to `end`, in a duel with two sides.
+fn Round.solve_both_sides(
+  self,
+  first: Size,
+  end: Size,
+  edit worths: [Worth],
+  needed: [ActionSet],
+) -> Run {
   proved require @numbers.side_count == 2 and @side == 0
-  proved require @rival_moves.has_legal_sets(@duel, @numbers.shapes[1])
-  proved require first % 2 == 0
-    and worths.size % 2 == 0
-    and first + worths.size <= @numbers.pair_count()
-  claim @is_covered(result.mixes, first, first + worths.size)
+  proved require first % 2 == 0 and end % 2 == 0 and first <= end <= @numbers.pair_count()
+  claim @is_covered(result.mixes, first, end)
 
   other = Round { ..self, side: 1, moves: @rival_moves, rival_moves: @moves }
   var run = @begin_run(first, worths.size, needed), game = Matrix.new()
-  for at in 0..worths.size / 2 {
+  for at in 0..(end - first) / 2 {
     invariant run.first == first and @is_covered(run.mixes, first, first + 2 * at)
 
     // A matrix's noise, and the choice among equally good mixes, depend on who has the rows. So
@@ -245,7 +253,7 @@ inline fn Round.store(
   value: F64,
 ) -> Worth {
   // The mix goes in at this pair's own place in the run.
-  proved require me < @numbers.shapes[@side].count and rival < @numbers.shapes[1 - @side].count
+  proved require @numbers.has_pair(@side, me, rival)
   proved require @is_covered(run.mixes, run.first, @pair_id(me, rival))
   claim run.first == old run.first and @is_covered(run.mixes, run.first, @pair_id(me, rival) + 1)
 
