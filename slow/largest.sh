@@ -1,14 +1,15 @@
 #!/bin/sh
-# Solves the largest duels that the limits allow, with the built program, $PROGRAM. It takes over a
-# minute, 2.5 GB of memory and 2 GB of disk.
+# Solves the largest duels that the limits allow, with the built program, $PROGRAM. It takes about
+# three minutes, 3 GB of memory and 2 GB of disk.
 set -eu
 folder=$(mktemp -d)
 trap 'rm -r "$folder"' EXIT
 
-# The arguments are rounds, warmth, stamina, snowballs and the number of positions.
+# The arguments are rounds, warmth, stamina, snowballs, the number of positions and any fighters.
 try() {
   {
     printf 'rounds %s\nwarmth %s\nstamina %s\nsnowballs %s\n' "$1" "$2" "$3" "$4"
+    printf '%b\n' "${6-}"
     sed -n '/^action/,$p' "$(dirname "$0")/../duels/blizzard.duel"
     printf 'action hurl\ncosts 2 snowballs\ncosts 2 stamina\nhits for 2\nhits duck for 0\n'
     printf 'action shove\ncosts 2 stamina\nhits pack for 1\nhits lob for 1\n'
@@ -23,3 +24,6 @@ try() {
 try 14 16 15 15 234,881,024
 try 250 10 9 9 250,000,000
 try 65535 5 3 2 235,926,000
+try 7 16 15 15 234,881,024 'fighter giant\nlacks duck\nfighter imp'
+try 125 10 9 9 250,000,000 'fighter giant\nlacks duck\nfighter imp'
+try 65535 5 2 1 235,926,000 'fighter giant\nfighter imp\nstamina 3\nsnowballs 2'
