@@ -2,7 +2,7 @@
 
 Solves a snowball duel in which both players choose at once. It works out how often to pick each
 action in every position, packs those mixes into a table, tells the designer which actions are
-useless, and plays against you.
+useless and which of two fighters is ahead, and plays against you.
 
     stet build
     tmp/main solve duels/backyard.duel -o tmp/backyard.table
@@ -12,8 +12,8 @@ useless, and plays against you.
 `solve` replaces a file only if it's empty or begins as a table does, so a damaged table can be
 solved over. For the report alone, use `-o /dev/null`.
 
-The exit code is 1 for a bad description, table or position, and 2 for a bad command line or a file
-that can't be read, written or replaced.
+The exit code is 1 for a bad description, table, position or fighter's name, and 2 for a bad command
+line or a file that can't be read, written or replaced.
 
 A description has no limit on its size. Files are read whole, and so is a typed line, so a huge or
 endless one that's named by mistake can use up the memory.
@@ -43,7 +43,7 @@ has no warmth or the rounds run out. The warmer player wins, and equal warmth is
 
 A duel can have 8 actions, 4,096 combinations of one player's warmth, stamina and snowballs, and 250
 million positions. On four cores, the 16 million positions of duels/blizzard.duel take 1.3 seconds,
-and the largest duels take about 30 seconds and 2.3 GB of memory.
+and the largest duels take about 30 seconds and 2.3 GB of memory, or 3 GB with two fighters.
 
 ## The report
 
@@ -127,8 +127,8 @@ The table:
 - Every position has a number of its own, and no number is unused. The start has one, and so does
   each position that legal play leads to, until the duel is over.
 - The solver stores a mix at every number. It adds up to exactly 256, and gives nothing to an action
-  that the player can't pay for in the position with that number. That it's a *good* mix for that
-  position is only tested.
+  that the player lacks, or can't pay for, in the position with that number. That it's a *good* mix
+  for that position is only tested.
 - Rounding moves no action's share by as much as a 256th. Making those shares from a matrix's
   solution is only tested.
 - `solve` writes those mixes with the description that they were made for, and what's written reads
@@ -144,12 +144,14 @@ Your other files:
   being synced and renamed, is replaced.
 
 The report:
-- It picks an action for you to keep just when that action is useless and is the only free one. So
-  if a duel has a free action, dropping any one useless action that wasn't picked leaves it with
-  one. That the report prints the line, with that action's name, is only tested.
+- It picks an action for you to keep just when that action is useless and is the only free one that
+  the player has. So if a player has a free action, dropping any one useless action that wasn't
+  picked for them leaves them with one. That the report prints the line, with that action's name and
+  under the right fighter, is only tested.
 
 The rules:
-- They treat both players alike, and the legal actions are just those that a player can pay for.
+- A round goes the same way whichever player sees it, and one wins what the other loses. The legal
+  actions are just those that a player has and can pay for.
 - The moves that the solver works out ahead are just the legal ones, and lead where the rules do.
   That the rules do what "Describing a duel" says is only tested, and so is the solver's use of the
   moves to fill its matrices.
@@ -159,18 +161,22 @@ Speed:
   has failed. That this is rare is only tested.
 
 Playing:
+- `--as` picks the fighter with just that name, or the first if it's left out, and any other name is
+  refused. That `show` and `play` then put you on that side is only tested.
 - The first round begins at the start, and each other one where the last ended.
 - In each round, the computer draws its action and prints a seal before it reads anything, and then
   plays that action.
 - It draws from the mix that's stored for its own side of the position. The draw is one roll of a
-  256-sided die, on which each action has as many faces as its weight.
+  256-sided die, on which each action has as many faces as its weight. It never draws an action that
+  it lacks or can't pay for.
 - The seal is the SHA-256 of that action's name and all of 16 newly drawn random bytes, and that's
   the text which is shown afterward. It's assumed that the system's random bytes can't be foreseen,
   and that SHA-256 is sound.
 - Between the seal and your move, only the code that asks for your move prints, and it's given
   nothing but the rules and your own state.
-- Your move is the one that your last line named, and you can pay for it. You're asked again only
-  after a line that named no move that you could make. Which action a line names is only tested.
+- Your move is the one that your last line named, and you have it and can pay for it. You're asked
+  again only after a line that named no move that you could make. Which action a line names is only
+  tested.
 - The duel goes on until the input ends or the rules say that it's over, and then the screen ends
   with their verdict. The verdict's wording is only tested.
 
@@ -183,7 +189,11 @@ Playing:
 
 ### Only tested
 - The stored mixes, the gains, the positions that can come up and the useless actions agree with a
-  plain solver's, on generated duels.
+  plain solver's, on generated duels with and without fighters. So does who's ahead, and by how
+  much.
+- Listing the fighters in the other order changes no mix and no figure, and two identical fighters
+  are even. Both are compared exactly, on generated duels.
+- duels/backyard.duel has the table and the report that it had before there were fighters.
 - The two gains and the weakest position, as the report prints them, are what that solver gets from
   the saved file, on generated duels and on duels/backyard.duel.
 - Each round's screen in `play`, and the verdict, agree with a plain copy of the rules, on generated
