@@ -1,14 +1,18 @@
 # Notes
 
 ## Open questions about the spec
-None.
+- What should `--least N` do to a mix whose weights are all under N, such as 86, 85 and 85 with
+  `--least 100`? Dropping them all would break rule 1. For now the heaviest action gets all 256, and
+  on a tie the one that's listed first. The report's gains include what that gives away. The other
+  choices are to keep as many of the heaviest as could reach N, or to refuse that N for that duel.
 
 ## Rules that must always hold
 1. Each stored mix adds up to exactly 256.
 2. No mix gives anything to an action that its player lacks or can't afford, and nobody plays one.
 3. The computer has made its choice before it reads mine, and it plays the choice that it made.
 4. Every position has a number of its own, and no number is left unused.
-5. A perfect opponent can gain what the report says from the rounding, and no more.
+5. A perfect opponent can gain what the report says from the rounding, and no more. That goes by the
+   stored mixes, so it includes what `--least` gives away.
 6. An action is called useless just when I could do as well without it.
 7. A damaged table is refused, and a failed save never spoils the table that I had.
 8. The seal holds the action that's played, and I can't work out which it is before I move.
@@ -22,6 +26,11 @@ None.
 14. Two identical fighters are even.
 15. A duel without fighters has the answers and the table that it had before there were fighters,
     as fast and in as little memory, and its old tables still open.
+16. With `--least N`, no stored weight is above 0 and under N, in any position of either side, and
+    no action gets a weight where it has none without the option.
+17. `--least` never changes who's ahead, by how much, or which actions are useless.
+18. Without `--least`, or with `--least 1`, every table and report is what it was before there was
+    such an option, byte for byte, and as fast.
 
 ## Other rules
 - Without fighters, both players have the same actions and the same start. Nothing in a duel is left
@@ -30,6 +39,7 @@ None.
 - Where no mixing is needed and several actions are equally safe, the table picks the one that does
   best on average against the opponent's legal actions, and after that the one that's listed first.
 - Rounding takes each chance down to a 256th, and gives what's left to those that lost the most.
+  Of two that lost the same, the one that's listed first is served first.
 - An action counts as useless if doing without it for one round never costs more than a millionth of
   a win. Smaller losses aren't added up over the rounds.
 - Each action is judged alone, so two that can stand in for each other are both called useless.
