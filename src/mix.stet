@@ -114,6 +114,21 @@ pub fn Mix.rounded(shares: [Share; max_actions]) -> Mix {
   Mix { weights }
 }
 
+// The smallest weight, other than 0, that a table's mixes may have.
+pub type LeastWeight = Int where 1 <= it <= 128
+
+// Drops the weights under `least`, all at once, and lets the others grow in proportion. If that
+// would leave none, the first of the heaviest actions gets everything.
+pub fn Mix.trimmed(self, least: LeastWeight) -> Mix {
+  var kept: [Share; max_actions] = [0; max_actions], heaviest: ActionId = 0
+  for action in 0..max_actions {
+    if @weights[action] >= least { kept[action] = @weights[action] }
+    if @weights[action] > @weights[heaviest] { heaviest = action }
+  }
+
+  if @weights[heaviest] < least { Mix.always(heaviest) } else { Mix.rounded(kept) }
+}
+
 // A packed mix has a byte for the weight of each action but the first, which gets what's left. A
 // weight of 256 doesn't fit in a byte, so a mix that always picks action i, other than the first,
 // is written as 255 and i + 1. Those add up to more than 256, so they can't be taken for weights.

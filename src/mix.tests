@@ -1,3 +1,5 @@
+import ./model
+
 test "what's left after rounding down goes to those that lost the most" {
   expect Mix.rounded([1, 1, 1, 0, 0, 0, 0, 0]).weights == [86, 85, 85, 0, 0, 0, 0, 0]
   expect Mix.rounded([0, 1, 0, 2, 0, 0, 0, 0]).weights == [0, 85, 0, 171, 0, 0, 0, 0]
@@ -18,6 +20,43 @@ test "an action is picked by as many rolls as its weight" (shares: [Share; max_a
   var picks = [0; max_actions]
   for roll in 0..whole { picks[mix.pick(u8(roll))] += 1 }
   for action in 0..max_actions { expect picks[action] == mix.weights[action] }
+}
+
+fn after_trimming(weights: [Share; max_actions], least: LeastWeight) -> [Weight; max_actions] {
+  require weights.sum() == whole
+
+  Mix.rounded(weights).trimmed(least).weights
+}
+
+test "a weight under the least is dropped, and one that's just the least stays" {
+  opening: [Share; max_actions] = [142, 0, 3, 111, 0, 0, 0, 0]
+  expect after_trimming(opening, 3) == [142, 0, 3, 111, 0, 0, 0, 0]
+  expect after_trimming(opening, each(4, 16, 111)) == [144, 0, 0, 112, 0, 0, 0, 0]
+}
+
+test "weights are dropped all at once, even one that could have grown to the least" {
+  expect after_trimming([142, 0, 3, 111, 0, 0, 0, 0], 112) == [256, 0, 0, 0, 0, 0, 0, 0]
+}
+
+test "of those that lose the same as they grow, the first is served first, even if it's lighter" {
+  expect after_trimming([16, 20, 80, 140, 0, 0, 0, 0], 17) == [0, 22, 85, 149, 0, 0, 0, 0]
+}
+
+test "if every weight is under the least, the first of the heaviest gets everything" {
+  expect after_trimming([0, 85, 85, 86, 0, 0, 0, 0], 87) == Mix.always(3).weights
+  expect after_trimming([0, 2, 127, 127, 0, 0, 0, 0], 128) == Mix.always(2).weights
+  expect after_trimming([32; max_actions], 33) == Mix.always(0).weights
+}
+
+// Small shares give many ties.
+test "trimming agrees with the plain version" (sizes: [u8; max_actions], least: LeastWeight) {
+  limit = each(4, 256)
+  var shares: [Share; max_actions] = [0; max_actions]
+  for action, size in sizes { shares[action] = Int(size) % limit }
+  if shares.sum() == 0 { return }
+  mix = Mix.rounded(shares)
+  expect mix.trimmed(least).weights.map(weight => Int(weight))
+    == model.trimmed(mix.weights.map(weight => Int(weight)), least)
 }
 
 test "the packed form" {

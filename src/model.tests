@@ -60,6 +60,22 @@ pub fn secured(
   least
 }
 
+// What `--least` makes of a mix's weights.
+pub fn trimmed(weights: [Int], least: Int) -> List<Int> {
+  ids = List.filled_by(weights.size, id => id)
+  kept = weights.map(weight => if weight < least { 0 } else { weight })
+  total = kept.sum()
+  if total == 0 {
+    heaviest = ids.sorted_by(id => (-weights[id], id))[0]
+    return ids.map(id => if id == heaviest { 256 } else { 0 })
+  }
+
+  var grown = kept.map(weight => weight * 256 / total)
+  by_loss = ids.sorted_by(id => (-(kept[id] * 256 % total), id))
+  for id in by_loss[..256 - grown.sum()] { grown[id] += 1 }
+  grown
+}
+
 // What a position is worth with perfect play.
 pub fn value(duel: Duel, at: Position, edit known: Map<Position, F64>) -> F64 {
   if (final_score(duel, at) else known.get(at)) is some(score) { return score }
