@@ -6,7 +6,7 @@ import parallel
 import ./duel { Duel, Position, Side }
 import ./findings { Findings, Weakest }
 import ./matrix { Matrix, Solution, Vector, lesser }
-import ./mix { ActionSet, Mix, Share, max_actions, packed_size, whole }
+import ./mix { ActionSet, LeastWeight, Mix, Share, max_actions, packed_size, whole }
 import ./mix_table { append_mix, are_legal_mixes, legal_runs_join }
 import ./moves { Choices, Move, Moves, of_both_sides }
 import ./numbering { Numbering }
@@ -21,7 +21,7 @@ const least_loss = 1e-6
 pub data Worth {
   // With perfect play on both sides.
   value: F64,
-  // When they play the rounded mixes from here on, against a rival who knows them and makes the
+  // When they play the stored mixes from here on, against a rival who knows them and makes the
   // most of it.
   secured: F64,
 }
@@ -32,7 +32,7 @@ pub fn Worth.gain(self) -> F64 { matrix.greater(@value - @secured, 0.0) }
 // What the solver found out about one side, with that side as the table's player.
 pub data Summary { start: Worth, findings: Findings }
 
-pub data Solved { mixes: List<u8>, sides: List<Summary> }
+pub data Solved { mixes: List<u8>, least_weight: LeastWeight, sides: List<Summary> }
 
 // What the start is worth to the first of two sides. The second's worth is the opposite, but for
 // noise. Using both makes the result just the opposite if they trade places, and 0 if they're
@@ -48,6 +48,7 @@ type Round {
   moves: read Moves,
   rival_moves: read Moves,
   action_count: Int,
+  least_weight: LeastWeight,
   reachable: read BitSet,
   // The worths of the round after this one.
   later: [Worth],
@@ -82,7 +83,7 @@ fn run_start(numbers: Numbering, run: Int) -> Int {
   if numbers.side_count == 1 { run * run } else { min(run * run_size, numbers.pair_count()) }
 }
 
-pub fn solve(duel: Duel, numbers: Numbering) -> Solved {
+pub fn solve(duel: Duel, numbers: Numbering, least_weight: LeastWeight = 1) -> Solved {
   proved require numbers.is_for(duel)
 
   // Every position has a mix at its number, which gives nothing to what its player lacks or can't
@@ -108,6 +109,7 @@ pub fn solve(duel: Duel, numbers: Numbering) -> Solved {
       moves: moves[0],
       rival_moves: moves[1],
       action_count,
+      least_weight,
       reachable,
       later,
     }
@@ -134,7 +136,7 @@ pub fn solve(duel: Duel, numbers: Numbering) -> Solved {
     Summary { start: later[numbers.pair_id_of(duel.start(side))], findings: findings[side] }
   })
 
-  Solved { mixes, sides }
+  Solved { mixes, least_weight, sides }
 }
 
 inline fn settled(score: F64) -> Worth { Worth { value: score, secured: score } }
@@ -258,7 +260,7 @@ inline fn Round.store(
   claim run.first == old run.first and @is_covered(run.mixes, run.first, @pair_id(me, rival) + 1)
 
   choices = @moves.choices[me]
-  chosen = to_mix(choices.legal, chances)
+  chosen = to_mix(choices.legal, chances, @least_weight)
   append_mix(edit run.mixes, chosen, @action_count)
   prove @is_covered(run.mixes, run.first, @pair_id(me, rival) + 1) by {
     start = @numbers.round_start(@number)
@@ -313,7 +315,7 @@ fn Round.needs(self, me: FighterId, rival: FighterId, row: Int, value: F64) -> B
 }
 
 // The chances are for the legal actions only, in order.
-fn to_mix(legal: ActionSet, chances: Vector) -> Mix {
+fn to_mix(legal: ActionSet, chances: Vector, least_weight: LeastWeight) -> Mix {
   claim every action in 0..max_actions {
     if result.weights[action] > 0 { mix.has(legal, action) }
   }
@@ -326,7 +328,8 @@ fn to_mix(legal: ActionSet, chances: Vector) -> Mix {
     at += 1
   }
 
-  Mix.rounded(shares)
+  rounded = Mix.rounded(shares)
+  if least_weight == 1 { rounded } else { rounded.trimmed(least_weight) }
 }
 
 // What a mix gets against the rival's best reply to it.

@@ -6,10 +6,10 @@ import ./model
 import ./samples
 
 // Solves a duel, and reads every mix back from its file.
-fn solve_and_read(text: Str) -> (Solved, Map<Position, List<Int>>) {
+fn solve_and_read(text: Str, least: LeastWeight = 1) -> (Solved, Map<Position, List<Int>>) {
   rules = description.parse(text)
   numbers = Numbering(rules)
-  solved = solve(rules, numbers)
+  solved = solve(rules, numbers, least)
   file = mix_table.file_of(text, solved.mixes)
   (solved, samples.stored_weights(Table.read(file)))
 }
@@ -47,9 +47,9 @@ test "every stored mix is legal, adds up to 256 and is as good as rounding allow
 }
 
 // Returns the first side's gain from the start.
-fn expect_gains_as_in_model(text: Str) -> F64 {
+fn expect_gains_as_in_model(text: Str, least: LeastWeight = 1) -> F64 {
   rules = description.parse(text)
-  (solved, weights) = solve_and_read(text)
+  (solved, weights) = solve_and_read(text, least)
   gains = model.gains(rules, weights)
   for side in 0..rules.sides.size {
     Summary { start, findings } = solved.sides[side]
@@ -75,6 +75,41 @@ test "the same, between fighters whose rounds take several runs each" {
   fighters = "\nfighter giant\nstamina 4\nsnowballs 2\nfighter imp\nsnowballs 2"
   expect run_count(Numbering(description.parse(samples.long_guessing() + fighters))) == 3
   expect expect_gains_as_in_model(samples.long_guessing() + fighters) > 0.0001
+}
+
+test "the same, against mixes that have lost their small weights" (seed: Int, least: LeastWeight) {
+  text = each(samples.random_duel(seed), samples.random_match(seed), samples.long_guessing())
+  _ = expect_gains_as_in_model(text, least)
+}
+
+test "a least weight trims every mix, even where it can't come up" (seed: Int, least: LeastWeight) {
+  text = each(samples.random_duel(seed), samples.random_match(seed), samples.giant_and_imp)
+  (_, plain) = solve_and_read(text)
+  (_, trimmed) = solve_and_read(text, least)
+  for position, stored in trimmed {
+    expect stored == model.trimmed(plain[position], least)
+    for action, weight in stored {
+      expect weight == 0 or (weight >= least and plain[position][action] > 0)
+    }
+  }
+}
+
+test "a least weight changes what's picked, but no value and no useless action" (
+  seed: Int,
+  least: LeastWeight,
+) {
+  text = each(samples.random_duel(seed), samples.random_match(seed), samples.giant_and_imp)
+  rules = description.parse(text)
+  plain = solve(rules, Numbering(rules))
+  (trimmed, weights) = solve_and_read(text, least)
+  reachable = model.reachable(rules)
+  for side, summary in trimmed.sides {
+    expect summary.start.value == plain.sides[side].start.value
+    expect summary.findings.needed == plain.sides[side].findings.needed
+    for action, picked in summary.findings.picked {
+      expect picked == reachable.count(at => at.me.side == side and weights[at][action] > 0)
+    }
+  }
 }
 
 test "the lead is what the start is worth to the first fighter" (seed: Int) {
@@ -110,11 +145,13 @@ fn answers_for(
 }
 
 // These compare floats exactly, since the least noise could change how a lead such as 1/128 prints.
-test "the order of the fighters changes nothing" (seed: Int) {
+test "the order of the fighters changes nothing" (seed: Int, drawn_least: LeastWeight) {
+  least = each(1, drawn_least)
   base = each(samples.random_duel(seed), samples.long_guessing() + "\n")
   giant = samples.random_fighter(base, "giant", seed ^ 1)
   imp = samples.random_fighter(base, "imp", seed ^ 2)
-  (one, other) = (solve_and_read(base + giant + imp), solve_and_read(base + imp + giant))
+  one = solve_and_read(base + giant + imp, least)
+  other = solve_and_read(base + imp + giant, least)
   expect one.0.lead() == -other.0.lead()
   for side in 0..2 {
     expect answers_for(side, one) == answers_for(1 - side, other)
@@ -189,6 +226,7 @@ fn findings_on_resting(scores: [F64; 4]) -> Findings {
     moves,
     rival_moves: moves,
     action_count: 2,
+    least_weight: 1,
     reachable,
     later,
   }
@@ -221,7 +259,7 @@ test "each legal action's weight is within a 256th of its chance" (legal: Action
   sizes = actions.map(_ => rng.between(1, 1 << rng.below(12)))
   for at, size in sizes { chances[at] = F64(size) / F64(sizes.sum()) }
 
-  weights = to_mix(legal, chances).weights
+  weights = to_mix(legal, chances, 1).weights
   for at, action in actions {
     expect (F64(weights[action]) - 256.0 * chances[at]).abs() < 1.0
   }
