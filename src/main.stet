@@ -6,6 +6,7 @@ import system
 import tasks
 import ./description { Mistake }
 import ./duel { Duel, Fighter, Position, Side }
+import ./mix { LeastWeight }
 import ./mix_table { Table, Unreadable }
 import ./numbering { Numbering, TooLarge, max_positions }
 import ./play
@@ -39,7 +40,8 @@ type Command =
   | play(table: cli.File, Play)   // play against a table
 
 data Solve {
-  out: cli.File,  // where to save the table
+  out: cli.File,           // where to save the table
+  least: LeastWeight = 1,  // leave out the weights under N/256
 }
 
 data Show {
@@ -54,7 +56,7 @@ data Play {
 }
 
 Options is cli.Cli { command as "COMMAND" }
-Solve is cli.Cli { out as "-o --out TABLE" }
+Solve is cli.Cli { out as "-o --out TABLE", least as "--least N" }
 
 Show is cli.Cli {
   fighter as "--as NAME", me as "--me W,S,B", rival as "--rival W,S,B"
@@ -65,9 +67,9 @@ Play is cli.Cli { fighter as "--as NAME" }
 // Input that the user has to mend. The exit code is 2 if the mistake is in the command line itself.
 type Refusal { message: Text, exit_code: u8 = 1 }
 
-fn solve(source: cli.File, out: cli.File) {
+fn solve(source: cli.File, out: cli.File, least: LeastWeight) {
   // A refusal doesn't wait for the solving.
-  claim before solver.solve(_, _) { last holds_other_data(out.path()) returned false }
+  claim before solver.solve(_, _, _) { last holds_other_data(out.path()) returned false }
 
   file = io.read(source.path())
   if io.is_same_file(source.path(), out.path()) {
@@ -78,7 +80,7 @@ fn solve(source: cli.File, out: cli.File) {
   rules = description.parse(text) catch mistake { fail refuse_mistake(source, mistake) }
   numbers = Numbering(rules) catch size { fail refuse_size(source, rules, size) }
   check_replaceable(out)
-  solved = solver.solve(rules, numbers)
+  solved = solver.solve(rules, numbers, least)
   save_table(out, text, solved.mixes)
   io.write_stdout(report.text(rules, numbers, solved))
 }
@@ -211,7 +213,7 @@ fn parse_fighter(text: Str, side: Side) -> Fighter {
 
 fn run(command: Command) {
   match command {
-    :solve(source, options) => solve(source, options.out)
+    :solve(source, options) => solve(source, options.out, options.least)
     :show(file, options) => show(Table.read(io.read(file.path())), options)
     :play(file, options) => {
       contents = io.read(file.path())

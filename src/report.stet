@@ -2,7 +2,7 @@
 import unicode
 import ./duel { Duel, Side }
 import ./findings { Findings }
-import ./mix { ActionId, packed_size }
+import ./mix { ActionId, LeastWeight, packed_size }
 import ./numbering { Numbering }
 import ./solver { Solved, Summary }
 
@@ -10,7 +10,7 @@ import ./solver { Solved, Summary }
 const least_shown = 0.0000005
 
 pub fn text(duel: Duel, numbers: Numbering, solved: Solved) -> Text {
-  var parts: List<Text> = [sizes(duel, numbers, solved)]
+  var parts: List<Text> = [sizes(duel, numbers, solved) + least_allowed(solved.least_weight)]
   if duel.has_fighters() { parts.push(standing(duel, solved.lead())) }
   for side, summary in solved.sides {
     heading = if duel.has_fighters() { "For {duel.name(side)}:\n" } else { "" }
@@ -27,6 +27,10 @@ fn sizes(duel: Duel, numbers: Numbering, solved: Solved) -> Text {
   positions = numbers.position_count().with_noun("position")
   "Solved {positions}, and stored each mix in {packed_size(duel.actions.size)} bytes.\n"
     + "Of those, {reachable.with_commas()} can come up in a duel, and the rest of this is about them.\n"
+}
+
+fn least_allowed(least: LeastWeight) -> Text {
+  if least == 1 { "" } else { "The least weight allowed is {least}/{mix.whole}.\n" }
 }
 
 fn standing(duel: Duel, lead: F64) -> Text {

@@ -83,9 +83,9 @@ fn prints_as(gain: F64, printed: F64) -> Bool { (gain - printed).abs() < 0.51e-6
 
 // Runs the real command, and checks what it prints against what the model gains from the file that
 // it saved. It then passes both to `check_more`.
-fn expect_true_report(written: Str, check_more: fn(Reading, Map<Position, F64>)) {
+fn expect_true_report(written: Str, options: Str, check_more: fn(Reading, Map<Position, F64>)) {
   scenarios.run(main.main, autostart: false, files: [("duel", written)], () => {
-    report = run_command("solve duel -o t").stdout
+    report = run_command("solve duel -o t {options}").stdout
     saved = read_file_bytes("t") else panic("it was saved")
     rules = description.parse(written)
     gains = model.gains(rules, samples.stored_weights(Table.read(saved)))
@@ -104,11 +104,16 @@ fn expect_true_report(written: Str, check_more: fn(Reading, Map<Position, F64>))
 
 test "the printed gains are what a perfect opponent gets from the saved table" (seed: Int)
     with scenarios {
-  expect_true_report(each(samples.random_duel(seed), samples.random_match(seed)), (_, _) => {})
+  expect_true_report(each(samples.random_duel(seed), samples.random_match(seed)), "", (_, _) => {})
+}
+
+test "the same, with the small weights left out" (seed: Int, least: LeastWeight) with scenarios {
+  written = each(samples.random_duel(seed), samples.random_match(seed))
+  expect_true_report(written, "--least {least}", (_, _) => {})
 }
 
 test "the same, where the greatest gain comes late and is against one side only" with scenarios {
-  expect_true_report(samples.long_guessing(), (said, gains) => {
+  expect_true_report(samples.long_guessing(), "", (said, gains) => {
     weakest = said.weakest else panic("there's a gain")
     expect 0.0 < said.from_start < said.at_most
     expect not prints_as(gains[weakest.mirrored()], said.at_most)
@@ -119,7 +124,7 @@ const backyard: [u8] = embed "../duels/backyard.duel"
 
 test "the same, on the README's duel, which is far larger than a generated one" with scenarios {
   set_time_limit(120s)
-  expect_true_report(backyard.utf8_lossy(), (said, _) => {
+  expect_true_report(backyard.utf8_lossy(), "", (said, _) => {
     weakest = Position {
       round: 7,
       me: Fighter { warmth: 1, stamina: 5, snowballs: 3 },

@@ -15,6 +15,14 @@ grep -q '^Useless actions: none$' report
 
 "$PROGRAM" solve "$duels/backyard.duel" -o /dev/null | cmp - report
 
+"$PROGRAM" solve "$duels/backyard.duel" -o least.table --least 1 | cmp - report
+cmp least.table backyard.table
+
+# The opening loses its duck, and the table keeps its size.
+"$PROGRAM" solve "$duels/backyard.duel" -o least.table --least 16 > /dev/null
+"$PROGRAM" show least.table | grep -q '^Me.*: throw 144/256, pack 112/256$'
+[ "$(wc -c < least.table)" -eq "$(wc -c < backyard.table)" ]
+
 # The arguments are a description, and a path that solve has to refuse within five seconds.
 refuses() {
   status=0
