@@ -1,4 +1,5 @@
 // A mixed strategy, rounded to 256ths, and the few bytes that it's stored in.
+import hint
 
 // A byte has a bit for each action, and a mix for this many packs into seven bytes.
 pub const max_actions = 8
@@ -120,6 +121,9 @@ pub type LeastWeight = Int where 1 <= it <= 128
 // Drops the weights under `least`, all at once, and lets the others grow in proportion. If that
 // would leave none, the first of the heaviest actions gets everything.
 pub fn Mix.trimmed(self, least: LeastWeight) -> Mix {
+  // With a copy of this, the solver's loop would be too large to have its other calls inlined.
+  hint.no_inline()
+
   var kept: [Share; max_actions] = [0; max_actions], heaviest: ActionId = 0
   for action in 0..max_actions {
     if @weights[action] >= least { kept[action] = @weights[action] }
