@@ -22,7 +22,7 @@ claim never uses Stdin except [play.play_round]
 claim before mix_table.write(text, mixes, _) {
   rules = description.parse(text)
   numbers = Numbering(rules)
-  mix_table.are_legal_mixes(mixes, rules, numbers, 0, numbers.position_count())
+  mix_table.are_legal_mixes(mixes, rules, numbers, 1, 0, numbers.position_count())
 }
 
 // Only an all-or-nothing save can touch the table that was there.
@@ -71,6 +71,13 @@ fn solve(source: cli.File, out: cli.File, least: LeastWeight) {
   // A refusal doesn't wait for the solving.
   claim before solver.solve(_, _, _) { last holds_other_data(out.path()) returned false }
 
+  // No mix that's saved has a weight under the least.
+  claim before mix_table.write(written, mixes, _) {
+    solved_for = description.parse(written)
+    order = Numbering(solved_for)
+    mix_table.are_legal_mixes(mixes, solved_for, order, least, 0, order.position_count())
+  }
+
   file = io.read(source.path())
   if io.is_same_file(source.path(), out.path()) {
     fail Refusal { message: "the table would overwrite the description", exit_code: 2 }
@@ -81,6 +88,7 @@ fn solve(source: cli.File, out: cli.File, least: LeastWeight) {
   numbers = Numbering(rules) catch size { fail refuse_size(source, rules, size) }
   check_replaceable(out)
   solved = solver.solve(rules, numbers, least)
+  proof mix_table.trimmed_mixes_are_legal(solved.mixes, rules, numbers, least)
   save_table(out, text, solved.mixes)
   io.write_stdout(report.text(rules, numbers, solved))
 }

@@ -118,18 +118,55 @@ pub fn Mix.rounded(shares: [Share; max_actions]) -> Mix {
 // The smallest weight, other than 0, that a table's mixes may have.
 pub type LeastWeight = Int where 1 <= it <= 128
 
+pub spec fn Mix.has_none_under(self, least: Int) -> Bool {
+  every action in 0..max_actions { @weights[action] == 0 or @weights[action] >= least }
+}
+
 // Drops the weights under `least`, all at once, and lets the others grow in proportion. If that
 // would leave none, the first of the heaviest actions gets everything.
 pub fn Mix.trimmed(self, least: LeastWeight) -> Mix {
+  claim result.has_none_under(least)
+  claim every action in 0..max_actions {
+    if @weights[action] == 0 { result.weights[action] == 0 }
+  }
+
+  // A weight that stays never shrinks, and is less than a 256th from its share of those that stay.
+  spec staying = @weights.sum(weight => if weight >= least { Int(weight) } else { 0 })
+  claim every action in 0..max_actions {
+    if @weights[action] >= least {
+      result.weights[action] >= @weights[action]
+        and (result.weights[action] * staying - @weights[action] * 256).abs() < staying
+    } else {
+      staying == 0 or result.weights[action] == 0
+    }
+  }
+
+  claim if @has_none_under(least) { result == self }
+  claim if staying == 0 {
+    any sole in 0..max_actions {
+      result.weights[sole] == 256 and every other in 0..max_actions {
+        @weights[other] < @weights[sole] or (@weights[other] == @weights[sole] and other >= sole)
+      }
+    }
+  }
+
   // With a copy of this, the solver's loop would be too large to have its other calls inlined.
   hint.no_inline()
 
   var kept: [Share; max_actions] = [0; max_actions], heaviest: ActionId = 0
   for action in 0..max_actions {
+    invariant every i in 0..max_actions {
+      kept[i] == if i < action and @weights[i] >= least { Int(@weights[i]) } else { 0 }
+    }
+
+    invariant every i in 0..action { @weights[i] <= @weights[heaviest] }
+    invariant every i in 0..heaviest { @weights[i] < @weights[heaviest] }
+
     if @weights[action] >= least { kept[action] = @weights[action] }
     if @weights[action] > @weights[heaviest] { heaviest = action }
   }
 
+  prove kept.sum() == staying and staying <= 256
   if @weights[heaviest] < least { Mix.always(heaviest) } else { Mix.rounded(kept) }
 }
 

@@ -37,11 +37,12 @@ pub spec fn stored_mix(mixes: [u8], action_count: Int, number: Int) -> Mix? {
 }
 
 // The bytes are one mix for each of the positions with these numbers, in order, and each mix gives
-// weight only to what the player in its position has and can pay for.
+// weight only to what the player in its position has and can pay for, and no weight under `least`.
 pub spec fn are_legal_mixes(
   mixes: [u8],
   duel: Duel,
   numbers: Numbering,
+  least: Int,
   first: Int,
   end: Int,
 ) -> Bool {
@@ -52,6 +53,7 @@ pub spec fn are_legal_mixes(
     and every number in first..end {
       stored_mix(mixes, duel.actions.size, number - first) is some(chosen)
         and duel.allows(numbers.position(number).me, chosen)
+        and chosen.has_none_under(least)
     }
 }
 
@@ -188,14 +190,21 @@ pub proof fn a_changed_byte_is_noticed(file: [u8], at: Size, byte: u8) {
   if at < end { crc.crc32_shows_change(0, file[..end], at, byte) }
 }
 
+// Whatever least weight the mixes were made for, they'll do for a reader that asks for none.
+pub proof fn trimmed_mixes_are_legal(mixes: [u8], duel: Duel, numbers: Numbering, least: Int) {
+  require are_legal_mixes(mixes, duel, numbers, least, 0, numbers.position_count())
+  claim are_legal_mixes(mixes, duel, numbers, 1, 0, numbers.position_count())
+}
+
 // So `mix_at` refuses no position of a table that the solver filled.
-pub proof fn every_position_has_a_legal_mix(stored: Table, position: Position) {
+pub proof fn every_position_has_a_legal_mix(stored: Table, least: Int, position: Position) {
   spec numbers = stored.numbering
 
-  require are_legal_mixes(stored.mixes, stored.duel, numbers, 0, numbers.position_count())
+  require are_legal_mixes(stored.mixes, stored.duel, numbers, least, 0, numbers.position_count())
   require numbers.has(position)
 
   claim stored_mix(stored.mixes, stored.duel.actions.size, numbers.number(position)) is some(chosen)
     and stored.duel.allows(position.me, chosen)
     and chosen.weights.sum() == 256
+    and chosen.has_none_under(least)
 }

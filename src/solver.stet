@@ -60,7 +60,7 @@ type Round {
 // The bytes are legal mixes for this round's pairs from `first` up to `end`.
 spec fn Round.is_covered(self, mixes: [u8], first: Int, end: Int) -> Bool {
   start = @numbers.round_start(@number)
-  are_legal_mixes(mixes, @duel, @numbers, start + first, start + end)
+  are_legal_mixes(mixes, @duel, @numbers, @least_weight, start + first, start + end)
 }
 
 // What one thread makes of a round's pairs, from the one that's numbered `first` on. It has
@@ -87,8 +87,8 @@ pub fn solve(duel: Duel, numbers: Numbering, least_weight: LeastWeight = 1) -> S
   proved require numbers.is_for(duel)
 
   // Every position has a mix at its number, which gives nothing to what its player lacks or can't
-  // afford.
-  claim are_legal_mixes(result.mixes, duel, numbers, 0, numbers.position_count())
+  // afford, and has no weight under the least.
+  claim are_legal_mixes(result.mixes, duel, numbers, least_weight, 0, numbers.position_count())
 
   moves = of_both_sides(duel, numbers)
   action_count = duel.actions.size
@@ -99,7 +99,7 @@ pub fn solve(duel: Duel, numbers: Numbering, least_weight: LeastWeight = 1) -> S
 
   for at, reachable in reverse reach.reachable(duel, numbers, moves) {
     // In an invariant, `at` is one more than in the body, so it's the round to be solved next.
-    invariant are_legal_mixes(mixes, duel, numbers, 0, numbers.round_start(at))
+    invariant are_legal_mixes(mixes, duel, numbers, least_weight, 0, numbers.round_start(at))
 
     round = Round {
       number: at + 1,
@@ -121,10 +121,19 @@ pub fn solve(duel: Duel, numbers: Numbering, least_weight: LeastWeight = 1) -> S
 
     spec start = numbers.round_start(round.number)
     for i, run in runs {
-      invariant are_legal_mixes(mixes, duel, numbers, 0, start + run_starts[i])
+      invariant are_legal_mixes(mixes, duel, numbers, least_weight, 0, start + run_starts[i])
 
       spec end = start + run_starts[i + 1]
-      proof legal_runs_join(mixes, run.mixes, duel, numbers, 0, start + run_starts[i], end)
+      proof legal_runs_join(
+        mixes,
+        run.mixes,
+        duel,
+        numbers,
+        least_weight,
+        0,
+        start + run_starts[i],
+        end,
+      )
       mixes.extend(run.mixes)
       for side, found in run.findings { findings[side].merge(found) }
     }
@@ -271,6 +280,7 @@ inline fn Round.store(
       chosen,
       @duel,
       @numbers,
+      @least_weight,
       start + run.first,
       start + @pair_id(me, rival),
     )
@@ -319,6 +329,8 @@ fn to_mix(legal: ActionSet, chances: Vector, least_weight: LeastWeight) -> Mix {
   claim every action in 0..max_actions {
     if result.weights[action] > 0 { mix.has(legal, action) }
   }
+
+  claim result.has_none_under(least_weight)
 
   var shares: [Share; max_actions] = [0; max_actions], at = 0
   for action in 0..max_actions {
