@@ -121,6 +121,7 @@ pub fn solve(duel: Duel, numbers: Numbering, least_weight: LeastWeight = 1) -> S
 
     spec start = numbers.round_start(round.number)
     for i, run in runs {
+      // The mixes so far end just where this run begins.
       invariant are_legal_mixes(mixes, duel, numbers, least_weight, 0, start + run_starts[i])
 
       spec end = start + run_starts[i + 1]
