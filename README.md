@@ -72,6 +72,30 @@ that costs nothing, the report adds that you have to keep it.
 Each mix is rounded to 256ths. The *gain* is what that gives away, over the rest of the duel, to an
 opponent who knows the table. So 0.007 is seven more wins than losses in a thousand duels.
 
+## Leaving the tiny weights out
+
+The backyard duel opens with throw 142/256, duck 3/256 and pack 111/256, and nobody can follow "duck
+3 times in 256". With `--least N`, where N is a whole number from 1 to 128, every weight in the
+table is either 0 or at least N.
+
+    tmp/main solve duels/backyard.duel -o tmp/backyard.table --least 16
+
+Each mix is rounded as usual. Then its weights under N are dropped, all at once, and the others grow
+in proportion and are rounded again. So that opening becomes throw 144/256 and pack 112/256. If all
+of a mix's weights are under N, which takes an N over 32, its heaviest action gets all 256. On a
+tie, that's the one that's listed first.
+
+This goes for every position, and for both fighters. The table keeps its size, and `show` and `play`
+use its mixes with no option. `--least 1` changes nothing, and with a larger N the report's third
+line gives it:
+
+    The least weight allowed is 16/256.
+
+Who's ahead and which actions are useless don't change, so an action may be needed and yet never be
+picked. The "picked in" counts and the gains go by the stored mixes, so the gains show what the
+simpler table costs. In the backyard duel, the gain from the start rises from 0.007 to 0.070 with
+`--least 16`, and to 0.396 with `--least 32`.
+
 ## Playing
 
 Type an action's name, or its first letters. Before it reads your move, the computer prints a seal,
@@ -131,7 +155,13 @@ The table:
   for that position is only tested.
 - Rounding moves no action's share by as much as a 256th. Making those shares from a matrix's
   solution is only tested.
-- `solve` writes those mixes with the description that they were made for, and what's written reads
+- With `--least N`, no mix that `solve` writes has a weight above 0 and under N. Reading N from the
+  command line is only tested.
+- Leaving the tiny weights out of a mix gives nothing to an action that had nothing. The weights
+  under N go, and each other one is no smaller than it was, and less than a 256th from its share of
+  those that stay. If none would stay, the first of the heaviest gets everything. That each stored
+  mix is made in that way from the usual one is only tested, and so is who gets a spare 256th.
+- `solve` writes the mixes with the description that they were made for, and what's written reads
   back as the same duel and the same mixes. A lookup returns the mix at the position's number, and
   refuses none of them. The bytes' trip to the disk and back is only tested.
 - A table in which any one byte has changed is refused, and so is one that was cut short.
@@ -193,7 +223,10 @@ Playing:
   much.
 - Listing the fighters in the other order changes no mix and no figure, and two identical fighters
   are even. Both are compared exactly, on generated duels.
-- duels/backyard.duel has the table and the report that it had before there were fighters.
+- duels/backyard.duel has the table and the report that it had before there were fighters, also
+  with `--least 1`.
+- `--least` changes neither what the start is worth nor the useless actions, and the gains and the
+  "picked in" counts are those of the stored mixes, on generated duels with and without fighters.
 - The two gains and the weakest position, as the report prints them, are what that solver gets from
   the saved file, on generated duels and on duels/backyard.duel.
 - Each round's screen in `play`, and the verdict, agree with a plain copy of the rules, on generated
