@@ -1,11 +1,12 @@
 #!/bin/sh
 # Solves the largest duels that the limits allow, with the built program, $PROGRAM. It takes about
-# three minutes, 3 GB of memory and 2 GB of disk.
+# four minutes, 3 GB of memory and 2 GB of disk.
 set -eu
 folder=$(mktemp -d)
 trap 'rm -r "$folder"' EXIT
 
-# The arguments are rounds, warmth, stamina, snowballs, the number of positions and any fighters.
+# The arguments are rounds, warmth, stamina, snowballs, the number of positions, any fighters and
+# any least weight.
 try() {
   {
     printf 'rounds %s\nwarmth %s\nstamina %s\nsnowballs %s\n' "$1" "$2" "$3" "$4"
@@ -14,7 +15,7 @@ try() {
     printf 'action hurl\ncosts 2 snowballs\ncosts 2 stamina\nhits for 2\nhits duck for 0\n'
     printf 'action shove\ncosts 2 stamina\nhits pack for 1\nhits lob for 1\n'
   } > "$folder/duel"
-  "$PROGRAM" solve "$folder/duel" -o "$folder/table" > "$folder/report"
+  "$PROGRAM" solve "$folder/duel" -o "$folder/table" ${7:+--least "$7"} > "$folder/report"
   grep "^Solved $5 positions, and stored each mix in 7 bytes" "$folder/report"
   "$PROGRAM" show "$folder/table" --me "$2,$3,$4" --rival "$2,$3,$4"
   yes rest | "$PROGRAM" play "$folder/table" | tail -n 1 | grep 'computer wins'
@@ -27,3 +28,5 @@ try 65535 5 3 2 235,926,000
 try 7 16 15 15 234,881,024 'fighter giant\nlacks duck\nfighter imp'
 try 125 10 9 9 250,000,000 'fighter giant\nlacks duck\nfighter imp'
 try 65535 5 2 1 235,926,000 'fighter giant\nfighter imp\nstamina 3\nsnowballs 2'
+try 65535 5 3 2 235,926,000 '' 16
+try 125 10 9 9 250,000,000 'fighter giant\nlacks duck\nfighter imp' 128
