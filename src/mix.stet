@@ -1,5 +1,4 @@
 // A mixed strategy, rounded to 256ths, and the few bytes that it's stored in.
-import hint
 
 // A byte has a bit for each action, and a mix for this many packs into seven bytes.
 pub const max_actions = 8
@@ -149,9 +148,6 @@ pub fn Mix.trimmed(self, least: LeastWeight) -> Mix {
       }
     }
   }
-
-  // With a copy of this, the solver's loop would be too large to have its other calls inlined.
-  hint.no_inline()
 
   var kept: [Share; max_actions] = [0; max_actions], heaviest: ActionId = 0
   for action in 0..max_actions {

@@ -57,7 +57,7 @@ pub spec fn are_legal_mixes(
     }
 }
 
-pub fn append_mix(edit mixes: List<u8>, chosen: Mix, action_count: Int) {
+pub inline fn append_mix(edit mixes: List<u8>, chosen: Mix, action_count: Int) {
   require 1 <= action_count <= max_actions
   claim mixes.size == old mixes.size + packed_size(action_count)
   claim mixes.starts_with(old mixes)

@@ -235,7 +235,7 @@ inline fn Round.solve_matrix(self, edit game: Matrix, me: FighterId, rival: Figh
   game.solve()
 }
 
-fn Round.fill(self, edit game: Matrix, me: FighterId, rival: FighterId) {
+inline fn Round.fill(self, edit game: Matrix, me: FighterId, rival: FighterId) {
   mine = @moves.choices[me].moves
   theirs = @rival_moves.choices[rival].moves
   game.rows = mine.size
@@ -346,7 +346,7 @@ fn to_mix(legal: ActionSet, chances: Vector, least_weight: LeastWeight) -> Mix {
 }
 
 // What a mix gets against the rival's best reply to it.
-fn Round.secured(self, chosen: Mix, mine: Choices, theirs: Choices) -> F64 {
+inline fn Round.secured(self, chosen: Mix, mine: Choices, theirs: Choices) -> F64 {
   var totals: Vector = [0.0; max_actions]
   for my_move in mine.moves {
     weight = chosen.weights[my_move.action]
