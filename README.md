@@ -144,8 +144,8 @@ of the positions, and src/mix.stet the bytes of a mix.
 
 ### Proved
 
-A proof about an answer covers the calls that give one. That the program finishes, and doesn't panic,
-is only tested. The proofs begin after the description has been parsed.
+These rules hold whenever the program gives an answer. That it finishes without crashing is only
+tested, and so is reading the description and the command line.
 
 The table:
 - Every position has a number of its own, and no number is unused. The start has one, and so does
@@ -153,17 +153,16 @@ The table:
 - The solver stores a mix at every number. It adds up to exactly 256, and gives nothing to an action
   that the player lacks, or can't pay for, in the position with that number. That it's a *good* mix
   for that position is only tested.
-- Rounding moves no action's share by as much as a 256th. Making those shares from a matrix's
-  solution is only tested.
-- With `--least N`, no mix that `solve` writes has a weight above 0 and under N. Reading N from the
-  command line is only tested.
-- Leaving the tiny weights out of a mix gives nothing to an action that had nothing. The weights
-  under N go, and each other one is no smaller than it was, and less than a 256th from its share of
-  those that stay. If none would stay, the first of the heaviest gets everything. That each stored
-  mix is made in that way from the usual one is only tested, and so is who gets a spare 256th.
-- `solve` writes the mixes with the description that they were made for, and what's written reads
-  back as the same duel and the same mixes. A lookup returns the mix at the position's number, and
-  refuses none of them. The bytes' trip to the disk and back is only tested.
+- Rounding a mix to 256ths changes each action's chance by less than a 256th. Handing it the chances
+  that the solver found is only tested. Which action gets a spare 256th isn't proved.
+- With `--least N`, every weight that `solve` writes is 0 or at least N.
+- The step that leaves tiny weights out adds no action to a mix, and drops just the weights under N.
+  The others grow in proportion, to within a 256th, and none of them shrinks. If all are under N,
+  the first of the heaviest gets all 256. That each stored mix is the usual one after this step is
+  only tested.
+- The mixes that `solve` writes are legal for the description that it writes with them, and both
+  read back unchanged. Looking up any position then gives the mix at its number. That the
+  description is the one you gave, and the bytes' trip to the disk and back, are only tested.
 - A table in which any one byte has changed is refused, and so is one that was cut short.
 
 Your other files:
@@ -174,10 +173,9 @@ Your other files:
   being synced and renamed, is replaced.
 
 The report:
-- It picks an action for you to keep just when that action is useless and is the only free one that
-  the player has. So if a player has a free action, dropping any one useless action that wasn't
-  picked for them leaves them with one. That the report prints the line, with that action's name and
-  under the right fighter, is only tested.
+- Of the actions that were found useless, it picks one for you to keep just when that's the player's
+  only free action. So dropping any one of the others leaves them a free action. Finding the useless
+  actions is only tested, and so is printing the line with the right name, under the right fighter.
 
 The rules:
 - A round goes the same way whichever player sees it, and one wins what the other loses. The legal
@@ -207,8 +205,8 @@ Playing:
 - Your move is the one that your last line named, and you have it and can pay for it. You're asked
   again only after a line that named no move that you could make. Which action a line names is only
   tested.
-- The duel goes on until the input ends or the rules say that it's over, and then the screen ends
-  with their verdict. The verdict's wording is only tested.
+- Unless the input ends first, the duel goes on until the rules say that it's over, and the screen
+  then ends with their verdict. The verdict's wording is only tested.
 
 ### Checked at run time
 - Each matrix's solution is within a billionth of the best for both players. If floating point
