@@ -127,3 +127,44 @@ test "floating point alone solves ordinary matrices of every shape" {
     expect_solved(game, game.checked(rows, columns) else panic("it isn't a solution"))
   }
 }
+
+fn is_solved_in_floats(game: Matrix) -> Bool {
+  game.simplex() is some((rows, columns)) and game.checked(rows, columns) is not none
+}
+
+// Whole numbers are so slow that one matrix in a few hundred would double a duel's time.
+test "no awkward matrix is left to whole numbers" {
+  (rows, columns) = each((8, 8), (8, 5), (5, 8), (4, 4))
+  for seed in 0..3000 {
+    expect is_solved_in_floats(awkward_matrix(rows, columns, seed))
+  }
+}
+
+// Works back through a duel of eight free actions with random hits, and passes on each matrix.
+fn each_matrix_of_a_long_duel(seed: Int, visit: fn(Matrix)) {
+  var rng = random.new(seed)
+  levels = rng.between(4, 9)
+  hits = List.filled_by(max_actions, _ => List.filled_by(max_actions, _ => rng.below(4)))
+  var values =
+    List.filled_by(levels, me => List.filled_by(levels, rival => F64((me - rival).sign())))
+  for _ in 0..40 {
+    later = copy values
+    for me in 1..levels {
+      for rival in 1..levels {
+        game = matrix_of(List.filled_by(max_actions, i => {
+          List.filled_by(
+            max_actions,
+            j => later[max(me - hits[j][i], 0)][max(rival - hits[i][j], 0)],
+          )
+        }))
+
+        visit(game)
+        values[me][rival] = game.solve().value
+      }
+    }
+  }
+}
+
+test "nor is any matrix of a long duel, whose values come ever closer to each other" {
+  each_matrix_of_a_long_duel(each(0..100), game => { expect is_solved_in_floats(game) })
+}
