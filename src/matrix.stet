@@ -13,6 +13,10 @@ const noise = 1e-12
 // Dividing by less than this would magnify the noise too much.
 const least_pivot = 1e-9
 
+// Limits count as this much larger when a row is chosen. Of rows that tie but for noise, the one
+// with the largest pivot then wins. If the noise chose, the pivots could go around in a cycle.
+const leeway = 1e-14
+
 // Far more than a matrix of this size takes, unless the pivots are going around in a cycle.
 const max_pivots = 32
 
@@ -84,52 +88,103 @@ inline fn is_better(worst: F64, sum: F64, other_worst: F64, other_sum: F64) -> B
   worst > other_worst + noise or (worst >= other_worst - noise and sum > other_sum + noise)
 }
 
-// Moves the cells up to be positive, and maximizes the sum of y, where no row's product with y is
-// over 1. Then y is in proportion to the columns' chances, and the dual solution to the rows'.
+// Finds the columns' chances that hold the best row to the least. The rows' chances are the dual
+// solution.
 fn Matrix.simplex(self) -> (Vector, Vector)? {
-  var tableau = [[0.0; max_actions]; max_actions], limits: Vector = [1.0; max_actions]
-  var costs: Vector = [0.0; max_actions]
-  costs[..@columns].fill(-1.0)
-  for i in 0..@rows {
-    for j in 0..@columns { tableau[i][j] = @cells[i][j] + 2.0 }
-  }
-
-  var labels = Labels.new()
+  var tableau = Tableau.new(self)
   for _ in 0..max_pivots {
     var column = 0
     for j in 1..@columns {
-      if costs[j] < costs[column] { column = j }
+      if tableau.costs[j] < tableau.costs[column] { column = j }
     }
 
-    if costs[column] > -noise { return labels.read_off(costs, limits) }
-
-    var row = -1, least_ratio = F64.infinity()
-    for i in 0..@rows {
-      ratio = limits[i] / tableau[i][column]
-      if tableau[i][column] > least_pivot and ratio < least_ratio {
-        (row, least_ratio) = (i, ratio)
-      }
+    if tableau.costs[column] > -noise {
+      return tableau.labels.read_off(tableau.costs, tableau.limits)
     }
 
-    if row < 0 { return none }
-    scale = 1.0 / tableau[row][column]
-    var pivot_row = tableau[row]
-    for j in 0..max_actions {
-      pivot_row[j] = (pivot_row[j] * keep[column][j] + (1.0 - keep[column][j])) * scale
-    }
-
-    for i in 0..@rows {
-      limits[i] -= tableau[i][column] * least_ratio
-      eliminate(edit tableau[i], pivot_row, column)
-    }
-
-    eliminate(edit costs, pivot_row, column)
-    tableau[row] = pivot_row
-    limits[row] = least_ratio
-    labels.exchange(row, column)
+    tableau.pivot(try tableau.leaving_row(column), column)
   }
 
   none
+}
+
+type Tableau {
+  height: Side,
+  entries: [Vector; max_actions],
+  limits: Vector,
+  costs: Vector,
+  labels: Labels,
+}
+
+// Begins with the safest column and the best reply to it. The reply's row says that the chances add
+// up to 1, and each other row says how far it falls short of the reply. So only the differences
+// between cells go in, and those keep all of their digits, however small they are.
+inline fn Tableau.new(game: Matrix) -> Tableau {
+  (reply, start) = game.reply_to_safest_column()
+  best = game.cells[reply]
+  var entries = [[0.0; max_actions]; max_actions]
+  var limits: Vector = [0.0; max_actions], costs: Vector = [0.0; max_actions]
+  for i in 0..game.rows {
+    limits[i] = best[start] - game.cells[i][start]
+    for j in 0..game.columns { entries[i][j] = limits[i] - (best[j] - game.cells[i][j]) }
+    entries[i][start] = -1.0
+  }
+
+  for j in 0..game.columns {
+    entries[reply][j] = keep[start][j]
+    costs[j] = best[j] - best[start]
+  }
+
+  limits[reply] = 1.0
+  costs[start] = 1.0
+  var labels = Labels.new()
+  labels.exchange(reply, start)
+  Tableau { height: game.rows, entries, limits, costs, labels }
+}
+
+// The place of the cell that's the least of the columns' greatest.
+inline fn Matrix.reply_to_safest_column(self) -> (Int, Int) {
+  var highest = @cells[0], row = 0, column = 0
+  for i in 1..@rows {
+    for j in 0..max_actions { highest[j] = greater(highest[j], @cells[i][j]) }
+  }
+
+  for j in 1..@columns {
+    if highest[j] < highest[column] { column = j }
+  }
+
+  while @cells[row][column] < highest[column] { row += 1 }
+  (row, column)
+}
+
+// The row with the least ratio of its limit to its entry in the column.
+inline fn Tableau.leaving_row(self, column: Int) -> Int? {
+  var row: Int? = none, least_ratio = F64.infinity()
+  for i in 0..@height {
+    ratio = (@limits[i] + leeway) / @entries[i][column]
+    if @entries[i][column] > least_pivot and ratio < least_ratio { (row, least_ratio) = (i, ratio) }
+  }
+
+  row
+}
+
+inline fn Tableau.pivot(edit self, row: Int, column: Int) {
+  scale = 1.0 / @entries[row][column]
+  step = @limits[row] * scale
+  var pivot_row = @entries[row]
+  for j in 0..max_actions {
+    pivot_row[j] = (pivot_row[j] * keep[column][j] + (1.0 - keep[column][j])) * scale
+  }
+
+  for i in 0..@height {
+    @limits[i] -= @entries[i][column] * step
+    eliminate(edit @entries[i], pivot_row, column)
+  }
+
+  eliminate(edit @costs, pivot_row, column)
+  @entries[row] = pivot_row
+  @limits[row] = step
+  @labels.exchange(row, column)
 }
 
 // Multiplying by keep[j] clears entry j of a row. Storing a zero there would stall the vector load

@@ -9,9 +9,9 @@ duels=$(dirname "$0")/../duels
 grep -q '^Solved 188,160 positions' report
 grep -q '^Useless actions: none$' report
 
-# The table and the report are still what they were before there were fighters.
-[ "$(sha256sum < backyard.table | cut -c 1-32)" = 8d62a6a2fd3e5a6b95f4182d0528a1ac ]
-[ "$(sha256sum < report | cut -c 1-32)" = fb0bbae659185a901aec65899ec0ac94 ]
+# The table and the report don't change unnoticed.
+[ "$(sha256sum < backyard.table | cut -c 1-32)" = e823bd446a4f788c4e13145f79e3abc8 ]
+[ "$(sha256sum < report | cut -c 1-32)" = 889d2e610c3ecac88ffd74fd57f733db ]
 
 "$PROGRAM" solve "$duels/backyard.duel" -o /dev/null | cmp - report
 
