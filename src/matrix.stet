@@ -2,6 +2,7 @@
 // the first wins from the second.
 import ./exact
 import ./mix { max_actions }
+import ./precision { Real, Wide }
 
 // A solution's value is within this of the true one, and neither player could gain more than this
 // by leaving their mix.
@@ -9,13 +10,6 @@ pub const tolerance = 1e-9
 
 // Differences below this are taken to be floating-point noise.
 const noise = 1e-12
-
-// Dividing by less than this would magnify the noise too much.
-const least_pivot = 1e-9
-
-// Limits count as this much larger when a row is chosen. Of rows that tie but for noise, the one
-// with the largest pivot then wins. If the noise chose, the pivots could go around in a cycle.
-const leeway = 1e-14
 
 // Far more than a matrix of this size takes, unless the pivots are going around in a cycle.
 const max_pivots = 32
@@ -44,13 +38,26 @@ pub fn Matrix.solve(self) -> Solution {
     last Matrix.simplex returned found and (found is none or last Matrix.checked returned none)
   }
 
-  if @saddle_point() is some(pure) { return pure }
-  if @simplex() is some((rows, columns)) and @checked(rows, columns) is some(mixed) { return mixed }
+  // Wide numbers come between F64s and those.
+  claim before exact.solve(_) { last Matrix.solve_widely returned none }
+  claim before Matrix.solve_widely(_) { last Matrix.solve_in returned none }
 
-  // Floating point can go astray when rows or columns are almost the same.
+  if @saddle_point() is some(pure) { return pure }
+  if @solve_in<F64>() is some(mixed) { return mixed }
+
+  // F64s can go astray when rows or columns are almost the same.
+  if @solve_widely() is some(mixed) { return mixed }
   (rows, columns) = exact.solve(self)
   @checked(rows, columns) else panic("exact arithmetic solves every matrix")
 }
+
+inline fn Matrix.solve_in<N: Real>(self) -> Solution? {
+  (rows, columns) = try @simplex<N>()
+  @checked(rows, columns)
+}
+
+// With `simd`, a fused multiply-add is one instruction.
+simd fn Matrix.solve_widely(self) -> Solution? { @solve_in<Wide>() }
 
 // Most matrices need no mixing. Among choices that are equally safe, each player takes the one that
 // does best on average, which gives the other the most room for mistakes.
@@ -90,16 +97,17 @@ inline fn is_better(worst: F64, sum: F64, other_worst: F64, other_sum: F64) -> B
 
 // Finds the columns' chances that hold the best row to the least. The rows' chances are the dual
 // solution.
-fn Matrix.simplex(self) -> (Vector, Vector)? {
-  var tableau = Tableau.new(self)
+inline fn Matrix.simplex<N: Real>(self) -> (Vector, Vector)? {
+  var tableau = Tableau<N>.new(self)
   for _ in 0..max_pivots {
+    costs = to_floats(tableau.costs)
     var column = 0
     for j in 1..@columns {
-      if tableau.costs[j] < tableau.costs[column] { column = j }
+      if costs[j] < costs[column] { column = j }
     }
 
-    if tableau.costs[column] > -noise {
-      return tableau.labels.read_off(tableau.costs, tableau.limits)
+    if costs[column] > -noise {
+      return tableau.labels.read_off(costs, to_floats(tableau.limits))
     }
 
     tableau.pivot(try tableau.leaving_row(column), column)
@@ -108,39 +116,50 @@ fn Matrix.simplex(self) -> (Vector, Vector)? {
   none
 }
 
-type Tableau {
+inline fn to_floats<N: Real>(row: [N; max_actions]) -> Vector {
+  var floats: Vector = [0.0; max_actions]
+  for j in 0..max_actions { floats[j] = row[j].nearest_float() }
+  floats
+}
+
+type Tableau<N: Real> {
   height: Side,
-  entries: [Vector; max_actions],
-  limits: Vector,
-  costs: Vector,
+  entries: [[N; max_actions]; max_actions],
+  limits: [N; max_actions],
+  costs: [N; max_actions],
   labels: Labels,
 }
 
 // Begins with the safest column and the best reply to it. The reply's row says that the chances add
 // up to 1, and each other row says how far it falls short of the reply. So only the differences
 // between cells go in, and those keep all of their digits, however small they are.
-inline fn Tableau.new(game: Matrix) -> Tableau {
+inline fn Tableau.new(game: Matrix) -> Tableau<N> {
   (reply, start) = game.reply_to_safest_column()
   best = game.cells[reply]
-  var entries = [[0.0; max_actions]; max_actions]
-  var limits: Vector = [0.0; max_actions], costs: Vector = [0.0; max_actions]
+  zeros = [N.from_float(0.0); max_actions]
+  var entries = [zeros; max_actions], limits = zeros, costs = zeros
   for i in 0..game.rows {
-    limits[i] = best[start] - game.cells[i][start]
-    for j in 0..game.columns { entries[i][j] = limits[i] - (best[j] - game.cells[i][j]) }
-    entries[i][start] = -1.0
+    limits[i] = difference<N>(best[start], game.cells[i][start])
+    for j in 0..game.columns {
+      entries[i][j] = limits[i].minus(difference<N>(best[j], game.cells[i][j]))
+    }
+
+    entries[i][start] = N.from_float(-1.0)
   }
 
   for j in 0..game.columns {
-    entries[reply][j] = keep[start][j]
-    costs[j] = best[j] - best[start]
+    entries[reply][j] = N.from_float(keep[start][j])
+    costs[j] = difference<N>(best[j], best[start])
   }
 
-  limits[reply] = 1.0
-  costs[start] = 1.0
+  limits[reply] = N.from_float(1.0)
+  costs[start] = N.from_float(1.0)
   var labels = Labels.new()
   labels.exchange(reply, start)
   Tableau { height: game.rows, entries, limits, costs, labels }
 }
+
+inline fn difference<N: Real>(a: F64, b: F64) -> N { N.from_float(a).minus(N.from_float(b)) }
 
 // The place of the cell that's the least of the columns' greatest.
 inline fn Matrix.reply_to_safest_column(self) -> (Int, Int) {
@@ -157,27 +176,33 @@ inline fn Matrix.reply_to_safest_column(self) -> (Int, Int) {
   (row, column)
 }
 
-// The row with the least ratio of its limit to its entry in the column.
+// The row with the least ratio of its limit to its entry in the column. Each limit gets some
+// leeway, so that of rows which tie but for noise, the one with the largest entry wins. If the
+// noise chose, the pivots could go around in a cycle.
 inline fn Tableau.leaving_row(self, column: Int) -> Int? {
-  var row: Int? = none, least_ratio = F64.infinity()
+  var row: Int? = none, least_ratio = N.from_float(F64.infinity())
   for i in 0..@height {
-    ratio = (@limits[i] + leeway) / @entries[i][column]
-    if @entries[i][column] > least_pivot and ratio < least_ratio { (row, least_ratio) = (i, ratio) }
+    entry = @entries[i][column]
+    ratio = @limits[i].minus(N.from_float(-N.leeway)).over(entry)
+    if entry.nearest_float() > N.least_pivot and ratio.is_below(least_ratio) {
+      (row, least_ratio) = (i, ratio)
+    }
   }
 
   row
 }
 
 inline fn Tableau.pivot(edit self, row: Int, column: Int) {
-  scale = 1.0 / @entries[row][column]
-  step = @limits[row] * scale
+  scale = N.from_float(1.0).over(@entries[row][column])
+  step = @limits[row].times(scale)
   var pivot_row = @entries[row]
   for j in 0..max_actions {
-    pivot_row[j] = (pivot_row[j] * keep[column][j] + (1.0 - keep[column][j])) * scale
+    mask = keep[column][j]
+    pivot_row[j] = pivot_row[j].masked(mask).minus(N.from_float(mask - 1.0)).times(scale)
   }
 
   for i in 0..@height {
-    @limits[i] -= @entries[i][column] * step
+    @limits[i] = @limits[i].minus(@entries[i][column].times(step))
     eliminate(edit @entries[i], pivot_row, column)
   }
 
@@ -197,9 +222,11 @@ fn all_but_diagonal() -> [Vector; max_actions] {
   masks
 }
 
-inline fn eliminate(edit row: Vector, pivot_row: Vector, column: Int) {
+inline fn eliminate<N: Real>(edit row: [N; max_actions], pivot_row: [N; max_actions], column: Int) {
   factor = row[column]
-  for j in 0..max_actions { row[j] = row[j] * keep[column][j] - factor * pivot_row[j] }
+  for j in 0..max_actions {
+    row[j] = row[j].masked(keep[column][j]).minus(factor.times(pivot_row[j]))
+  }
 }
 
 // Which variable each row and column of a simplex tableau stands for. The game's column j is j, and

@@ -95,18 +95,23 @@ test "any matrix is solved" (rows: Side, columns: Side, seed: Int) {
   expect_solved(game, game.solve())
 }
 
+test "wide numbers alone solve an awkward matrix" (rows: Side, columns: Side, seed: Int) {
+  game = awkward_matrix(rows, columns, seed)
+  expect_solved(game, game.solve_widely() else panic("it isn't solved"))
+}
+
 test "exact arithmetic alone solves any matrix" (rows: Side, columns: Side, seed: Int) {
   game = awkward_matrix(rows, columns, seed)
   (row_shares, column_shares) = exact.solve(game)
   expect_solved(game, game.checked(row_shares, column_shares) else panic("it isn't a solution"))
 }
 
-test "floating point seldom fails, and the matrix is solved when it does" {
+test "F64s seldom fail, and the matrix is solved when they do" {
   var failures = 0
   for seed in 0..3000 {
     game = awkward_matrix(8, 8, seed)
     expect_solved(game, game.solve())
-    if game.simplex() is some((rows, columns)) and game.checked(rows, columns) is not none {
+    if game.simplex<F64>() is some((rows, columns)) and game.checked(rows, columns) is not none {
       continue
     }
 
@@ -116,20 +121,20 @@ test "floating point seldom fails, and the matrix is solved when it does" {
   expect 1 <= failures <= 150
 }
 
-// The exact solver would hide a slip here, and make a large duel far slower.
-test "floating point alone solves ordinary matrices of every shape" {
+// The slower ways would hide a slip here, and make a large duel far slower.
+test "F64s alone solve ordinary matrices of every shape" {
   (height, width) = (each(1..=8), each(1..=8))
   var rng = random.new(8 * height + width)
   for _ in 0..20 {
     game =
       matrix_of(List.filled_by(height, _ => List.filled_by(width, _ => 2.0 * rng.float() - 1.0)))
-    (rows, columns) = game.simplex() else panic("it gave up")
+    (rows, columns) = game.simplex<F64>() else panic("it gave up")
     expect_solved(game, game.checked(rows, columns) else panic("it isn't a solution"))
   }
 }
 
 fn is_solved_in_floats(game: Matrix) -> Bool {
-  game.simplex() is some((rows, columns)) and game.checked(rows, columns) is not none
+  (game.solve_in<F64>() else game.solve_widely()) is not none
 }
 
 // Whole numbers are so slow that one matrix in a few hundred would double a duel's time.
