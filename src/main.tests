@@ -777,3 +777,73 @@ test "--least has to be a whole number from 1 to 128, or no file is changed" wit
     }
   })
 }
+
+// In round 2, with 3 warmth against 1, the perfect mixes are 5/12, 1/6, 5/12 and 5/12, 5/12, 1/6.
+// Each of those chances loses two thirds of a 256th.
+test "of actions that lose the same in the rounding, the first listed are served" with scenarios {
+  written = """
+    rounds 3
+    warmth 3
+    stamina 0
+    snowballs 0
+    starting_snowballs 0
+    action throw
+      hits duck for 1
+    action lob
+      hits throw for 1
+    action duck
+      hits lob for 2
+    """
+  plain = """
+
+    action  legal in  picked in
+    throw         15         14
+    lob           15         13
+    duck          15         14
+
+    Useless actions: none
+
+    What a perfect opponent gains from the rounding, if a win is 1 and a loss is -1:
+      0.003930 from the start
+      0.003930 at most, from round 1, where
+        the table's player has 3 warmth, 0 stamina, 0 snowballs
+    """
+  trimmed = """
+    The least weight allowed is 43/256.
+
+    action  legal in  picked in
+    throw         15         14
+    lob           15         13
+    duck          15         13
+
+    Useless actions: none
+
+    What a perfect opponent gains from the rounding, if a win is 1 and a loss is -1:
+      0.047977 from the start
+      0.166667 at most, from round 2, where
+        the table's player has 1 warmth, 0 stamina, 0 snowballs
+    """
+  (option, middle, theirs) = each(
+    ("", plain, "throw 107/256, lob 107/256, duck 42/256"),
+    ("--least 43", trimmed, "throw 128/256, lob 128/256"),
+  )
+  printed = """
+    Solved 27 positions, and stored each mix in 2 bytes.
+    Of those, 15 can come up in a duel, and the rest of this is about them.
+    {middle}
+        the opponent has 3 warmth, 0 stamina, 0 snowballs
+
+    """
+  mixes = """
+    Round 2 of 3
+    Me, with 3 warmth, 0 stamina, 0 snowballs: throw 107/256, lob 43/256, duck 106/256
+    Rival, with 1 warmth, 0 stamina, 0 snowballs: {theirs}
+
+    """
+  with_tool(() => {
+    write_file("ties", written)
+    expect run_command("solve ties -o t {option}") == CommandResult { stdout: printed }
+    expect run_command("show t --round 2 --me 3,0,0 --rival 1,0,0")
+      == CommandResult { stdout: mixes }
+  })
+}
