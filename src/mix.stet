@@ -57,6 +57,12 @@ pub fn Mix.pick(self, roll: u8) -> ActionId {
 // An action's part of a mix before it's rounded. Only the ratios between shares matter.
 pub type Share = Int where 0 <= it <= 1 << 40
 
+// How far a weight is below its share, in units of which a 256th has `shares.sum()`. It's negative
+// just if the action got a spare 256th.
+spec fn Mix.shortfall(self, shares: [Share; max_actions], action: ActionId) -> Int {
+  shares[action] * 256 - @weights[action] * shares.sum()
+}
+
 // Rounds each share down to 256ths, and gives what's left to those that lost the most by that.
 pub fn Mix.rounded(shares: [Share; max_actions]) -> Mix {
   require shares.sum() > 0
@@ -67,6 +73,21 @@ pub fn Mix.rounded(shares: [Share; max_actions]) -> Mix {
   // No weight is as much as a 256th away from its share.
   claim every action in 0..max_actions {
     (result.weights[action] * shares.sum() - shares[action] * 256).abs() < shares.sum()
+  }
+
+  // To get a spare 256th ahead of an earlier action, one has to have lost more, by over a
+  // ten-millionth of a 256th. And none gets it ahead of one that lost a millionth more.
+  claim every served in 0..max_actions {
+    every passed in 0..max_actions {
+      if result.shortfall(shares, served) < 0 <= result.shortfall(shares, passed) {
+        extra = result.shortfall(shares, served) + shares.sum() - result.shortfall(shares, passed)
+        if passed < served {
+          extra * 10_000_000 > shares.sum()
+        } else {
+          -extra * 1_000_000 < shares.sum()
+        }
+      }
+    }
   }
 
   total = shares.sum()

@@ -125,6 +125,25 @@ pub fn random_duel(seed: Int) -> Text {
   text
 }
 
+// Describes a duel of at most 27 positions, whose actions are all free. Each action hits the next,
+// so most positions need a mix, and its chances are simple fractions that often tie in the
+// rounding.
+pub fn random_circle(seed: Int) -> Text {
+  var rng = random.new(seed)
+  var text = "rounds {rng.between(2, 3)}\nwarmth {rng.between(2, 3)}\nstamina 0\nsnowballs 0\n"
+  names = ["a", "b", "c", "d"].first_items(rng.between(3, 4))
+  for id, name in names {
+    text.add("action {name}\n")
+    for at, target in names {
+      if at == (id + 1) % names.size or rng.chance(0.2) {
+        text.add("hits {target} for {rng.between(1, 2)}\n")
+      }
+    }
+  }
+
+  text
+}
+
 // A fighter for a duel that has none. It may have any setting of its own, and may lack any action
 // but the first free one.
 pub fn random_fighter(base: Str, name: Str, seed: Int) -> Text {

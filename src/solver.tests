@@ -1,6 +1,7 @@
 import random
 import ./description
 import ./duel { Fighter }
+import ./fractions { Perfect }
 import ./mix_table { Table }
 import ./model
 import ./samples
@@ -43,6 +44,32 @@ test "every stored mix is legal, adds up to 256 and is as good as rounding allow
       for i, id in legal { payoff += F64(stored[id]) / 256.0 * payoffs[i][j] }
       expect payoff >= value - slack
     }
+  }
+}
+
+test "where only one mix is perfect, it's rounded just as it is in exact fractions" {
+  seed = each(0..128)
+  least = seed + 1
+  text = samples.random_circle(seed) + each("", "fighter giant\nwarmth 4\nfighter imp")
+  rules = description.parse(text)
+  (_, plain) = solve_and_read(text)
+  (_, trimmed) = solve_and_read(text, least)
+  var known = Map<Position, Perfect>()
+  for position, stored in plain {
+    chances = fractions.solve(rules, position, edit known).chances else continue
+    expected = fractions.rounded(chances)
+    expect stored[..chances.size] == expected
+    expect trimmed[position][..chances.size] == model.trimmed(expected, least)
+  }
+}
+
+// A player who's far ahead has only billionths at stake, which magnifies any noise.
+test "thirds are rounded the same way, however nearly the duel is decided" {
+  text =
+    samples.rock_paper_scissors.replace("rounds 1", "rounds 40").replace("warmth 1", "warmth 24")
+  (_, weights) = solve_and_read(text)
+  for _, stored in weights {
+    expect stored[..3] == [86, 85, 85] or stored[..3] == [256, 0, 0]
   }
 }
 
