@@ -64,6 +64,8 @@ spec fn Mix.shortfall(self, shares: [Share; max_actions], action: ActionId) -> I
 }
 
 // Rounds each share down to 256ths, and gives what's left to those that lost the most by that.
+// Of two that lost the same, the first is served first. Shares may carry floating-point noise, so
+// losses within a ten-millionth of a 256th count as the same.
 pub fn Mix.rounded(shares: [Share; max_actions]) -> Mix {
   require shares.sum() > 0
   claim every action in 0..max_actions {
@@ -108,6 +110,7 @@ pub fn Mix.rounded(shares: [Share; max_actions]) -> Mix {
     given += weights[action]
   }
 
+  margin = total / 10_000_000
   while given < whole {
     invariant given == weights.sum() and given <= whole
     invariant lost.sum() == (whole - given) * total
@@ -119,14 +122,29 @@ pub fn Mix.rounded(shares: [Share; max_actions]) -> Mix {
       lost[i] == shares[i] * whole - weights[i] * total and -total < lost[i] < total
     }
 
-    var neediest = 0
-    for action in 1..max_actions {
-      invariant 0 <= neediest < action
-      invariant every i in 0..action { lost[i] <= lost[neediest] }
-
-      if lost[action] > lost[neediest] { neediest = action }
+    invariant every served in 0..max_actions {
+      every passed in 0..max_actions {
+        if lost[served] < 0 <= lost[passed] {
+          extra = lost[served] + total - lost[passed]
+          if passed < served { extra > margin } else { -extra <= 7 * margin }
+        }
+      }
     }
 
+    // Going backward leaves no earlier action that ties with the one that's chosen.
+    var neediest = max_actions - 1, its_loss = lost[neediest]
+    for action in reverse 0..max_actions - 1 {
+      invariant action <= neediest < max_actions and its_loss == lost[neediest]
+      invariant every i in action..max_actions { lost[i] <= its_loss + (7 - action) * margin }
+      invariant every i in action..neediest { lost[i] + margin < its_loss }
+
+      if lost[action] + margin >= its_loss { (neediest, its_loss) = (action, lost[action]) }
+    }
+
+    // The losses add up to at least a 256th, so the greatest is far above the margins.
+    prove every i in 0..max_actions { lost[i] <= its_loss + 7 * margin }
+    prove total <= lost.sum() <= 8 * (its_loss + 7 * margin)
+    prove its_loss > 0
     weights[neediest] += 1
     lost[neediest] -= total
     given += 1

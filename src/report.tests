@@ -131,7 +131,7 @@ test "the same, on the README's duel, which is far larger than a generated one" 
       rival: Fighter { warmth: 2, stamina: 6, snowballs: 2 },
     }
 
-    expect said == Reading { from_start: 0.007044, at_most: 0.008878, weakest }
+    expect said == Reading { from_start: 0.007042, at_most: 0.008878, weakest }
   })
 }
 

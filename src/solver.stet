@@ -337,7 +337,7 @@ fn to_mix(legal: ActionSet, chances: Vector, least_weight: LeastWeight) -> Mix {
   for action in 0..max_actions {
     if not mix.has(legal, action) { continue }
     if chances[at] == 1.0 { return Mix.always(action) }
-    shares[action] = (chances[at] * F64(1 << 32)).to_int() else panic("a chance is from 0 to 1")
+    shares[action] = (chances[at] * F64(1 << 40)).to_int() else panic("a chance is from 0 to 1")
     at += 1
   }
 

@@ -10,8 +10,8 @@ grep -q '^Solved 188,160 positions' report
 grep -q '^Useless actions: none$' report
 
 # The table and the report don't change unnoticed.
-[ "$(sha256sum < backyard.table | cut -c 1-32)" = e823bd446a4f788c4e13145f79e3abc8 ]
-[ "$(sha256sum < report | cut -c 1-32)" = 889d2e610c3ecac88ffd74fd57f733db ]
+[ "$(sha256sum < backyard.table | cut -c 1-32)" = 66f715a97cdef0471360afa2fc8613fa ]
+[ "$(sha256sum < report | cut -c 1-32)" = a98e9987f67ef99dbb4d1feb84305cb1 ]
 
 "$PROGRAM" solve "$duels/backyard.duel" -o /dev/null | cmp - report
 
