@@ -47,6 +47,16 @@ refuses largest.duel './my "best" duel'
 [ "$(cat complaint)" = "duel: ./my \"best\" duel isn't a table, so it wasn't replaced" ]
 cmp 'my "best" duel' "$duels/backyard.duel"
 
+# Nor is there time to find out afterward that the table can't be saved.
+mkdir out
+echo mine > out/notes
+names=$(ls -AR)
+refuses largest.duel out
+[ "$(cat complaint)" = "duel: \"out\": it's a folder" ]
+refuses largest.duel missing/t
+[ "$(cat complaint)" = 'duel: "missing/t": no such file or folder' ]
+[ "$(ls -AR)" = "$names" ]
+
 # Looking for a table in a pipe would wait for a writer.
 mkfifo pipe
 refuses "$duels/backyard.duel" pipe
