@@ -268,6 +268,41 @@ test "a mistake in the description is reported before a file that isn't a table"
   })
 }
 
+// Solving this duel would take far longer than a test may.
+test "wherever a table can't be saved, that's said after any mistake, and before the solving"
+    with scenarios {
+  (path, reason) = each(
+    ("out", "it's a folder"),
+    ("out/", "it's a folder"),
+    (".", "it's a folder"),
+    ("link", "it's a folder"),
+    ("missing/t", "no such file or folder"),
+    ("link/missing/t", "no such file or folder"),
+    ("out/notes/t", "it isn't a folder"),
+    ("locked/t", "access is denied"),
+    ("read-only", "access is denied"),
+  )
+  largest = samples.rock_paper_scissors
+    .replace("rounds 1", "rounds 250")
+    .replace("stamina 0", "stamina 999")
+  with_tool(() => {
+    write_file("largest", largest)
+    write_file("typo", "rounds two\n")
+    write_file("out/notes", "mine\n")
+    write_file("read-only", "DUELMIX1")
+    file_details.chmod("read-only", 0o400)
+    file_details.make_folder("locked", 0o500)
+    file_details.make_symlink("out", "link")
+    names = (io.list_names("."), io.list_names("out"))
+
+    expect run_command("solve typo -o {path}")
+      == refused("typo:1: expected a number from 1 to 65535, but found `two`")
+    expect run_command("solve largest -o {path}")
+      == CommandResult { exit_code: 2, stderr: "duel: \"{path}\": {reason}\n" }
+    expect (io.list_names("."), io.list_names("out")) == names
+  })
+}
+
 // A save writes to a hidden file first.
 fn is_saving() -> Bool { io.list_names(".").any(name => name.starts_with(".t.")) }
 
