@@ -70,6 +70,7 @@ type Refusal { message: Text, exit_code: u8 = 1 }
 fn solve(source: cli.File, out: cli.File, least: LeastWeight) {
   // A refusal doesn't wait for the solving.
   claim before solver.solve(_, _, _) { last holds_other_data(out.path()) returned false }
+  claim before solver.solve(_, _, _) { check_savable(_) returned _ }
 
   // No mix that's saved has a weight under the least.
   claim before mix_table.write(written, mixes, _) {
@@ -87,6 +88,7 @@ fn solve(source: cli.File, out: cli.File, least: LeastWeight) {
   rules = description.parse(text) catch mistake { fail refuse_mistake(source, mistake) }
   numbers = Numbering(rules) catch size { fail refuse_size(source, rules, size) }
   check_replaceable(out)
+  check_savable(out)
   solved = solver.solve(rules, numbers, least)
   proof mix_table.trimmed_mixes_are_legal(solved.mixes, rules, numbers, least)
   save_table(out, text, solved.mixes)
@@ -128,8 +130,31 @@ fn holds_other_data(path: Path) -> Bool {
 const time_to_clean_up = 1m
 
 // A signal still ends the program, but first the save removes its half-written file.
-fn save_table(out: cli.File, text: Str, mixes: [u8]) {
+fn with_cleanup_on_signal<E>(save: fn() fails E | io.Error) {
   (_, received) = sockets.until_signal([:int, :term, :hup], time_to_clean_up, () => {
+    save() catch io.Error { reason: :canceled, .. } {}
+  })
+
+  if received is some(signal) {
+    Signals.exit_with_signal(signal)
+    tasks.quit(signal.exit_code())
+  }
+}
+
+type Abandoned {}
+
+// Begins a save and abandons it, which fails where the real one would, and leaves nothing behind.
+// The program's limits don't let it look at the table's folder.
+fn check_savable(out: cli.File) {
+  // To a save, a folder that's written as "out/" or "." is only an invalid path.
+  if io.stat(out.path())?.kind == :folder { fail io.error(out.path(), :is_folder) }
+  with_cleanup_on_signal(() => {
+    io.save_with(out.path(), _ => fail Abandoned {}) catch Abandoned(_) {}
+  })
+}
+
+fn save_table(out: cli.File, text: Str, mixes: [u8]) {
+  with_cleanup_on_signal(() => {
     io.save_with(out.path(), add => {
       claim if succeeds {
         after mix_table.write(_, _, _) returned _ {
@@ -141,13 +166,8 @@ fn save_table(out: cli.File, text: Str, mixes: [u8]) {
 
       // Solving and writing can take half a minute, in which another file may have got this name.
       check_replaceable(out)
-    }) catch io.Error { reason: :canceled, .. } {}
+    })
   })
-
-  if received is some(signal) {
-    Signals.exit_with_signal(signal)
-    tasks.quit(signal.exit_code())
-  }
 }
 
 fn refuse_mistake(source: cli.File, mistake: Mistake) -> Refusal {

@@ -307,11 +307,12 @@ test "wherever a table can't be saved, that's said after any mistake, and before
 fn is_saving() -> Bool { io.list_names(".").any(name => name.starts_with(".t.")) }
 
 // Another program writes the file just before each of solve's file operations in turn, until the
-// save is under way.
+// real save is under way. That's the second, since one is begun and abandoned before the solving.
 test "a file that appears while solve is at work isn't replaced" with scenarios {
   with_tool(() => {
+    var saves_begun = 0, was_saving = false
     for operation in 1..100 {
-      (solved, was_saving) = sim.pause_at_file_operation(
+      (solved, found_saving) = sim.pause_at_file_operation(
         operation,
         1m,
         () => run_command("solve a -o t"),
@@ -323,7 +324,9 @@ test "a file that appears while solve is at work isn't replaced" with scenarios 
 
       expect solved == not_replaced("t")
       expect read_file("t") == "notes" and not is_saving()
-      if was_saving == true { return }
+      if found_saving == true and not was_saving { saves_begun += 1 }
+      if saves_begun == 2 { return }
+      was_saving = found_saving == true
       remove_file("t")
     }
 
@@ -379,6 +382,23 @@ test "whenever solve is asked to stop, it leaves a whole table and no other file
     expect solving.wait_for_exit(10s) == Int(signal.exit_code())
     expect solving.stderr() == ""
     expect io.list_names(".") == names
+    expect run_command("show t").exit_code == 0
+  })
+}
+
+test "the same, at any one of its file operations" with scenarios {
+  operation = each(1..60)
+  with_tool(() => {
+    expect run_command("solve a -o t").exit_code == 0
+    names = io.list_names(".")
+    solving = start_command("solve b -o t")
+    _ = sim.pause_at_file_operation(
+      operation,
+      1m,
+      () => solving.wait_for_exit(10s),
+      _ => solving.signal(:int),
+    )
+    expect solving.stderr() == "" and io.list_names(".") == names
     expect run_command("show t").exit_code == 0
   })
 }
