@@ -175,6 +175,32 @@ test "the report doesn't say to keep a free action that's needed" with scenarios
   })
 }
 
+test "a lone useless action that's named none is in quotes" with scenarios {
+  written = """
+    rounds 1
+    warmth 1
+    stamina 1
+    snowballs 0
+    action shove
+      costs 1 stamina
+      hits for 1
+    action none
+    """
+  expected = """
+    shove          1          1
+    none           1          0
+
+    Useless actions: "none"
+      A perfect player does as well without it.
+      Keep none, though: it's the only action that costs nothing.
+    """
+  with_tool(() => {
+    write_file("idling", written)
+    expect run_command("solve idling -o t") == report_with(4, 1, expected)
+    expect useless_line("{written}\naction wait") == "Useless actions: none, wait"
+  })
+}
+
 test "solve says what's wrong with its input, and saves nothing" with scenarios {
   with_tool(() => {
     write_file("typo", "rounds 3\nwarmth lots")
