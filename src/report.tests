@@ -193,3 +193,23 @@ test "a fighter can lack any one of its useless actions, unless it's told to kee
 
   expect lines.filter(line => line.contains("Keep")).join("\n") == expected.join("\n")
 }
+
+// The names that a reader takes from the list of useless actions.
+fn read_useless(listed: Str) -> List<Str> {
+  if listed == "none" { [] } else { listed.split_text(", ").map(name => name.trim_chars("\"")) }
+}
+
+test "a reader can tell just which actions are useless, whatever they're called" (seed: Int) {
+  var rules = description.parse(each(samples.random_duel(seed), samples.random_match(seed)))
+  rules.actions[each(0..rules.actions.size)].name = "none"
+  side = each(0..rules.sides.size)
+  for needed in 0..1 << rules.actions.size {
+    var expected = List<Str>()
+    for id, action in rules.actions {
+      if rules.has_action(side, id) and (needed >> id) % 2 == 0 { expected.push(action.name) }
+    }
+
+    printed = useless(rules, side, Findings { needed: u8(needed) })
+    expect read_useless(printed.lines()[0].trim_prefix("Useless actions: ")) == expected
+  }
+}
