@@ -63,7 +63,9 @@ fn useless(duel: Duel, side: Side, findings: Findings) -> Text {
     "A perfect player does as well without any one of them. Drop one, and solve again."
   }
 
-  var out = "Useless actions: {names.join(", ")}\n  {advice}\n"
+  // Without its quotes, this name would seem to say that no action is useless.
+  listed = if names is ["none"] { "\"none\"" } else { names.join(", ") }
+  var out = "Useless actions: {listed}\n  {advice}\n"
   if action_to_keep(duel, side, findings) is some(id) {
     out.add("  Keep {duel.actions[id].name}, though: it's the only action that costs nothing.\n")
   }
