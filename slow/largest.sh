@@ -1,6 +1,6 @@
 #!/bin/sh
 # Solves the largest duels that the limits allow, with the built program, $PROGRAM. It takes about
-# four minutes, 3 GB of memory and 2 GB of disk.
+# six minutes, 3 GB of memory and 2 GB of disk.
 set -eu
 folder=$(mktemp -d)
 trap 'rm -r "$folder"' EXIT
@@ -30,3 +30,16 @@ try 125 10 9 9 250,000,000 'fighter giant\nlacks duck\nfighter imp'
 try 65535 5 2 1 235,926,000 'fighter giant\nfighter imp\nstamina 3\nsnowballs 2'
 try 65535 5 3 2 235,926,000 '' 16
 try 125 10 9 9 250,000,000 'fighter giant\nlacks duck\nfighter imp' 128
+
+# The slowest duels that are known, which mix most of eight actions in nearly every position.
+. "$(dirname "$0")/../test/grid.sh"
+time_grid() {
+  grid_duel "$@" > "$folder/duel"
+  began=$(date +%s)
+  "$PROGRAM" solve "$folder/duel" -o /dev/null | grep '^Solved'
+  echo "That took $(($(date +%s) - began)) seconds."
+}
+
+time_grid 1000 32 14 g 10223300 31011031 32110310 01130030 22003000 30022031 20003031 90100013
+time_grid 100 18 86 '' 10002110 00110001 30003100 00110002 11101001 01010010 01001120 20101111
+time_grid 150 6 214 '' 41010110 10001000 90000011 22010011 10461000 00001011 10201001 00011102
