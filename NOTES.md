@@ -1,10 +1,10 @@
 # Notes
 
 ## Open questions about the spec
-- What should `--least N` do to a mix whose weights are all under N, such as 86, 85 and 85 with
-  `--least 100`? Dropping them all would break rule 1. For now the heaviest action gets all 256, and
-  on a tie the one that's listed first. The report's gains include what that gives away. The other
-  choices are to keep as many of the heaviest as could reach N, or to refuse that N for that duel.
+- Does rule 19 have to hold where a mix turns on less than about a millionth of a win, as it can in
+  a long duel? The solver's values are good to a billionth, so there its chances can be off by more
+  than the margin, and a tie can be missed. For now the rule goes by the chances that it found.
+  Ruling this out would take exact fractions, which are far too slow for a large duel.
 
 ## Rules that must always hold
 1. Each stored mix adds up to exactly 256.
@@ -17,7 +17,8 @@
 7. A damaged table is refused, and a failed save never spoils the table that I had.
 8. The seal holds the action that's played, and I can't work out which it is before I move.
 9. The computer draws from the mix for its own side of the position.
-10. `solve` never destroys what's in a file that isn't a table.
+10. `solve` never destroys what's in a file that isn't a table, unless that file has the hidden name
+    of a half-written table, or gets the table's name during the last sync and rename.
 11. If I drop any one useless action that the report doesn't tell me to keep, the duel still has a
     free action.
 12. With two fighters, each rule above holds for each side. Dropping an action that's useless to a
@@ -25,12 +26,17 @@
 13. Listing the fighters in the other order never changes who's ahead, or by how much.
 14. Two identical fighters are even.
 15. A duel without fighters has the answers and the table that it had before there were fighters,
-    as fast and in as little memory, and its old tables still open.
+    as fast and in as little memory, and its old tables still open. Rule 19 outranks this, and of
+    several equally perfect mixes, any may be stored.
 16. With `--least N`, no stored weight is above 0 and under N, in any position of either side, and
     no action gets a weight where it has none without the option.
 17. `--least` never changes who's ahead, by how much, or which actions are useless.
 18. Without `--least`, or with `--least 1`, every table and report is what it was before there was
-    such an option, byte for byte, and as fast.
+    such an option, byte for byte, and as fast. That has the same two exceptions as rule 15.
+19. Of two actions that lose the same in the rounding, the one that's listed first is served first,
+    for either fighter, with or without `--least`. Losses that differ by over a millionth of a 256th
+    never count as the same.
+20. Before it's rounded, each mix is within a billionth of the best for its matrix.
 
 ## Other rules
 - Without fighters, both players have the same actions and the same start. Nothing in a duel is left
@@ -38,8 +44,6 @@
 - A win counts the same however wide or early it is.
 - Where no mixing is needed and several actions are equally safe, the table picks the one that does
   best on average against the opponent's legal actions, and after that the one that's listed first.
-- Rounding takes each chance down to a 256th, and gives what's left to those that lost the most.
-  Of two that lost the same, the one that's listed first is served first.
 - An action counts as useless if doing without it for one round never costs more than a millionth of
   a win. Smaller losses aren't added up over the rounds.
 - Each action is judged alone, so two that can stand in for each other are both called useless.
@@ -63,6 +67,9 @@
   and the exit code is 2.
 - That refusal comes before the solving, and after any mistake in the description. Naming the
   description as its own table is a bad command line, with a message of its own.
+- Any path where a save can't begin, as for want of permission, is refused at that point too. A
+  folder gets "it's a folder" however it's written. Too little room on the disk only shows after the
+  solving.
 - A file that gets the table's name while `solve` is at work is refused in the same way, once the
   new table has been written. One that comes in the last step, as that table is synced and renamed,
   isn't noticed.

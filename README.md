@@ -10,7 +10,12 @@ useless and which of two fighters is ahead, and plays against you.
     tmp/main play tmp/backyard.table
 
 `solve` replaces a file only if it's empty or begins as a table does, so a damaged table can be
-solved over. For the report alone, use `-o /dev/null`.
+solved over. A path that it can't save to, such as a folder or a file in a missing folder, is
+refused before the solving. For the report alone, use `-o /dev/null`.
+
+A table is first written under a hidden name in the same folder, such as
+`.t.af63e94c860202a3.saving~` for `t`. That name belongs to `solve`, which may delete any file that
+has it.
 
 The exit code is 1 for a bad description, table, position or fighter's name, and 2 for a bad command
 line or a file that can't be read, written or replaced.
@@ -44,6 +49,8 @@ has no warmth or the rounds run out. The warmer player wins, and equal warmth is
 A duel can have 8 actions, 4,096 combinations of one player's warmth, stamina and snowballs, and 250
 million positions. On four cores, the 16 million positions of duels/blizzard.duel take 1.3 seconds,
 and the largest duels take about 30 seconds and 2.3 GB of memory, or 3 GB with two fighters.
+Those that mix most of eight actions in nearly every position take up to twice as long. The worst
+time measured is 56 seconds, for a duel that came from a search for slow ones.
 
 ## The report
 
@@ -52,25 +59,33 @@ and the largest duels take about 30 seconds and 2.3 GB of memory, or 3 GB with t
 
     action  legal in  picked in
     throw     83,049     73,718
-    lob       83,049     12,862
-    duck     110,701     34,271
-    pack     110,701     31,148
-    rest     126,829     50,008
+    lob       83,049     12,853
+    duck     110,701     34,257
+    pack     110,701     31,156
+    rest     126,829     50,006
 
     Useless actions: none
 
     What a perfect opponent gains from the rounding, if a win is 1 and a loss is -1:
-      0.007033 from the start
+      0.007042 from the start
       0.008878 at most, from round 7, where
         the table's player has 1 warmth, 5 stamina, 3 snowballs
         the opponent has 2 warmth, 6 stamina, 2 snowballs
 
 An action is *useless* if there's no position that can come up in which a perfect player would do
 worse without it. The table may still pick it where it makes no difference. If it's the only action
-that costs nothing, the report adds that you have to keep it.
+that costs nothing, the report adds that you have to keep it. If the only useless action is named
+`none`, it's put in quotes.
 
 Each mix is rounded to 256ths. The *gain* is what that gives away, over the rest of the duel, to an
 opponent who knows the table. So 0.007 is seven more wins than losses in a thousand duels.
+
+The rounding takes each chance down to a 256th, and gives the spare ones to the actions that lost
+the most. Of two that lost the same, the first listed is served first. The margin for "the same" is
+a ten-millionth of a 256th. Several losses that are each that close to the next may all count as the
+same, but never two that are a millionth apart. That goes by the chances that the solver found.
+Where a mix turns on less than about a millionth of a win, those can be off by more than the margin,
+and a tie can be missed.
 
 ## Leaving the tiny weights out
 
@@ -153,8 +168,10 @@ The table:
 - The solver stores a mix at every number. It adds up to exactly 256, and gives nothing to an action
   that the player lacks, or can't pay for, in the position with that number. That it's a *good* mix
   for that position is only tested.
-- Rounding a mix to 256ths changes each action's chance by less than a 256th. Handing it the chances
-  that the solver found is only tested. Which action gets a spare 256th isn't proved.
+- Rounding a mix to 256ths changes each action's chance by less than a 256th. An action gets a spare
+  256th in place of an earlier one only if it lost more, by over the margin, and never in place of
+  one that lost a millionth of a 256th more. Handing the rounding the chances that the solver found
+  is only tested.
 - With `--least N`, every weight that `solve` writes is 0 or at least N.
 - The step that leaves tiny weights out adds no action to a mix, and drops just the weights under N.
   The others grow in proportion, to within a 256th, and none of them shrinks. If all are under N,
@@ -166,11 +183,13 @@ The table:
 - A table in which any one byte has changed is refused, and so is one that was cut short.
 
 Your other files:
-- `solve` changes no file but by one all-or-nothing save. It looks at the path after `-o` before it
+- `solve` changes no file but by an all-or-nothing save. It looks at the path after `-o` before it
   solves, and again when the new table has been written, and goes on only if there's no ordinary
   file there, or one that's empty or begins as a table does. None of those is refused as not being
   a table. But a file that another program puts there after the second look, while the table is
   being synced and renamed, is replaced.
+- The solving begins only after the check that the table can be saved has passed. That this check
+  refuses the right paths, and leaves nothing behind, is only tested.
 
 The report:
 - Of the actions that were found useless, it picks one for you to keep just when that's the player's
@@ -185,8 +204,9 @@ The rules:
   moves to fill its matrices.
 
 Speed:
-- A matrix is solved in whole numbers, which is slow, only after floating point has been tried and
-  has failed. That this is rare is only tested.
+- A matrix is solved in whole numbers, which is slow, only after floating point has failed at it,
+  first with 16 digits and then with 32. That this is rare is only tested: no generated matrix gets
+  that far.
 
 Playing:
 - `--as` picks the fighter with just that name, or the first if it's left out, and any other name is
@@ -221,8 +241,10 @@ Playing:
   much.
 - Listing the fighters in the other order changes no mix and no figure, and two identical fighters
   are even. Both are compared exactly, on generated duels.
-- duels/backyard.duel has the table and the report that it had before there were fighters, also
-  with `--least 1`.
+- Where only one mix is perfect, it's rounded just as it is in exact fractions, ties included, on
+  tiny generated duels with and without fighters and `--least`.
+- duels/backyard.duel has the table and the report that test/run.sh records, also with `--least 1`.
+- Two duels that are hard for floating point take less than four times as long as an easy one.
 - `--least` changes neither what the start is worth nor the useless actions, and the gains and the
   "picked in" counts are those of the stored mixes, on generated duels with and without fighters.
 - The two gains and the weakest position, as the report prints them, are what that solver gets from
@@ -232,4 +254,5 @@ Playing:
 - Reading descriptions, the rest of the printed text, the exit codes, that a crash or a failing disk
   leaves the old table or the new one, and that Ctrl-C leaves no other file.
 - That a refusal comes after any mistake in the description, and leaves no new file.
-- slow/largest.sh solves the largest duels. Run it by hand, with the built program in `PROGRAM`.
+- slow/largest.sh solves the largest duels, and times the slowest. Run it by hand, with the built
+  program in `PROGRAM`.
