@@ -90,6 +90,8 @@ fn solve(source: cli.File, out: cli.File, least: LeastWeight) {
   check_replaceable(out)
   check_savable(out)
   solved = solver.solve(rules, numbers, least)
+
+  // Mixes that are legal for this least weight are legal for 1, as every table's have to be.
   proof mix_table.trimmed_mixes_are_legal(solved.mixes, rules, numbers, least)
   save_table(out, text, solved.mixes)
   io.write_stdout(report.text(rules, numbers, solved))
