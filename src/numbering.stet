@@ -9,6 +9,9 @@ import ./shapes { FighterId, Shapes, combinations, max_fighters }
 // The solver works in memory. This and `max_fighters` keep it to about 3 GB.
 pub const max_positions = 250_000_000
 
+// A position within its round: the side that sees it, that side's fighter, and the rival.
+pub data Pair { side: Side, me: FighterId, rival: FighterId }
+
 pub type PairId = Int where 0 <= it < max_fighters * max_fighters
 
 pub type TooLarge = fighters(Side, Int) | positions(Int)
@@ -68,30 +71,38 @@ pub fn Numbering.has(self, position: Position) -> Bool {
     and @shapes[1 - side].has(position.rival)
 }
 
-pub spec fn Numbering.has_pair(self, side: Side, me: FighterId, rival: FighterId) -> Bool {
-  side < @side_count and me < @shapes[side].count and rival < @shapes[1 - side].count
+pub spec fn Numbering.has_pair(self, pair: Pair) -> Bool {
+  pair.side < @side_count
+    and pair.me < @shapes[pair.side].count
+    and pair.rival < @shapes[1 - pair.side].count
+}
+
+// The same pair, as the other player sees it.
+pub inline fn Numbering.mirrored(self, pair: Pair) -> Pair {
+  Pair { side: @side_count - 1 - pair.side, me: pair.rival, rival: pair.me }
 }
 
 // A position is next to its mirror image, which the same payoff matrix solves. With two sides,
 // pairs go by the first side's fighter, then by the second's, and then by the side that sees them.
-pub inline fn Numbering.pair_id(self, side: Side, me: FighterId, rival: FighterId) -> Size {
+pub inline fn Numbering.pair_id(self, pair: Pair) -> Size {
+  Pair { side, me, rival } = pair
   if @side_count == 1 { return shell_pair_id(me, rival) }
   (first, second) = if side == 0 { (me, rival) } else { (rival, me) }
   2 * (first * @shapes[1].count + second) + side
 }
 
-// Returns the side that sees a pair, its own fighter, and the rival.
-pub fn Numbering.pair(self, id: Size) -> (Side, FighterId, FighterId) {
+pub fn Numbering.pair(self, id: Size) -> Pair {
   require id < @pair_count()
-  claim @has_pair(result.0, result.1, result.2) and @pair_id(result.0, result.1, result.2) == id
+  claim @has_pair(result) and @pair_id(result) == id
 
   if @side_count == 1 {
     (me, rival) = shell_pair(id)
-    return (0, me, rival)
+    return Pair { side: 0, me, rival }
   }
 
   (first, second) = (id / 2 / @shapes[1].count, id / 2 % @shapes[1].count)
-  if id % 2 == 0 { (0, first, second) } else { (1, second, first) }
+  pair = Pair { side: 0, me: first, rival: second }
+  if id % 2 == 0 { pair } else { @mirrored(pair) }
 }
 
 // With one side, pairs are numbered in shells. Shell n has those whose higher fighter is n, in the
@@ -112,22 +123,21 @@ pub fn shell_pair(id: PairId) -> (FighterId, FighterId) {
 
 // Puts a side's positions in the order that they'd have in a duel without fighters. Unlike the
 // order of their numbers, it doesn't depend on which fighter is listed first.
-pub inline fn rank(round: Int, me: FighterId, rival: FighterId) -> Int {
-  shell_pair_id(me, rival) - round * max_fighters * max_fighters
+pub inline fn rank(round: Int, pair: Pair) -> Int {
+  shell_pair_id(pair.me, pair.rival) - round * max_fighters * max_fighters
 }
 
-// A position's number within its round.
-pub fn Numbering.pair_id_of(self, position: Position) -> Size {
+pub fn Numbering.pair_of(self, position: Position) -> Pair {
   side = position.me.side
-  @pair_id(
+  Pair {
     side,
-    @shapes[side].fighter_id(position.me),
-    @shapes[1 - side].fighter_id(position.rival),
-  )
+    me: @shapes[side].fighter_id(position.me),
+    rival: @shapes[1 - side].fighter_id(position.rival),
+  }
 }
 
-pub fn Numbering.position_in(self, round: Int, pair_id: Size) -> Position {
-  (side, me, rival) = @pair(pair_id)
+pub fn Numbering.position_in(self, round: Int, pair: Pair) -> Position {
+  Pair { side, me, rival } = pair
   Position { round, me: @shapes[side].fighter(me), rival: @shapes[1 - side].fighter(rival) }
 }
 
@@ -136,15 +146,13 @@ pub fn Numbering.number(self, position: Position) -> Size {
   claim result < @position_count()
   claim @position(result) == position
 
-  spec side = position.me.side
-  spec me = @shapes[side].fighter_id(position.me)
-  spec rival = @shapes[1 - side].fighter_id(position.rival)
-  proof a_pair_has_its_place(self, position.round, side, me, rival)
-  (@rounds - position.round) * @pair_count() + @pair_id_of(position)
+  pair = @pair_of(position)
+  proof a_pair_has_its_place(self, position.round, pair)
+  (@rounds - position.round) * @pair_count() + @pair_id(pair)
 }
 
 pub fn Numbering.position(self, number: Size) -> Position {
-  @position_in(@rounds - number / @pair_count(), number % @pair_count())
+  @position_in(@rounds - number / @pair_count(), @pair(number % @pair_count()))
 }
 
 pub proof fn no_number_is_unused(numbering: Numbering, number: Size) {
@@ -152,7 +160,7 @@ pub proof fn no_number_is_unused(numbering: Numbering, number: Size) {
   claim numbering.has(numbering.position(number))
   claim numbering.number(numbering.position(number)) == number
 
-  (side, me, rival) = numbering.pair(number % numbering.pair_count())
+  Pair { side, me, rival } = numbering.pair(number % numbering.pair_count())
   shapes.no_id_is_unused(numbering.shapes[side], me)
   shapes.no_id_is_unused(numbering.shapes[1 - side], rival)
 }
@@ -180,32 +188,26 @@ pub proof fn play_stays_within_the_numbers(
 // The number of a round's first position.
 pub spec fn Numbering.round_start(self, round: Int) -> Int { (@rounds - round) * @pair_count() }
 
-pub proof fn a_pair_has_its_place(
-  numbering: Numbering,
-  round: Positive,
-  side: Side,
-  me: FighterId,
-  rival: FighterId,
-) {
-  spec mine = numbering.shapes[side]
-  spec theirs = numbering.shapes[1 - side]
+pub proof fn a_pair_has_its_place(numbering: Numbering, round: Positive, pair: Pair) {
+  spec mine = numbering.shapes[pair.side]
+  spec theirs = numbering.shapes[1 - pair.side]
 
-  require round <= numbering.rounds and numbering.has_pair(side, me, rival)
+  require round <= numbering.rounds and numbering.has_pair(pair)
 
-  spec number = numbering.round_start(round) + numbering.pair_id(side, me, rival)
+  spec number = numbering.round_start(round) + numbering.pair_id(pair)
   claim 0 <= number < numbering.position_count()
   claim numbering.position(number)
-    == Position { round, me: mine.fighter(me), rival: theirs.fighter(rival) }
+    == Position { round, me: mine.fighter(pair.me), rival: theirs.fighter(pair.rival) }
 
-  pairs_read_back(numbering, side, me, rival)
+  pairs_read_back(numbering, pair)
 }
 
-proof fn pairs_read_back(numbering: Numbering, side: Side, me: FighterId, rival: FighterId) {
-  require numbering.has_pair(side, me, rival)
-  claim numbering.pair_id(side, me, rival) < numbering.pair_count()
-  claim numbering.pair(numbering.pair_id(side, me, rival)) == (side, me, rival)
+proof fn pairs_read_back(numbering: Numbering, pair: Pair) {
+  require numbering.has_pair(pair)
+  claim numbering.pair_id(pair) < numbering.pair_count()
+  claim numbering.pair(numbering.pair_id(pair)) == pair
 
-  shell_pairs_read_back(me, rival)
+  shell_pairs_read_back(pair.me, pair.rival)
 }
 
 proof fn shell_pairs_read_back(me: FighterId, rival: FighterId) {

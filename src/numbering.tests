@@ -72,7 +72,7 @@ test "both sides' positions take up every number once" {
 
 test "the order of two sides' pairs stays the same, so that old tables can be read" {
   numbering = numbering_between(1, "warmth 2", "warmth 3")
-  expect List.filled_by(8, id => numbering.pair(id))
+  expect List.filled_by(8, id => numbering.pair(id)).map(pair => (pair.side, pair.me, pair.rival))
     == [(0, 0, 0), (1, 0, 0), (0, 0, 1), (1, 1, 0), (0, 0, 2), (1, 2, 0), (0, 1, 0), (1, 0, 1)]
 }
 

@@ -3,7 +3,7 @@ import bitset { BitSet }
 import parallel
 import ./duel { Duel }
 import ./moves { BothMoves }
-import ./numbering { Numbering }
+import ./numbering { Numbering, Pair }
 import ./shapes { FighterId }
 
 // Each part of the work fills a set of its own, and the sets are then joined.
@@ -13,7 +13,8 @@ const parts = 16
 pub fn reachable(duel: Duel, numbers: Numbering, moves: BothMoves) -> List<BitSet> {
   claim result.size == duel.rounds
 
-  starts = List.filled_by(duel.sides.size, side => numbers.pair_id_of(duel.start(side)))
+  starts =
+    List.filled_by(duel.sides.size, side => numbers.pair_id(numbers.pair_of(duel.start(side))))
   var rounds: List<BitSet> = [BitSet.of(starts)]
   while rounds.size < duel.rounds {
     now = rounds[rounds.size - 1]
@@ -43,13 +44,13 @@ fn add_successors(
 ) {
   rival_count = if numbers.side_count == 1 { first + 1 } else { numbers.shapes[1].count }
   for second in 0..rival_count {
-    if not now.has(numbers.pair_id(0, first, second)) { continue }
+    if not now.has(numbers.pair_id(Pair { side: 0, me: first, rival: second })) { continue }
     for mine in moves[0].choices[first].moves {
       for theirs in moves[1].choices[second].moves {
         (me, rival) = (moves[0].after(mine, theirs), moves[1].after(theirs, mine))
-        if me >= 0 and rival >= 0 and found.add(numbers.pair_id(0, me, rival)) {
-          found.add(numbers.pair_id(1, rival, me))
-        }
+        if me < 0 or rival < 0 { continue }
+        next = Pair { side: 0, me, rival }
+        if found.add(numbers.pair_id(next)) { found.add(numbers.pair_id(numbers.mirrored(next))) }
       }
     }
   }

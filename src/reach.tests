@@ -8,7 +8,7 @@ fn expect_same_as_model(text: Str) {
   numbers = Numbering(rules)
   var found = Set<Position>()
   for at, pairs in reachable(rules, numbers, moves.of_both_sides(rules, numbers)) {
-    for id in pairs.iter() { found.add(numbers.position_in(at + 1, id)) }
+    for id in pairs.iter() { found.add(numbers.position_in(at + 1, numbers.pair(id))) }
   }
 
   expect found == model.reachable(rules)

@@ -3,13 +3,13 @@
 // A win is worth 1, a draw 0 and a loss -1. Only two rounds' worths are kept at a time.
 import bitset { BitSet }
 import parallel
-import ./duel { Duel, Position, Side }
+import ./duel { Duel, Side }
 import ./findings { Findings, Weakest }
 import ./matrix { Matrix, Solution, Vector, lesser }
 import ./mix { ActionSet, LeastWeight, Mix, Share, max_actions, packed_size, whole }
 import ./mix_table { append_mix, are_legal_mixes, legal_runs_join }
 import ./moves { Choices, Move, Moves, of_both_sides }
-import ./numbering { Numbering }
+import ./numbering { Numbering, Pair }
 import ./reach
 import ./shapes { FighterId }
 
@@ -143,7 +143,10 @@ pub fn solve(duel: Duel, numbers: Numbering, least_weight: LeastWeight = 1) -> S
   }
 
   sides = List.filled_by(numbers.side_count, side => {
-    Summary { start: later[numbers.pair_id_of(duel.start(side))], findings: findings[side] }
+    Summary {
+      start: later[numbers.pair_id(numbers.pair_of(duel.start(side)))],
+      findings: findings[side],
+    }
   })
 
   Solved { mixes, least_weight, sides }
@@ -154,7 +157,7 @@ inline fn settled(score: F64) -> Worth { Worth { value: score, secured: score } 
 // What each pair of fighters is worth once the rounds are used up.
 fn final_worths(duel: Duel, numbers: Numbering) -> List<Worth> {
   parallel.filled_by(numbers.pair_count(), id => {
-    end = numbers.position_in(duel.rounds + 1, id)
+    end = numbers.position_in(duel.rounds + 1, numbers.pair(id))
     settled(F64(duel.outcome(end)?.score else panic("the rounds are used up")))
   })
 }
@@ -215,7 +218,7 @@ fn Round.solve_both_sides(
     // A matrix's noise, and the choice among equally good mixes, depend on who has the rows. So
     // that goes to the fighter with the higher number, and on a tie to each in turn. If it went by
     // side, the order of the fighters would change the answers.
-    (_, me, rival) = @numbers.pair(first + 2 * at)
+    Pair { me, rival, .. } = @numbers.pair(first + 2 * at)
     mine = if me >= rival {
       @solve_matrix(edit game, me, rival)
     } else {
@@ -252,7 +255,7 @@ inline fn Round.worth(self, mine: Move, theirs: Move) -> Worth {
 }
 
 inline fn Round.pair_id(self, me: FighterId, rival: FighterId) -> Size {
-  @numbers.pair_id(@side, me, rival)
+  @numbers.pair_id(Pair { side: @side, me, rival })
 }
 
 // Rounds one player's chances, appends the mix, and returns what the position is worth to them.
@@ -265,7 +268,7 @@ inline fn Round.store(
   value: F64,
 ) -> Worth {
   // The mix goes in at this pair's own place in the run.
-  proved require @numbers.has_pair(@side, me, rival)
+  proved require @numbers.has_pair(Pair { side: @side, me, rival })
   proved require @is_covered(run.mixes, run.first, @pair_id(me, rival))
   claim run.first == old run.first and @is_covered(run.mixes, run.first, @pair_id(me, rival) + 1)
 
@@ -274,7 +277,7 @@ inline fn Round.store(
   append_mix(edit run.mixes, chosen, @action_count)
   prove @is_covered(run.mixes, run.first, @pair_id(me, rival) + 1) by {
     start = @numbers.round_start(@number)
-    numbering.a_pair_has_its_place(@numbers, @number, @side, me, rival)
+    numbering.a_pair_has_its_place(@numbers, @number, Pair { side: @side, me, rival })
     mix_table.one_more_legal_mix(
       old run.mixes,
       run.mixes,
@@ -292,9 +295,14 @@ inline fn Round.store(
 
   edit findings = run.findings[@side]
   findings.count(choices.legal, chosen)
-  rank = numbering.rank(@number, me, rival)
+  pair = Pair { side: @side, me, rival }
+  rank = numbering.rank(@number, pair)
   if findings.is_new_weakest(worth.gain(), rank) {
-    findings.weakest = Weakest { gain: worth.gain(), rank, position: @position(me, rival) }
+    findings.weakest = Weakest {
+      gain: worth.gain(),
+      rank,
+      position: @numbers.position_in(@number, pair),
+    }
   }
 
   // An action with no chance isn't needed here, since this solution does without it.
@@ -305,14 +313,6 @@ inline fn Round.store(
   }
 
   worth
-}
-
-fn Round.position(self, me: FighterId, rival: FighterId) -> Position {
-  Position {
-    round: @number,
-    me: @numbers.shapes[@side].fighter(me),
-    rival: @numbers.shapes[1 - @side].fighter(rival),
-  }
 }
 
 // Whether a position that has this value would be worth less without one of the player's moves.

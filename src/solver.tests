@@ -1,6 +1,6 @@
 import random
 import ./description
-import ./duel { Fighter }
+import ./duel { Fighter, Position }
 import ./fractions { Perfect }
 import ./mix_table { Table }
 import ./model
@@ -243,7 +243,7 @@ fn findings_on_resting(scores: [F64; 4]) -> Findings {
   )
   numbers = Numbering(rules)
   moves = Moves(rules, numbers.shapes[0])
-  reachable = BitSet.of([numbers.pair_id(0, 0, 0)])
+  reachable = BitSet.of([numbers.pair_id(Pair { side: 0, me: 0, rival: 0 })])
   later = scores.map(score => settled(score))
   round = Round {
     number: 1,
