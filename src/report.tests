@@ -5,8 +5,8 @@ import ./findings { Weakest }
 import ./main
 import ./mix_table { Table }
 import ./model
+import ./payoffs { Worth }
 import ./samples
-import ./solver { Worth }
 
 test "a gain that's only noise isn't traced to a position" {
   fighter = Fighter { warmth: 1, stamina: 0, snowballs: 0 }

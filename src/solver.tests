@@ -1,6 +1,6 @@
 import random
 import ./description
-import ./duel { Fighter, Position }
+import ./duel { Fighter, Position, Side }
 import ./fractions { Perfect }
 import ./mix_table { Table }
 import ./model
@@ -242,20 +242,17 @@ fn findings_on_resting(scores: [F64; 4]) -> Findings {
     "rounds 2\nwarmth 1\nstamina 1\nsnowballs 0\naction rest\ngains 1 stamina\naction wait"
   )
   numbers = Numbering(rules)
-  moves = Moves(rules, numbers.shapes[0])
+  moves = of_both_sides(rules, numbers)
   reachable = BitSet.of([numbers.pair_id(Pair { side: 0, me: 0, rival: 0 })])
   later = scores.map(score => settled(score))
   round = Round {
     number: 1,
-    side: 0,
     duel: proof_only(rules),
     numbers,
-    moves,
-    rival_moves: moves,
+    payoffs: Payoffs { numbers, moves, later },
     action_count: 2,
     least_weight: 1,
     reachable,
-    later,
   }
 
   var worths = [settled(0.0)]
