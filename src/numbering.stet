@@ -202,7 +202,7 @@ pub proof fn a_pair_has_its_place(numbering: Numbering, round: Positive, pair: P
   pairs_read_back(numbering, pair)
 }
 
-proof fn pairs_read_back(numbering: Numbering, pair: Pair) {
+pub proof fn pairs_read_back(numbering: Numbering, pair: Pair) {
   require numbering.has_pair(pair)
   claim numbering.pair_id(pair) < numbering.pair_count()
   claim numbering.pair(numbering.pair_id(pair)) == pair

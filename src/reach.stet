@@ -1,18 +1,20 @@
 // Finds the positions that can come up in a duel, whatever the players choose.
 import bitset { BitSet }
 import parallel
+import ./division { Division }
 import ./duel { Duel }
 import ./moves { BothMoves }
-import ./numbering { Numbering, Pair }
+import ./numbering { Pair }
 import ./shapes { FighterId }
 
 // Each part of the work fills a set of its own, and the sets are then joined.
 const parts = 16
 
 // Returns the pairs of fighters that each round can begin with, first round first.
-pub fn reachable(duel: Duel, numbers: Numbering, moves: BothMoves) -> List<BitSet> {
+pub fn reachable(duel: Duel, division: Division, moves: BothMoves) -> List<BitSet> {
   claim result.size == duel.rounds
 
+  numbers = division.numbers
   starts =
     List.filled_by(duel.sides.size, side => numbers.pair_id(numbers.pair_of(duel.start(side))))
   var rounds: List<BitSet> = [BitSet.of(starts)]
@@ -22,7 +24,7 @@ pub fn reachable(duel: Duel, numbers: Numbering, moves: BothMoves) -> List<BitSe
       numbers.shapes[0].count,
       parts,
       BitSet.new(),
-      (edit found, first) => add_successors(edit found, now, numbers, moves, first),
+      (edit found, first) => add_successors(edit found, now, division, moves, first),
       (edit found, take part) => found.add_all(part),
     )
 
@@ -33,17 +35,16 @@ pub fn reachable(duel: Duel, numbers: Numbering, moves: BothMoves) -> List<BitSe
   rounds
 }
 
-// A pair is reachable just when its mirror image is, so only one of the two is played: the one that
-// the first side sees, or with one side, the one that the higher fighter sees.
+// A pair is reachable just when its mirror image is, so each matchup is played only once.
 fn add_successors(
   edit found: BitSet,
   now: BitSet,
-  numbers: Numbering,
+  division: Division,
   moves: BothMoves,
   first: FighterId,
 ) {
-  rival_count = if numbers.side_count == 1 { first + 1 } else { numbers.shapes[1].count }
-  for second in 0..rival_count {
+  numbers = division.numbers
+  for second in 0..division.rival_counts[first] {
     if not now.has(numbers.pair_id(Pair { side: 0, me: first, rival: second })) { continue }
     for mine in moves[0].choices[first].moves {
       for theirs in moves[1].choices[second].moves {

@@ -3,6 +3,7 @@
 // Only two rounds' worths are kept at a time.
 import bitset { BitSet }
 import parallel
+import ./division { Division, is_matchup, no_matchup_is_split }
 import ./duel { Duel }
 import ./findings { Findings, Weakest }
 import ./matrix { Matrix, Solution, Vector }
@@ -12,7 +13,6 @@ import ./moves { of_both_sides }
 import ./numbering { Numbering, Pair }
 import ./payoffs { Payoffs, Worth, settled }
 import ./reach
-import ./shapes { FighterId }
 
 // What the solver found out about one side, with that side as the table's player.
 pub data Summary { start: Worth, findings: Findings }
@@ -29,12 +29,14 @@ type Round {
   number: Int,
   duel: ProofOnly<Duel>,
   numbers: Numbering,
+  division: read Division,
   payoffs: Payoffs,
   action_count: Int,
   least_weight: LeastWeight,
   reachable: read BitSet,
 }
   claim 1 <= @number <= @numbers.rounds and @action_count == @duel.actions.size
+  claim @division.numbers == @numbers
   claim every side, moves in @payoffs.moves { moves.has_legal_sets(@duel, @numbers.shapes[side]) }
 
 // The bytes are legal mixes for this round's pairs from `first` up to `end`.
@@ -47,22 +49,6 @@ spec fn Round.is_covered(self, mixes: [u8], first: Int, end: Int) -> Bool {
 // findings for each side.
 type Run { first: Int, mixes: List<u8>, findings: List<Findings> }
 
-// With two sides, a run has this many pairs, half of which are the others' mirror images.
-const run_size = 512
-
-// With one side, each run is a shell.
-fn run_count(numbers: Numbering) -> Int {
-  if numbers.side_count == 1 {
-    numbers.shapes[0].count
-  } else {
-    numbers.pair_count().ceil_div(run_size)
-  }
-}
-
-fn run_start(numbers: Numbering, run: Int) -> Int {
-  if numbers.side_count == 1 { run * run } else { min(run * run_size, numbers.pair_count()) }
-}
-
 pub fn solve(duel: Duel, numbers: Numbering, least_weight: LeastWeight = 1) -> Solved {
   proved require numbers.is_for(duel)
 
@@ -72,12 +58,13 @@ pub fn solve(duel: Duel, numbers: Numbering, least_weight: LeastWeight = 1) -> S
 
   moves = of_both_sides(duel, numbers)
   action_count = duel.actions.size
-  run_starts = List.filled_by(run_count(numbers) + 1, run => run_start(numbers, run))
+  division = Division(numbers)
+  run_starts = division.run_starts
   var later = final_worths(duel, numbers), worths = List.filled(numbers.pair_count(), settled(0.0))
   var mixes = List<u8>(), findings = List.filled(numbers.side_count, Findings {})
   mixes.reserve(numbers.position_count() * packed_size(action_count))
 
-  for at, reachable in reverse reach.reachable(duel, numbers, moves) {
+  for at, reachable in reverse reach.reachable(duel, division, moves) {
     // In an invariant, `at` is one more than in the body, so it's the round to be solved next.
     invariant are_legal_mixes(mixes, duel, numbers, least_weight, 0, numbers.round_start(at))
 
@@ -85,6 +72,7 @@ pub fn solve(duel: Duel, numbers: Numbering, least_weight: LeastWeight = 1) -> S
       number: at + 1,
       duel: proof_only(duel),
       numbers,
+      division,
       payoffs: Payoffs { numbers, moves, later },
       action_count,
       least_weight,
@@ -137,76 +125,43 @@ fn final_worths(duel: Duel, numbers: Numbering) -> List<Worth> {
   })
 }
 
-fn Round.solve_run(self, run: Size, edit worths: [Worth], needed: [ActionSet]) -> Run {
-  proved require run < run_count(@numbers)
-  claim @is_covered(result.mixes, run_start(@numbers, run), run_start(@numbers, run + 1))
+// Fills in the worths of one run's pairs. It doesn't look again into the actions that each side is
+// already known to need.
+simd fn Round.solve_run(self, index: Size, edit worths: [Worth], needed: [ActionSet]) -> Run {
+  proved require index < @division.run_count()
+  claim @is_covered(result.mixes, @division.run_starts[index], @division.run_starts[index + 1])
 
-  if @numbers.side_count == 1 { return @solve_shell(run, edit worths, needed) }
-  @solve_both_sides(run_start(@numbers, run), run_start(@numbers, run + 1), edit worths, needed)
-}
+  (first, end) = (@division.run_starts[index], @division.run_starts[index + 1])
+  var run = Run { first, mixes: [], findings: needed.map(actions => Findings { needed: actions }) }
+  run.mixes.reserve(worths.size * packed_size(@action_count))
+  var game = Matrix.new(), pair = @division.first_matchup(index), id = first
+  loop {
+    invariant is_matchup(@numbers, pair) and id == @numbers.pair_id(pair) and id < end
+    invariant run.first == first and @is_covered(run.mixes, first, id)
 
-// A run doesn't look again into the actions that each side is already known to need.
-fn Round.begin_run(self, first: Int, size: Size, needed: [ActionSet]) -> Run {
-  var mixes = List<u8>()
-  mixes.reserve(size * packed_size(@action_count))
-  Run { first, mixes, findings: needed.map(actions => Findings { needed: actions }) }
-}
+    proof no_matchup_is_split(@division, index, pair)
+    mine = @solve_pair(edit game, pair)
+    worths[id - first] = @store(edit run, pair, mine)
+    id += 1
 
-// Fills in the worths of one shell's positions, in a duel with one side.
-simd fn Round.solve_shell(self, high: FighterId, edit worths: [Worth], needed: [ActionSet]) -> Run {
-  proved require @numbers.side_count == 1 and high < @numbers.shapes[0].count
-  claim @is_covered(result.mixes, high * high, (high + 1) * (high + 1))
-
-  var run = @begin_run(high * high, worths.size, needed), game = Matrix.new()
-  for low in 0..=high {
-    // Each pass stores a pair and then its mirror image.
-    invariant run.first == high * high and @is_covered(run.mixes, run.first, run.first + 2 * low)
-
-    pair = Pair { side: 0, me: high, rival: low }
-    solution = @payoffs.solve(edit game, pair)
-    worths[2 * low] = @store(edit run, pair, solution)
-    if low == high { break }
-
-    // The mirror image has the same matrix, seen from the columns' side.
-    worths[2 * low + 1] = @store(edit run, @numbers.mirrored(pair), solution.mirrored())
-  }
-
-  run
-}
-
-// Fills in the worths of the pairs from `first` up to `end`, in a duel with two sides.
-fn Round.solve_both_sides(
-  self,
-  first: Size,
-  end: Size,
-  edit worths: [Worth],
-  needed: [ActionSet],
-) -> Run {
-  proved require @numbers.side_count == 2
-  proved require first % 2 == 0 and end % 2 == 0 and first <= end <= @numbers.pair_count()
-  claim @is_covered(result.mixes, first, end)
-
-  var run = @begin_run(first, worths.size, needed), game = Matrix.new()
-  for at in 0..(end - first) / 2 {
-    invariant run.first == first and @is_covered(run.mixes, first, first + 2 * at)
-
-    // A matrix's noise, and the choice among equally good mixes, depend on who has the rows. So
-    // that goes to the fighter with the higher number, and on a tie to each in turn. If it went by
-    // side, the order of the fighters would change the answers.
-    pair = @numbers.pair(first + 2 * at)
     mirror = @numbers.mirrored(pair)
-    mine = if pair.me >= pair.rival {
-      @payoffs.solve(edit game, pair)
-    } else {
-      @payoffs.solve(edit game, mirror).mirrored()
+    if mirror != pair {
+      theirs = if pair.me == pair.rival { @solve_pair(edit game, mirror) } else { mine.mirrored() }
+      worths[id - first] = @store(edit run, mirror, theirs)
+      id += 1
     }
 
-    theirs = if pair.me == pair.rival { @payoffs.solve(edit game, mirror) } else { mine.mirrored() }
-    worths[2 * at] = @store(edit run, pair, mine)
-    worths[2 * at + 1] = @store(edit run, mirror, theirs)
+    if id == end { return run }
+    pair = @division.matchup_after(pair)
   }
+}
 
-  run
+// A matrix's noise, and the choice among equally good mixes, depend on who has the rows. So
+// that goes to the fighter with the higher number, and on a tie to each in turn. If it went by
+// side, the order of the fighters would change the answers.
+inline fn Round.solve_pair(self, edit game: Matrix, pair: Pair) -> Solution {
+  if pair.me >= pair.rival { return @payoffs.solve(edit game, pair) }
+  @payoffs.solve(edit game, @numbers.mirrored(pair)).mirrored()
 }
 
 // Rounds one player's chances, appends the mix, and returns what the position is worth to them.

@@ -100,7 +100,7 @@ test "the same, in a duel that's long enough for the rounding to add up" {
 
 test "the same, between fighters whose rounds take several runs each" {
   fighters = "\nfighter giant\nstamina 4\nsnowballs 2\nfighter imp\nsnowballs 2"
-  expect run_count(Numbering(description.parse(samples.long_guessing() + fighters))) == 3
+  expect Division(Numbering(description.parse(samples.long_guessing() + fighters))).run_count() == 3
   expect expect_gains_as_in_model(samples.long_guessing() + fighters) > 0.0001
 }
 
@@ -244,11 +244,13 @@ fn findings_on_resting(scores: [F64; 4]) -> Findings {
   numbers = Numbering(rules)
   moves = of_both_sides(rules, numbers)
   reachable = BitSet.of([numbers.pair_id(Pair { side: 0, me: 0, rival: 0 })])
+  division = Division(numbers)
   later = scores.map(score => settled(score))
   round = Round {
     number: 1,
     duel: proof_only(rules),
     numbers,
+    division,
     payoffs: Payoffs { numbers, moves, later },
     action_count: 2,
     least_weight: 1,
@@ -256,7 +258,7 @@ fn findings_on_resting(scores: [F64; 4]) -> Findings {
   }
 
   var worths = [settled(0.0)]
-  round.solve_shell(0, edit worths, [0]).findings[0]
+  round.solve_run(0, edit worths, [0]).findings[0]
 }
 
 // In a duel where one more point of stamina is worth `edge`, that's what resting is worth.
