@@ -1,6 +1,9 @@
 // What the solver notices about the positions that can come up in a duel.
 import ./duel { Position }
+import ./matrix { Solution }
 import ./mix { ActionId, ActionSet, Mix, max_actions }
+import ./numbering { Numbering, Pair }
+import ./payoffs { Payoffs }
 
 // The position from which a perfect rival gains the most from the rounding. Of several with the
 // same gain, it's the one with the lowest rank.
@@ -25,9 +28,36 @@ pub fn Findings.count(edit self, legal: ActionSet, chosen: Mix) {
   }
 }
 
+pub inline fn Findings.look_for_weakest(
+  edit self,
+  numbers: Numbering,
+  round: Int,
+  pair: Pair,
+  gain: F64,
+) {
+  rank = numbering.rank(round, pair)
+  if @is_new_weakest(gain, rank) {
+    @weakest = Weakest { gain, rank, position: numbers.position_in(round, pair) }
+  }
+}
+
+// The player who sees the pair has the solution's rows.
+pub inline fn Findings.look_for_needed(
+  edit self,
+  payoffs: Payoffs,
+  pair: Pair,
+  solution: Solution,
+) {
+  for row, move in payoffs.choices(pair).moves {
+    // An action with no chance isn't needed here, since this solution does without it.
+    is_in_doubt = @is_useless(move.action) and solution.rows[row] > 0.0
+    if is_in_doubt and payoffs.needs(pair, row, solution.value) { @needed |= mix.only(move.action) }
+  }
+}
+
 pub fn Findings.greatest_gain(self) -> F64 { @weakest?.gain else 0.0 }
 
-pub inline fn Findings.is_new_weakest(self, gain: F64, rank: Int) -> Bool {
+inline fn Findings.is_new_weakest(self, gain: F64, rank: Int) -> Bool {
   known = @weakest else return gain > 0.0
   gain > known.gain or (gain == known.gain and rank < known.rank)
 }

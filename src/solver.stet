@@ -5,10 +5,10 @@ import bitset { BitSet }
 import parallel
 import ./division { Division, is_matchup, no_matchup_is_split }
 import ./duel { Duel }
-import ./findings { Findings, Weakest }
+import ./findings { Findings }
 import ./matrix { Matrix, Solution, Vector }
 import ./mix { ActionSet, LeastWeight, Mix, Share, max_actions, packed_size }
-import ./mix_table { append_mix, are_legal_mixes, legal_runs_join }
+import ./mix_table { append_mix, are_legal_mixes, legal_runs_join, one_more_legal_mix }
 import ./moves { of_both_sides }
 import ./numbering { Numbering, Pair }
 import ./payoffs { Payoffs, Worth, settled }
@@ -141,13 +141,13 @@ simd fn Round.solve_run(self, index: Size, edit worths: [Worth], needed: [Action
 
     proof no_matchup_is_split(@division, index, pair)
     mine = @solve_pair(edit game, pair)
-    worths[id - first] = @store(edit run, pair, mine)
+    worths[id - first] = @finish_pair(edit run, pair, id, mine)
     id += 1
 
     mirror = @numbers.mirrored(pair)
     if mirror != pair {
       theirs = if pair.me == pair.rival { @solve_pair(edit game, mirror) } else { mine.mirrored() }
-      worths[id - first] = @store(edit run, mirror, theirs)
+      worths[id - first] = @finish_pair(edit run, mirror, id, theirs)
       id += 1
     }
 
@@ -164,55 +164,55 @@ inline fn Round.solve_pair(self, edit game: Matrix, pair: Pair) -> Solution {
   @payoffs.solve(edit game, @numbers.mirrored(pair)).mirrored()
 }
 
-// Rounds one player's chances, appends the mix, and returns what the position is worth to them.
-inline fn Round.store(self, edit run: Run, pair: Pair, solution: Solution) -> Worth {
-  // The mix goes in at this pair's own place in the run.
-  proved require @numbers.has_pair(pair)
-  proved require @is_covered(run.mixes, run.first, @numbers.pair_id(pair))
-  claim run.first == old run.first and @is_covered(run.mixes, run.first, @numbers.pair_id(pair) + 1)
+// Stores the mix of the player who has the solution's rows, and returns what the pair is worth to
+// them.
+inline fn Round.finish_pair(
+  self,
+  edit run: Run,
+  pair: Pair,
+  id: Size,
+  solution: Solution,
+) -> Worth {
+  proved require @numbers.has_pair(pair) and id == @numbers.pair_id(pair)
+  proved require @is_covered(run.mixes, run.first, id)
+  claim run.first == old run.first and @is_covered(run.mixes, run.first, id + 1)
 
-  choices = @payoffs.choices(pair)
-  chosen = to_mix(choices.legal, solution.rows, @least_weight)
-  append_mix(edit run.mixes, chosen, @action_count)
-  prove @is_covered(run.mixes, run.first, @numbers.pair_id(pair) + 1) by {
-    start = @numbers.round_start(@number)
-    numbering.a_pair_has_its_place(@numbers, @number, pair)
-    mix_table.one_more_legal_mix(
-      old run.mixes,
-      run.mixes,
-      chosen,
-      @duel,
-      @numbers,
-      @least_weight,
-      start + run.first,
-      start + @numbers.pair_id(pair),
-    )
-  }
-
+  chosen = @store(edit run.mixes, run.first, pair, solution.rows)
   worth = Worth { value: solution.value, secured: @payoffs.secured(pair, chosen) }
-  if not @reachable.has(@numbers.pair_id(pair)) { return worth }
-
-  edit findings = run.findings[pair.side]
-  findings.count(choices.legal, chosen)
-  rank = numbering.rank(@number, pair)
-  if findings.is_new_weakest(worth.gain(), rank) {
-    findings.weakest = Weakest {
-      gain: worth.gain(),
-      rank,
-      position: @numbers.position_in(@number, pair),
-    }
-  }
-
-  // An action with no chance isn't needed here, since this solution does without it.
-  for row, move in choices.moves {
-    if findings.is_useless(move.action)
-        and solution.rows[row] > 0.0
-        and @payoffs.needs(pair, row, solution.value) {
-      findings.needed |= mix.only(move.action)
-    }
+  if @reachable.has(id) {
+    edit findings = run.findings[pair.side]
+    findings.count(@payoffs.choices(pair).legal, chosen)
+    findings.look_for_weakest(@numbers, @number, pair, worth.gain())
+    findings.look_for_needed(@payoffs, pair, solution)
   }
 
   worth
+}
+
+// Rounds the player's chances, and appends that mix to those of the pairs from `first` on.
+inline fn Round.store(self, edit mixes: List<u8>, first: Int, pair: Pair, chances: Vector) -> Mix {
+  spec id = @numbers.pair_id(pair)
+
+  // The mix goes in at this pair's own place.
+  proved require @numbers.has_pair(pair) and @is_covered(mixes, first, id)
+  claim @is_covered(mixes, first, id + 1)
+
+  chosen = to_mix(@payoffs.choices(pair).legal, chances, @least_weight)
+  append_mix(edit mixes, chosen, @action_count)
+
+  spec start = @numbers.round_start(@number)
+  proof numbering.a_pair_has_its_place(@numbers, @number, pair)
+  proof one_more_legal_mix(
+    old mixes,
+    mixes,
+    chosen,
+    @duel,
+    @numbers,
+    @least_weight,
+    start + first,
+    start + id,
+  )
+  chosen
 }
 
 // The chances are for the legal actions only, in order.
