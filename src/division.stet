@@ -46,11 +46,12 @@ pub fn Division.new(numbers: Numbering) -> Division {
 
 pub fn Division.run_count(self) -> Size { @run_starts.size - 1 }
 
-pub fn Division.first_matchup(self, run: Size) -> Pair {
+pub inline fn Division.first_matchup(self, run: Size) -> Pair {
   proved require run < @run_count()
   claim is_matchup(@numbers, result) and @numbers.pair_id(result) == @run_starts[run]
 
-  @numbers.pair(@run_starts[run])
+  // The first side sees every matchup. Spelling that out lets the compiler rely on it.
+  Pair { ..@numbers.pair(@run_starts[run]), side: 0 }
 }
 
 pub inline fn Division.matchup_after(self, pair: Pair) -> Pair {

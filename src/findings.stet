@@ -48,7 +48,9 @@ pub inline fn Findings.look_for_needed(
   pair: Pair,
   solution: Solution,
 ) {
-  for row, move in payoffs.choices(pair).moves {
+  choices = payoffs.choices(pair)
+  if choices.legal & ~@needed == 0 { return }
+  for row, move in choices.moves {
     // An action with no chance isn't needed here, since this solution does without it.
     is_in_doubt = @is_useless(move.action) and solution.rows[row] > 0.0
     if is_in_doubt and payoffs.needs(pair, row, solution.value) { @needed |= mix.only(move.action) }

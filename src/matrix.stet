@@ -1,5 +1,6 @@
 // Solves a small zero-sum game. One player picks a row and the other a column, and the cell is what
 // the first wins from the second.
+import hint
 import ./exact
 import ./mix { max_actions }
 import ./precision { Real, Wide }
@@ -32,7 +33,9 @@ pub fn Matrix.new() -> Matrix {
   Matrix { rows: 1, columns: 1, cells: [[0.0; max_actions]; max_actions] }
 }
 
-pub fn Matrix.solve(self) -> Solution {
+pub inline fn Matrix.solve(self) -> Solution { @saddle_point() else @solve_mixed() }
+
+fn Matrix.solve_mixed(self) -> Solution {
   // Whole numbers are far slower, so they're only for what floating point has tried and failed at.
   claim before exact.solve(_) {
     last Matrix.simplex returned found and (found is none or last Matrix.checked returned none)
@@ -42,7 +45,8 @@ pub fn Matrix.solve(self) -> Solution {
   claim before exact.solve(_) { last Matrix.solve_widely returned none }
   claim before Matrix.solve_widely(_) { last Matrix.solve_in returned none }
 
-  if @saddle_point() is some(pure) { return pure }
+  // Inlined, this would give the solver's loop a version for AVX-512, which measured slower.
+  hint.no_inline()
   if @solve_in<F64>() is some(mixed) { return mixed }
 
   // F64s can go astray when rows or columns are almost the same.
@@ -61,7 +65,7 @@ simd fn Matrix.solve_widely(self) -> Solution? { @solve_in<Wide>() }
 
 // Most matrices need no mixing. Among choices that are equally safe, each player takes the one that
 // does best on average, which gives the other the most room for mistakes.
-fn Matrix.saddle_point(self) -> Solution? {
+inline fn Matrix.saddle_point(self) -> Solution? {
   var highest: Vector = [-2.0; max_actions], column_sums: Vector = [0.0; max_actions]
   var row = 0, floor = -2.0, row_sum = 0.0
   for i in 0..@rows {

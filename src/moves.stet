@@ -11,8 +11,11 @@ pub data Move {
   next: FighterId,
 }
 
-// A fighter's legal moves, in the order of their actions.
-pub data Choices { legal: ActionSet, moves: List<Move> }
+// A fighter's legal moves, in the order of their actions. Some action is free, so there's always
+// one.
+pub data Choices { legal: ActionSet, moves: MoveList }
+
+pub type MoveList = List<Move> where 1 <= it.size <= max_actions
 
 // How much a hit lowers a fighter's number.
 type Drop = Int where 0 <= it < 1 << 28

@@ -4,7 +4,7 @@
 import ./duel { Side }
 import ./matrix { Matrix, Solution, Vector, greater, lesser }
 import ./mix { Mix, max_actions, whole }
-import ./moves { BothMoves, Choices, Move }
+import ./moves { BothMoves, Choices, Move, MoveList }
 import ./numbering { Numbering, Pair }
 
 // An action is needed where doing without it costs more than this, which is well above the error in
@@ -38,7 +38,7 @@ pub inline fn Payoffs.choices(self, pair: Pair) -> read Choices {
   @moves[pair.side].choices[pair.me]
 }
 
-inline fn Payoffs.replies(self, pair: Pair) -> [Move] {
+inline fn Payoffs.replies(self, pair: Pair) -> read MoveList {
   @moves[1 - pair.side].choices[pair.rival].moves
 }
 

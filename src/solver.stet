@@ -146,7 +146,12 @@ simd fn Round.solve_run(self, index: Size, edit worths: [Worth], needed: [Action
 
     mirror = @numbers.mirrored(pair)
     if mirror != pair {
-      theirs = if pair.me == pair.rival { @solve_pair(edit game, mirror) } else { mine.mirrored() }
+      theirs = if pair.me == pair.rival {
+        @payoffs.solve(edit game, mirror)
+      } else {
+        mine.mirrored()
+      }
+
       worths[id - first] = @finish_pair(edit run, mirror, id, theirs)
       id += 1
     }
