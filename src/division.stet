@@ -4,12 +4,12 @@
 // whichever of the two is numbered first. A *run* is a stretch of matchups that one thread solves.
 import ./numbering { Numbering, Pair }
 
-// With two sides, a run has this many pairs, however few shapes either side has.
+// With two sides, a run has this many pairs, however few combinations either side has.
 const run_size = 512
 
 pub type Division {
   pub readonly numbers: Numbering,
-  // The first side's fighter n has a matchup with each rival from 0 up to `rival_counts[n]`.
+  // The first side's combination n has a matchup with each rival from 0 up to `rival_counts[n]`.
   pub readonly rival_counts: List<Int>,
   // The number of each run's first pair, and last of all, how many pairs there are.
   pub readonly run_starts: List<Int>,
@@ -20,7 +20,7 @@ pub type Division {
 pub fn Division.new(numbers: Numbering) -> Division {
   claim result.numbers == numbers
 
-  count = numbers.shapes[0].count
+  count = numbers.combinations[0].count
   if numbers.side_count == 1 {
     // A pair whose rival is the higher is a mirror image. Each run is a shell of the numbering.
     prove every shell in 0..count {
@@ -39,7 +39,7 @@ pub fn Division.new(numbers: Numbering) -> Division {
   pairs = numbers.pair_count()
   Division {
     numbers,
-    rival_counts: List.filled(count, numbers.shapes[1].count),
+    rival_counts: List.filled(count, numbers.combinations[1].count),
     run_starts: List.filled_by(pairs.ceil_div(run_size) + 1, run => min(run * run_size, pairs)),
   }
 }
@@ -72,8 +72,8 @@ pub spec fn is_matchup(numbers: Numbering, pair: Pair) -> Bool {
 }
 
 spec fn has_every_matchup(numbers: Numbering, rival_counts: [Int]) -> Bool {
-  rival_counts.size == numbers.shapes[0].count and every me, count in rival_counts {
-    count == if numbers.side_count == 1 { me + 1 } else { numbers.shapes[1].count }
+  rival_counts.size == numbers.combinations[0].count and every me, count in rival_counts {
+    count == if numbers.side_count == 1 { me + 1 } else { numbers.combinations[1].count }
   }
 }
 

@@ -36,19 +36,19 @@ pub type Sides = List<Profile> where 1 <= it.size <= max_sides
 
 pub data Duel { rounds: Positive, sides: Sides, actions: Actions }
 
-// Who one player is, and the shape that they're in. With no warmth left, they're out.
-pub data Fighter { side: Side = 0, warmth: Amount, stamina: Amount, snowballs: Amount }
+// Who one player is, and the combination that they have now. With no warmth left, they're out.
+pub data Player { side: Side = 0, warmth: Amount, stamina: Amount, snowballs: Amount }
 
-pub Fighter is Shown {
+pub Player is Shown {
   fn text(self) -> Text {
     "{@warmth} warmth, {@stamina} stamina, {@snowballs.with_noun("snowball")}"
   }
 }
 
 // Reads warmth, stamina and snowballs from text such as "3,5,1".
-pub fn Fighter.parse(text: Str, side: Side) -> Fighter? {
+pub fn Player.parse(text: Str, side: Side) -> Player? {
   [warmth, stamina, snowballs] = text.split(',').list() else return none
-  Fighter {
+  Player {
     side,
     warmth: try Amount.of(try warmth.to_int()),
     stamina: try Amount.of(try stamina.to_int()),
@@ -57,7 +57,7 @@ pub fn Fighter.parse(text: Str, side: Side) -> Fighter? {
 }
 
 // A position as the player who's about to choose sees it. The first round is 1.
-pub data Position { round: Int, me: Fighter, rival: Fighter }
+pub data Position { round: Int, me: Player, rival: Player }
 
 pub table Outcome | score: Int {
   loss            | -1
@@ -81,7 +81,7 @@ pub fn Profile.free_actions(self, actions: [Action]) -> ActionSet {
   free & ~@lacks
 }
 
-pub fn Fighter.can_afford(self, action: Action) -> Bool {
+pub fn Player.can_afford(self, action: Action) -> Bool {
   @stamina >= action.cost.stamina and @snowballs >= action.cost.snowballs
 }
 
@@ -101,9 +101,9 @@ pub fn Duel.start(self, side: Side) -> Position {
   Position { round: 1, me: @fresh(side), rival: @fresh(@rival_side(side)) }
 }
 
-fn Duel.fresh(self, side: Side) -> Fighter {
+fn Duel.fresh(self, side: Side) -> Player {
   profile = @sides[side]
-  Fighter {
+  Player {
     side,
     warmth: profile.warmth,
     stamina: profile.capacity.stamina,
@@ -116,15 +116,15 @@ pub fn Duel.has_action(self, side: Side, id: ActionId) -> Bool {
   side < @sides.size and id < @actions.size and not mix.has(@sides[side].lacks, id)
 }
 
-pub fn Duel.is_legal(self, fighter: Fighter, id: ActionId) -> Bool {
+pub fn Duel.is_legal(self, player: Player, id: ActionId) -> Bool {
   claim result
-    == (fighter.side < @sides.size
+    == (player.side < @sides.size
       and id < @actions.size
-      and not mix.has(@sides[fighter.side].lacks, id)
-      and @actions[id].cost.stamina <= fighter.stamina
-      and @actions[id].cost.snowballs <= fighter.snowballs)
+      and not mix.has(@sides[player.side].lacks, id)
+      and @actions[id].cost.stamina <= player.stamina
+      and @actions[id].cost.snowballs <= player.snowballs)
 
-  @has_action(fighter.side, id) and fighter.can_afford(@actions[id])
+  @has_action(player.side, id) and player.can_afford(@actions[id])
 }
 
 // Finds the action with this name, even if the side lacks it. Or else, of the actions that it has,
@@ -149,33 +149,33 @@ pub fn Duel.find_action(self, side: Side, typed: Str) -> ActionId? {
   found
 }
 
-pub fn Duel.legal_actions(self, fighter: Fighter) -> ActionSet {
-  claim every id in 0..max_actions { mix.has(result, id) == @is_legal(fighter, id) }
+pub fn Duel.legal_actions(self, player: Player) -> ActionSet {
+  claim every id in 0..max_actions { mix.has(result, id) == @is_legal(player, id) }
 
   var legal: ActionSet = 0
   for id in 0..max_actions {
-    if @is_legal(fighter, id) { legal |= mix.only(id) }
+    if @is_legal(player, id) { legal |= mix.only(id) }
   }
 
   legal
 }
 
-// Whether the mix gives weight only to actions that the fighter has, and can pay for.
-pub spec fn Duel.allows(self, fighter: Fighter, chosen: Mix) -> Bool {
+// Whether the mix gives weight only to actions that the player has, and can pay for.
+pub spec fn Duel.allows(self, player: Player, chosen: Mix) -> Bool {
   every id in 0..max_actions {
-    if chosen.weights[id] > 0 { @is_legal(fighter, id) }
+    if chosen.weights[id] > 0 { @is_legal(player, id) }
   }
 }
 
-// The fighter once they've paid for an action and had its gain, of which they keep what fits.
-pub fn Duel.after_acting(self, fighter: Fighter, action: Action) -> Fighter {
-  require fighter.can_afford(action)
+// The player once they've paid for an action and had its gain, of which they keep what fits.
+pub fn Duel.after_acting(self, player: Player, action: Action) -> Player {
+  require player.can_afford(action)
 
-  stamina = fighter.stamina - action.cost.stamina + action.gain.stamina
-  snowballs = fighter.snowballs - action.cost.snowballs + action.gain.snowballs
-  capacity = @sides[fighter.side].capacity
-  Fighter {
-    ..fighter,
+  stamina = player.stamina - action.cost.stamina + action.gain.stamina
+  snowballs = player.snowballs - action.cost.snowballs + action.gain.snowballs
+  capacity = @sides[player.side].capacity
+  Player {
+    ..player,
     stamina: min(stamina, capacity.stamina),
     snowballs: min(snowballs, capacity.snowballs),
   }
@@ -190,9 +190,9 @@ pub fn Duel.advance(self, position: Position, mine: ActionId, theirs: ActionId) 
   }
 }
 
-fn Duel.after_round(self, fighter: Fighter, own: ActionId, other: ActionId) -> Fighter {
-  warmth = max(fighter.warmth - @actions[other].damage[own], 0)
-  Fighter { ..@after_acting(fighter, @actions[own]), warmth }
+fn Duel.after_round(self, player: Player, own: ActionId, other: ActionId) -> Player {
+  warmth = max(player.warmth - @actions[other].damage[own], 0)
+  Player { ..@after_acting(player, @actions[own]), warmth }
 }
 
 // Returns none while the duel goes on. It ends when someone is out or the rounds are used up, and

@@ -20,29 +20,29 @@ fn sample() -> Duel {
   }
 }
 
-fn fighter(warmth: Amount, stamina: Amount, snowballs: Amount) -> Fighter {
-  Fighter { warmth, stamina, snowballs }
+fn player(warmth: Amount, stamina: Amount, snowballs: Amount) -> Player {
+  Player { warmth, stamina, snowballs }
 }
 
 test "an action is legal if it can be paid for" {
-  expect sample().legal_actions(fighter(1, 2, 1)) == 0b111
-  expect sample().legal_actions(fighter(1, 1, 1)) == 0b101
-  expect sample().legal_actions(fighter(1, 2, 0)) == 0b110
-  expect sample().legal_actions(fighter(1, 0, 2)) == 0b100
+  expect sample().legal_actions(player(1, 2, 1)) == 0b111
+  expect sample().legal_actions(player(1, 1, 1)) == 0b101
+  expect sample().legal_actions(player(1, 2, 0)) == 0b110
+  expect sample().legal_actions(player(1, 0, 2)) == 0b100
 }
 
 test "both actions happen at once, and a gain past the capacity is lost" {
   duel = sample()
   expect duel.advance(duel.start(0), throw, throw)
-    == Position { round: 2, me: fighter(2, 3, 0), rival: fighter(2, 3, 0) }
+    == Position { round: 2, me: player(2, 3, 0), rival: player(2, 3, 0) }
   expect duel.advance(duel.start(0), throw, duck)
-    == Position { round: 2, me: fighter(3, 3, 0), rival: fighter(3, 2, 1) }
+    == Position { round: 2, me: player(3, 3, 0), rival: player(3, 2, 1) }
   expect duel.advance(duel.start(0), pack, throw)
-    == Position { round: 2, me: fighter(1, 4, 2), rival: fighter(3, 3, 0) }
+    == Position { round: 2, me: player(1, 4, 2), rival: player(3, 3, 0) }
 }
 
 fn outcome_with(round: Int, mine: Amount, theirs: Amount) -> Outcome? {
-  sample().outcome(Position { round, me: fighter(mine, 0, 0), rival: fighter(theirs, 4, 2) })
+  sample().outcome(Position { round, me: player(mine, 0, 0), rival: player(theirs, 4, 2) })
 }
 
 test "the warmer player wins, once someone is out or the rounds are used up" {
@@ -72,21 +72,21 @@ fn giant_and_imp() -> Duel {
   Duel { ..sample(), sides: [giant, Profile { ..sample().sides[0], name: "imp" }] }
 }
 
-fn imp(warmth: Amount, stamina: Amount, snowballs: Amount) -> Fighter {
-  Fighter { side: 1, warmth, stamina, snowballs }
+fn imp(warmth: Amount, stamina: Amount, snowballs: Amount) -> Player {
+  Player { side: 1, warmth, stamina, snowballs }
 }
 
 test "an action is illegal for just the fighter that lacks it" {
-  expect giant_and_imp().legal_actions(fighter(1, 2, 1)) == 0b101
+  expect giant_and_imp().legal_actions(player(1, 2, 1)) == 0b101
   expect giant_and_imp().legal_actions(imp(1, 2, 1)) == 0b111
 }
 
 test "each fighter has its own start and its own capacity" {
   duel = giant_and_imp()
-  expect duel.start(0) == Position { round: 1, me: fighter(6, 2, 0), rival: imp(3, 4, 1) }
+  expect duel.start(0) == Position { round: 1, me: player(6, 2, 0), rival: imp(3, 4, 1) }
   expect duel.start(1) == duel.start(0).mirrored()
   expect duel.advance(duel.start(0), pack, pack)
-    == Position { round: 2, me: fighter(6, 2, 1), rival: imp(3, 4, 2) }
+    == Position { round: 2, me: player(6, 2, 1), rival: imp(3, 4, 2) }
 }
 
 test "an action that a fighter lacks is found only by its whole name" {

@@ -5,13 +5,13 @@ import sockets
 import system
 import tasks
 import ./description { Mistake }
-import ./duel { Duel, Fighter, Position, Side }
+import ./duel { Duel, Player, Position, Side }
 import ./mix { LeastWeight }
 import ./mix_table { Table, Unreadable }
 import ./numbering { Numbering, TooLarge, max_positions }
 import ./play
 import ./report
-import ./shapes { max_fighters }
+import ./combinations { max_combinations }
 import ./solver
 import ./wording
 
@@ -179,9 +179,9 @@ fn refuse_mistake(source: cli.File, mistake: Mistake) -> Refusal {
 
 fn refuse_size(source: cli.File, rules: Duel, size: TooLarge) -> Refusal {
   complaint = match size {
-    :fighters(side, count) => {
+    :combinations(side, count) => {
       what = "combinations of warmth, stamina and snowballs"
-      wording.about(rules.sides[side].name, excess(count, what, max_fighters))
+      wording.about(rules.sides[side].name, excess(count, what, max_combinations))
     }
     :positions(count) => excess(count, "positions", max_positions)
   }
@@ -213,9 +213,9 @@ fn show(stored: Table, options: Show) {
   start = stored.duel.start(own_side(stored.duel, options.fighter))
   position = Position {
     round: options.round,
-    me: if options.me is some(text) { parse_fighter(text, start.me.side) } else { start.me },
+    me: if options.me is some(text) { parse_player(text, start.me.side) } else { start.me },
     rival: if options.rival is some(text) {
-      parse_fighter(text, start.rival.side)
+      parse_player(text, start.rival.side)
     } else {
       start.rival
     },
@@ -229,14 +229,14 @@ fn show(stored: Table, options: Show) {
   theirs = wording.odds(stored.duel, stored.mix_at(position.mirrored()))
   io.write_stdout("""
     Round {position.round} of {stored.duel.rounds}
-    {wording.player(stored.duel, "Me", position.me)}, with {position.me}: {mine}
-    {wording.player(stored.duel, "Rival", position.rival)}, with {position.rival}: {theirs}
+    {wording.label(stored.duel, "Me", position.me)}, with {position.me}: {mine}
+    {wording.label(stored.duel, "Rival", position.rival)}, with {position.rival}: {theirs}
 
     """)
 }
 
-fn parse_fighter(text: Str, side: Side) -> Fighter {
-  Fighter.parse(text, side) else fail Refusal {
+fn parse_player(text: Str, side: Side) -> Player {
+  Player.parse(text, side) else fail Refusal {
     message: "expected warmth, stamina and snowballs, such as 3,5,1, but found `{text}`",
   }
 }

@@ -15,11 +15,11 @@ const noise = 1e-12
 // Far more than a matrix of this size takes, unless the pivots are going around in a cycle.
 const max_pivots = 32
 
-pub type Side = Int where 1 <= it <= max_actions
+pub type Dimension = Int where 1 <= it <= max_actions
 pub type Vector = [F64; max_actions]
 
 // The cells that are in use are from -1 to 1, and the rest are ignored.
-pub data Matrix { rows: Side, columns: Side, cells: [Vector; max_actions] }
+pub data Matrix { rows: Dimension, columns: Dimension, cells: [Vector; max_actions] }
 
 // The chance of picking each row, and each column.
 pub data Solution { value: F64, rows: Vector, columns: Vector }
@@ -127,7 +127,7 @@ inline fn to_floats<N: Real>(row: [N; max_actions]) -> Vector {
 }
 
 type Tableau<N: Real> {
-  height: Side,
+  height: Dimension,
   entries: [[N; max_actions]; max_actions],
   limits: [N; max_actions],
   costs: [N; max_actions],

@@ -77,7 +77,7 @@ fn expect_solved(game: Matrix, solution: Solution) {
 
 // Ties and near ties are what's hard, so the cells are wins, losses and draws, with some of them
 // moved a little toward a draw.
-fn awkward_matrix(rows: Side, columns: Side, seed: Int) -> Matrix {
+fn awkward_matrix(rows: Dimension, columns: Dimension, seed: Int) -> Matrix {
   var rng = random.new(seed), cells = [[0.0; max_actions]; max_actions]
   nudge = 0.1.powi(rng.below(14))
   for edit row in cells {
@@ -90,17 +90,17 @@ fn awkward_matrix(rows: Side, columns: Side, seed: Int) -> Matrix {
   Matrix { rows, columns, cells }
 }
 
-test "any matrix is solved" (rows: Side, columns: Side, seed: Int) {
+test "any matrix is solved" (rows: Dimension, columns: Dimension, seed: Int) {
   game = awkward_matrix(rows, columns, seed)
   expect_solved(game, game.solve())
 }
 
-test "wide numbers alone solve an awkward matrix" (rows: Side, columns: Side, seed: Int) {
+test "wide numbers alone solve an awkward matrix" (rows: Dimension, columns: Dimension, seed: Int) {
   game = awkward_matrix(rows, columns, seed)
   expect_solved(game, game.solve_widely() else panic("it isn't solved"))
 }
 
-test "exact arithmetic alone solves any matrix" (rows: Side, columns: Side, seed: Int) {
+test "exact arithmetic alone solves any matrix" (rows: Dimension, columns: Dimension, seed: Int) {
   game = awkward_matrix(rows, columns, seed)
   (row_shares, column_shares) = exact.solve(game)
   expect_solved(game, game.checked(row_shares, column_shares) else panic("it isn't a solution"))

@@ -1,24 +1,24 @@
 // A plain version of the solver, written from README.md. It searches forward from a position, with
 // its own copy of the rules and its own way to solve a matrix, and numbers nothing.
-import ./duel { Action, Duel, Fighter, Position }
+import ./duel { Action, Duel, Player, Position }
 
-pub fn legal(duel: Duel, fighter: Fighter) -> List<Int> {
+pub fn legal(duel: Duel, player: Player) -> List<Int> {
   List.filled_by(duel.actions.size, id => id).filter(id => {
     cost = duel.actions[id].cost
-    is_lacked = (duel.sides[fighter.side].lacks >> id) % 2 == 1
-    not is_lacked and cost.stamina <= fighter.stamina and cost.snowballs <= fighter.snowballs
+    is_lacked = (duel.sides[player.side].lacks >> id) % 2 == 1
+    not is_lacked and cost.stamina <= player.stamina and cost.snowballs <= player.snowballs
   })
 }
 
-fn changed(duel: Duel, fighter: Fighter, action: Action, hit: Int) -> Fighter {
-  capacity = duel.sides[fighter.side].capacity
-  Fighter {
-    side: fighter.side,
-    warmth: max(0, fighter.warmth - hit),
-    stamina: min(capacity.stamina, fighter.stamina + action.gain.stamina - action.cost.stamina),
+fn changed(duel: Duel, player: Player, action: Action, hit: Int) -> Player {
+  capacity = duel.sides[player.side].capacity
+  Player {
+    side: player.side,
+    warmth: max(0, player.warmth - hit),
+    stamina: min(capacity.stamina, player.stamina + action.gain.stamina - action.cost.stamina),
     snowballs: min(
       capacity.snowballs,
-      fighter.snowballs + action.gain.snowballs - action.cost.snowballs,
+      player.snowballs + action.gain.snowballs - action.cost.snowballs,
     ),
   }
 }

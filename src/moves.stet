@@ -1,53 +1,56 @@
-// The rules again, worked out ahead for every shape of one side's fighter, so that the solver can
+// The rules again, worked out ahead for each of one side's combinations, so that the solver can
 // play a round with two subtractions.
-import ./duel { Amount, Duel, Fighter, Position, max_sides }
+import ./duel { Amount, Duel, Player, Position, max_sides }
 import ./mix { ActionId, ActionSet, max_actions }
 import ./numbering { Numbering }
-import ./shapes { FighterId, Shapes }
+import ./combinations { CombinationId, Combinations }
 
 pub data Move {
   action: ActionId,
-  // The fighter after the action, before any hit.
-  next: FighterId,
+  // The combination after the action, before any hit.
+  next: CombinationId,
 }
 
-// A fighter's legal moves, in the order of their actions. Some action is free, so there's always
+// A player's legal moves, in the order of their actions. Some action is free, so there's always
 // one.
 pub data Choices { legal: ActionSet, moves: MoveList }
 
 pub type MoveList = List<Move> where 1 <= it.size <= max_actions
 
-// How much a hit lowers a fighter's number.
+// How much a hit lowers a combination's number.
 type Drop = Int where 0 <= it < 1 << 28
 
 pub type Moves { pub readonly choices: List<Choices>, drops: [[Drop; max_actions]; max_actions] }
 
-// Each fighter's number leads to that fighter's legal set.
-pub spec fn Moves.has_legal_sets(self, duel: Duel, shapes: Shapes) -> Bool {
-  @choices.size == shapes.count
-    and every id, choices in @choices { choices.legal == duel.legal_actions(shapes.fighter(id)) }
+// Each combination's number leads to its legal set.
+pub spec fn Moves.has_legal_sets(self, duel: Duel, combinations: Combinations) -> Bool {
+  @choices.size == combinations.count and every id, choices in @choices {
+    choices.legal == duel.legal_actions(combinations.player(id))
+  }
 }
 
-// It also leads to that fighter's moves, and each hit takes off its damage.
-pub spec fn Moves.has_moves(self, duel: Duel, shapes: Shapes) -> Bool {
-  (every id, choices in @choices { lists_moves(choices.moves, duel, shapes, shapes.fighter(id)) })
+// It also leads to its moves, and each hit takes off its damage.
+pub spec fn Moves.has_moves(self, duel: Duel, combinations: Combinations) -> Bool {
+  (every id, choices in @choices {
+    lists_moves(choices.moves, duel, combinations, combinations.player(id))
+  })
     and every id, action in duel.actions {
       every target in 0..max_actions {
-        @drops[id][target] == action.damage[target] * shapes.warmth_step
+        @drops[id][target] == action.damage[target] * combinations.warmth_step
       }
     }
 }
 
-pub fn Moves.new(duel: Duel, shapes: Shapes) -> Moves {
-  claim result.has_legal_sets(duel, shapes)
-  claim result.has_moves(duel, shapes)
+pub fn Moves.new(duel: Duel, combinations: Combinations) -> Moves {
+  claim result.has_legal_sets(duel, combinations)
+  claim result.has_moves(duel, combinations)
 
   var drops: [[Drop; max_actions]; max_actions] = [[0; max_actions]; max_actions]
   for id, action in duel.actions {
-    for target, damage in action.damage { drops[id][target] = damage * shapes.warmth_step }
+    for target, damage in action.damage { drops[id][target] = damage * combinations.warmth_step }
   }
 
-  choices = List.filled_by(shapes.count, id => choices_of(duel, shapes, id))
+  choices = List.filled_by(combinations.count, id => choices_of(duel, combinations, id))
   Moves { choices, drops }
 }
 
@@ -56,46 +59,46 @@ pub type BothMoves = [Moves; max_sides]
 
 pub fn of_both_sides(duel: Duel, numbers: Numbering) -> BothMoves {
   claim every side in 0..max_sides {
-    result[side].has_legal_sets(duel, numbers.shapes[side])
-      and result[side].has_moves(duel, numbers.shapes[side])
+    result[side].has_legal_sets(duel, numbers.combinations[side])
+      and result[side].has_moves(duel, numbers.combinations[side])
   }
 
-  [Moves(duel, numbers.shapes[0]), Moves(duel, numbers.shapes[1])]
+  [Moves(duel, numbers.combinations[0]), Moves(duel, numbers.combinations[1])]
 }
 
-spec fn Move.is_open_to(self, duel: Duel, shapes: Shapes, fighter: Fighter) -> Bool {
-  duel.is_legal(fighter, @action)
-    and @next < shapes.count
-    and shapes.fighter(@next) == duel.after_acting(fighter, duel.actions[@action])
+spec fn Move.is_open_to(self, duel: Duel, combinations: Combinations, player: Player) -> Bool {
+  duel.is_legal(player, @action)
+    and @next < combinations.count
+    and combinations.player(@next) == duel.after_acting(player, duel.actions[@action])
 }
 
-// There's one move for each of the fighter's legal actions, in order, and no other.
-spec fn lists_moves(moves: [Move], duel: Duel, shapes: Shapes, fighter: Fighter) -> Bool {
-  (every move in moves { move.is_open_to(duel, shapes, fighter) })
+// There's one move for each of the player's legal actions, in order, and no other.
+spec fn lists_moves(moves: [Move], duel: Duel, combinations: Combinations, player: Player) -> Bool {
+  (every move in moves { move.is_open_to(duel, combinations, player) })
     and (every i in 1..moves.size { moves[i - 1].action < moves[i].action })
     and every id in 0..duel.actions.size {
-      if duel.is_legal(fighter, id) {
+      if duel.is_legal(player, id) {
         any move in moves { move.action == id }
       }
     }
 }
 
-fn choices_of(duel: Duel, shapes: Shapes, id: FighterId) -> Choices {
-  claim result.legal == duel.legal_actions(shapes.fighter(id))
-  claim lists_moves(result.moves, duel, shapes, shapes.fighter(id))
+fn choices_of(duel: Duel, combinations: Combinations, id: CombinationId) -> Choices {
+  claim result.legal == duel.legal_actions(combinations.player(id))
+  claim lists_moves(result.moves, duel, combinations, combinations.player(id))
 
-  fighter = shapes.fighter(id)
-  legal = duel.legal_actions(fighter)
+  player = combinations.player(id)
+  legal = duel.legal_actions(player)
   var moves = List<Move>()
   for at, action in duel.actions {
     if not mix.has(legal, at) { continue }
-    moves.push(Move { action: at, next: shapes.fighter_id(duel.after_acting(fighter, action)) })
+    moves.push(Move { action: at, next: combinations.id_of(duel.after_acting(player, action)) })
   }
 
   Choices { legal, moves }
 }
 
-// Returns the number of this side's fighter after a round, which is negative if they're out.
+// Returns the number of the player's combination after a round, which is negative if they're out.
 pub inline fn Moves.after(self, own: Move, other: Move) -> Int {
   own.next - @drops[other.action][own.action]
 }
@@ -103,35 +106,39 @@ pub inline fn Moves.after(self, own: Move, other: Move) -> Int {
 // The solver's shortcut plays a round just as the rules do, from any position and for any moves.
 pub proof fn moves_follow_the_rules(
   duel: Duel,
-  shapes: Shapes,
+  combinations: Combinations,
   moves: Moves,
   from: Position,
   mine: Move,
   theirs: Move,
 ) {
-  require shapes.has(from.me)
-    and moves.has_legal_sets(duel, shapes)
-    and moves.has_moves(duel, shapes)
+  require combinations.has(from.me)
+    and moves.has_legal_sets(duel, combinations)
+    and moves.has_moves(duel, combinations)
   require from.round <= duel.rounds
-  require mine.is_open_to(duel, shapes, from.me) and duel.is_legal(from.rival, theirs.action)
+  require mine.is_open_to(duel, combinations, from.me) and duel.is_legal(from.rival, theirs.action)
 
   spec id = moves.after(mine, theirs)
-  claim stands_for(shapes, id, duel.advance(from, mine.action, theirs.action).me)
-  claim stands_for(shapes, id, duel.advance(from.mirrored(), theirs.action, mine.action).rival)
+  claim stands_for(combinations, id, duel.advance(from, mine.action, theirs.action).me)
+  claim stands_for(
+    combinations,
+    id,
+    duel.advance(from.mirrored(), theirs.action, mine.action).rival,
+  )
 
-  a_hit_lowers_the_number(shapes, mine.next, duel.actions[theirs.action].damage[mine.action])
+  a_hit_lowers_the_number(combinations, mine.next, duel.actions[theirs.action].damage[mine.action])
 }
 
-spec fn stands_for(shapes: Shapes, id: Int, fighter: Fighter) -> Bool {
-  if fighter.warmth == 0 { return id < 0 }
-  0 <= id < shapes.count and shapes.fighter(id) == fighter
+spec fn stands_for(combinations: Combinations, id: Int, player: Player) -> Bool {
+  if player.warmth == 0 { return id < 0 }
+  0 <= id < combinations.count and combinations.player(id) == player
 }
 
-proof fn a_hit_lowers_the_number(shapes: Shapes, id: FighterId, damage: Amount) {
-  require id < shapes.count
+proof fn a_hit_lowers_the_number(combinations: Combinations, id: CombinationId, damage: Amount) {
+  require id < combinations.count
 
-  spec was = shapes.fighter(id)
-  claim stands_for(shapes, id - damage * shapes.warmth_step, Fighter {
+  spec was = combinations.player(id)
+  claim stands_for(combinations, id - damage * combinations.warmth_step, Player {
     ..was,
     warmth: max(was.warmth - damage, 0),
   })

@@ -1,46 +1,50 @@
 // Gives every position of a duel that isn't over a number, from 0 up and with no gaps.
 //
-// A pair of fighters has a number within its round, and the rounds run from last to first, which is
-// the order they're solved in.
+// A pair of combinations has a number within its round, and the rounds run from last to first,
+// which is the order they're solved in.
 import ./duel { Duel, Position, Positive, Profile, Side, max_sides }
 import ./mix { ActionId }
-import ./shapes { FighterId, Shapes, combinations, max_fighters }
+import ./combinations { CombinationId, Combinations, count_of, no_id_is_unused, max_combinations }
 
-// The solver works in memory. This and `max_fighters` keep it to about 3 GB.
+// The solver works in memory. This and `max_combinations` keep it to about 3 GB.
 pub const max_positions = 250_000_000
 
-// A position within its round: the side that sees it, that side's fighter, and the rival.
-pub data Pair { side: Side, me: FighterId, rival: FighterId }
+// A position within its round: the side that sees it, its combination, and the rival's.
+pub data Pair { side: Side, me: CombinationId, rival: CombinationId }
 
-pub type PairId = Int where 0 <= it < max_fighters * max_fighters
+pub type PairId = Int where 0 <= it < max_combinations * max_combinations
 
-pub type TooLarge = fighters(Side, Int) | positions(Int)
+pub type TooLarge = combinations(Side, Int) | positions(Int)
 
 pub type Numbering {
   pub readonly rounds: Positive,
   pub readonly side_count: Int where 1 <= it <= max_sides,
   // A lone side is here twice, so a side's rival is always at `1 - side`.
-  pub readonly shapes: [Shapes; max_sides],
+  pub readonly combinations: [Combinations; max_sides],
 }
-  claim @shapes[0].side == 0
-  claim if @side_count == 1 { @shapes[1] == @shapes[0] } else { @shapes[1].side == 1 }
+  claim @combinations[0].side == 0
+  claim if @side_count == 1 {
+    @combinations[1] == @combinations[0]
+  } else {
+    @combinations[1].side == 1
+  }
 
 pub spec fn Numbering.is_for(self, duel: Duel) -> Bool {
   @rounds == duel.rounds
     and @side_count == duel.sides.size
-    and @shapes[0].is_for(duel.sides[0])
-    and @shapes[1].is_for(duel.sides[@side_count - 1])
+    and @combinations[0].is_for(duel.sides[0])
+    and @combinations[1].is_for(duel.sides[@side_count - 1])
 }
 
-spec fn shape_count(profile: Profile) -> Int {
+spec fn combination_count(profile: Profile) -> Int {
   profile.warmth * (profile.capacity.stamina + 1) * (profile.capacity.snowballs + 1)
 }
 
 pub fn Numbering.new(duel: Duel) -> Numbering {
   claim if succeeds { result.is_for(duel) }
 
-  spec first = shape_count(duel.sides[0])
-  spec second = shape_count(duel.sides[duel.sides.size - 1])
+  spec first = combination_count(duel.sides[0])
+  spec second = combination_count(duel.sides[duel.sides.size - 1])
   claim succeeds
     == (max(first, second) <= 4096
       and duel.sides.size * duel.rounds * first * second <= 250_000_000)
@@ -48,33 +52,35 @@ pub fn Numbering.new(duel: Duel) -> Numbering {
   numbers = Numbering {
     rounds: duel.rounds,
     side_count: duel.sides.size,
-    shapes: [shapes_of(duel, 0), shapes_of(duel, duel.rival_side(0))],
+    combinations: [combinations_of(duel, 0), combinations_of(duel, duel.rival_side(0))],
   }
 
   if numbers.position_count() > max_positions { fail TooLarge.positions(numbers.position_count()) }
   numbers
 }
 
-fn shapes_of(duel: Duel, side: Side) -> Shapes {
-  Shapes.of(duel.sides[side], side)
-    else fail TooLarge.fighters(side, combinations(duel.sides[side]))
+fn combinations_of(duel: Duel, side: Side) -> Combinations {
+  Combinations.of(duel.sides[side], side)
+    else fail TooLarge.combinations(side, count_of(duel.sides[side]))
 }
 
-pub fn Numbering.pair_count(self) -> Size { @side_count * @shapes[0].count * @shapes[1].count }
+pub fn Numbering.pair_count(self) -> Size {
+  @side_count * @combinations[0].count * @combinations[1].count
+}
 
 pub fn Numbering.position_count(self) -> Size { @rounds * @pair_count() }
 
 pub fn Numbering.has(self, position: Position) -> Bool {
   side = position.me.side
   1 <= position.round <= @rounds
-    and @shapes[side].has(position.me)
-    and @shapes[1 - side].has(position.rival)
+    and @combinations[side].has(position.me)
+    and @combinations[1 - side].has(position.rival)
 }
 
 pub spec fn Numbering.has_pair(self, pair: Pair) -> Bool {
   pair.side < @side_count
-    and pair.me < @shapes[pair.side].count
-    and pair.rival < @shapes[1 - pair.side].count
+    and pair.me < @combinations[pair.side].count
+    and pair.rival < @combinations[1 - pair.side].count
 }
 
 // The same pair, as the other player sees it.
@@ -83,12 +89,13 @@ pub inline fn Numbering.mirrored(self, pair: Pair) -> Pair {
 }
 
 // A position is next to its mirror image, which the same payoff matrix solves. With two sides,
-// pairs go by the first side's fighter, then by the second's, and then by the side that sees them.
+// pairs go by the first side's combination, then by the second's, and then by the side that sees
+// them.
 pub inline fn Numbering.pair_id(self, pair: Pair) -> Size {
   Pair { side, me, rival } = pair
   if @side_count == 1 { return shell_pair_id(me, rival) }
   (first, second) = if side == 0 { (me, rival) } else { (rival, me) }
-  2 * (first * @shapes[1].count + second) + side
+  2 * (first * @combinations[1].count + second) + side
 }
 
 pub fn Numbering.pair(self, id: Size) -> Pair {
@@ -100,20 +107,20 @@ pub fn Numbering.pair(self, id: Size) -> Pair {
     return Pair { side: 0, me, rival }
   }
 
-  (first, second) = (id / 2 / @shapes[1].count, id / 2 % @shapes[1].count)
+  (first, second) = (id / 2 / @combinations[1].count, id / 2 % @combinations[1].count)
   pair = Pair { side: 0, me: first, rival: second }
   if id % 2 == 0 { pair } else { @mirrored(pair) }
 }
 
-// With one side, pairs are numbered in shells. Shell n has those whose higher fighter is n, in the
-// order (n, 0), (0, n), (n, 1), (1, n) … (n, n), and starts at n². So each shell is a run that one
-// thread can fill.
-pub inline fn shell_pair_id(me: FighterId, rival: FighterId) -> PairId {
+// With one side, pairs are numbered in shells. Shell n has those whose higher combination is n, in
+// the order (n, 0), (0, n), (n, 1), (1, n) … (n, n), and starts at n². So each shell is a run that
+// one thread can fill.
+pub inline fn shell_pair_id(me: CombinationId, rival: CombinationId) -> PairId {
   shell = max(me, rival)
   shell * shell + 2 * min(me, rival) + Int(me < rival)
 }
 
-pub fn shell_pair(id: PairId) -> (FighterId, FighterId) {
+pub fn shell_pair(id: PairId) -> (CombinationId, CombinationId) {
   claim shell_pair_id(result.0, result.1) == id
 
   shell = id.isqrt()
@@ -124,21 +131,25 @@ pub fn shell_pair(id: PairId) -> (FighterId, FighterId) {
 // Puts a side's positions in the order that they'd have in a duel without fighters. Unlike the
 // order of their numbers, it doesn't depend on which fighter is listed first.
 pub inline fn rank(round: Int, pair: Pair) -> Int {
-  shell_pair_id(pair.me, pair.rival) - round * max_fighters * max_fighters
+  shell_pair_id(pair.me, pair.rival) - round * max_combinations * max_combinations
 }
 
 pub fn Numbering.pair_of(self, position: Position) -> Pair {
   side = position.me.side
   Pair {
     side,
-    me: @shapes[side].fighter_id(position.me),
-    rival: @shapes[1 - side].fighter_id(position.rival),
+    me: @combinations[side].id_of(position.me),
+    rival: @combinations[1 - side].id_of(position.rival),
   }
 }
 
 pub fn Numbering.position_in(self, round: Int, pair: Pair) -> Position {
   Pair { side, me, rival } = pair
-  Position { round, me: @shapes[side].fighter(me), rival: @shapes[1 - side].fighter(rival) }
+  Position {
+    round,
+    me: @combinations[side].player(me),
+    rival: @combinations[1 - side].player(rival),
+  }
 }
 
 pub fn Numbering.number(self, position: Position) -> Size {
@@ -161,8 +172,8 @@ pub proof fn no_number_is_unused(numbering: Numbering, number: Size) {
   claim numbering.number(numbering.position(number)) == number
 
   Pair { side, me, rival } = numbering.pair(number % numbering.pair_count())
-  shapes.no_id_is_unused(numbering.shapes[side], me)
-  shapes.no_id_is_unused(numbering.shapes[1 - side], rival)
+  no_id_is_unused(numbering.combinations[side], me)
+  no_id_is_unused(numbering.combinations[1 - side], rival)
 }
 
 // With the next lemma, this says that every position that can come up has a number.
@@ -189,15 +200,15 @@ pub proof fn play_stays_within_the_numbers(
 pub spec fn Numbering.round_start(self, round: Int) -> Int { (@rounds - round) * @pair_count() }
 
 pub proof fn a_pair_has_its_place(numbering: Numbering, round: Positive, pair: Pair) {
-  spec mine = numbering.shapes[pair.side]
-  spec theirs = numbering.shapes[1 - pair.side]
+  spec mine = numbering.combinations[pair.side]
+  spec theirs = numbering.combinations[1 - pair.side]
 
   require round <= numbering.rounds and numbering.has_pair(pair)
 
   spec number = numbering.round_start(round) + numbering.pair_id(pair)
   claim 0 <= number < numbering.position_count()
   claim numbering.position(number)
-    == Position { round, me: mine.fighter(pair.me), rival: theirs.fighter(pair.rival) }
+    == Position { round, me: mine.player(pair.me), rival: theirs.player(pair.rival) }
 
   pairs_read_back(numbering, pair)
 }
@@ -210,6 +221,6 @@ pub proof fn pairs_read_back(numbering: Numbering, pair: Pair) {
   shell_pairs_read_back(pair.me, pair.rival)
 }
 
-proof fn shell_pairs_read_back(me: FighterId, rival: FighterId) {
+proof fn shell_pairs_read_back(me: CombinationId, rival: CombinationId) {
   claim shell_pair(shell_pair_id(me, rival)) == (me, rival)
 }

@@ -2,7 +2,7 @@
 import io
 import system
 import ./commitment { commit }
-import ./duel { Duel, Fighter, Outcome, Position, Side }
+import ./duel { Duel, Player, Outcome, Position, Side }
 import ./mix { ActionId }
 import ./mix_table { Table }
 import ./wording
@@ -117,7 +117,7 @@ fn play_round(stored: Table, position: Position) -> Position? {
 }
 
 // Asks until the user names a legal action. Returns none if the input ends.
-fn ask(duel: Duel, you: Fighter) -> ActionId? {
+fn ask(duel: Duel, you: Player) -> ActionId? {
   // The answer is what the last line named, and the user has it and can pay for it.
   claim if succeeds and result is some(id) {
     duel.is_legal(you, id)

@@ -5,12 +5,12 @@ import ./division { Division }
 import ./duel { Duel }
 import ./moves { BothMoves }
 import ./numbering { Pair }
-import ./shapes { FighterId }
+import ./combinations { CombinationId }
 
 // Each part of the work fills a set of its own, and the sets are then joined.
 const parts = 16
 
-// Returns the pairs of fighters that each round can begin with, first round first.
+// Returns the pairs that each round can begin with, first round first.
 pub fn reachable(duel: Duel, division: Division, moves: BothMoves) -> List<BitSet> {
   claim result.size == duel.rounds
 
@@ -21,7 +21,7 @@ pub fn reachable(duel: Duel, division: Division, moves: BothMoves) -> List<BitSe
   while rounds.size < duel.rounds {
     now = rounds[rounds.size - 1]
     next = parallel.fold(
-      numbers.shapes[0].count,
+      numbers.combinations[0].count,
       parts,
       BitSet.new(),
       (edit found, first) => add_successors(edit found, now, division, moves, first),
@@ -41,7 +41,7 @@ fn add_successors(
   now: BitSet,
   division: Division,
   moves: BothMoves,
-  first: FighterId,
+  first: CombinationId,
 ) {
   numbers = division.numbers
   for second in 0..division.rival_counts[first] {

@@ -1,6 +1,6 @@
 import server/scenarios { read_file_bytes, run_command }
 import ./description
-import ./duel { Fighter, Position }
+import ./duel { Player, Position }
 import ./findings { Weakest }
 import ./main
 import ./mix_table { Table }
@@ -9,8 +9,8 @@ import ./payoffs { Worth }
 import ./samples
 
 test "a gain that's only noise isn't traced to a position" {
-  fighter = Fighter { warmth: 1, stamina: 0, snowballs: 0 }
-  weakest = Weakest { gain: 1e-15, position: Position { round: 1, me: fighter, rival: fighter } }
+  player = Player { warmth: 1, stamina: 0, snowballs: 0 }
+  weakest = Weakest { gain: 1e-15, position: Position { round: 1, me: player, rival: player } }
   start = Worth { value: 0.0, secured: 1e-15 }
   summary = Summary { start, findings: Findings { weakest } }
   expect rounding(summary).ends_with("  0.000000 from the start\n  0.000000 at most\n")
@@ -18,17 +18,17 @@ test "a gain that's only noise isn't traced to a position" {
 
 test "a position is named as soon as its gain prints as more than zero" {
   (gain, line) = each((0.49e-6, "0.000000 at most\n"), (0.51e-6, "0.000001 at most, from round 1"))
-  fighter = Fighter { warmth: 1, stamina: 0, snowballs: 0 }
-  weakest = Weakest { gain, position: Position { round: 1, me: fighter, rival: fighter } }
+  player = Player { warmth: 1, stamina: 0, snowballs: 0 }
+  weakest = Weakest { gain, position: Position { round: 1, me: player, rival: player } }
   start = Worth { value: 0.0, secured: 0.0 }
   expect rounding(Summary { start, findings: Findings { weakest } }).contains(line)
 }
 
-test "each gain and each fighter is printed under its own label" {
+test "each gain and each player is printed under its own label" {
   position = Position {
     round: 7,
-    me: Fighter { warmth: 1, stamina: 2, snowballs: 3 },
-    rival: Fighter { warmth: 4, stamina: 5, snowballs: 6 },
+    me: Player { warmth: 1, stamina: 2, snowballs: 3 },
+    rival: Player { warmth: 4, stamina: 5, snowballs: 6 },
   }
 
   findings = Findings { weakest: Weakest { gain: 0.75, position } }
@@ -57,8 +57,8 @@ fn read_weakest(report: Str, rules: Duel, side: Side) -> Position? {
   [_, round] = numbers_beside(report, "at most") else return none
   Position {
     round: try round.to_int(),
-    me: try Fighter.parse(numbers_beside(report, "the table's player has").join(","), side),
-    rival: try Fighter.parse(
+    me: try Player.parse(numbers_beside(report, "the table's player has").join(","), side),
+    rival: try Player.parse(
       numbers_beside(report, "the opponent has").join(","),
       rules.rival_side(side),
     ),
@@ -127,8 +127,8 @@ test "the same, on the README's duel, which is far larger than a generated one" 
   expect_true_report(backyard.utf8_lossy(), "", (said, _) => {
     weakest = Position {
       round: 7,
-      me: Fighter { warmth: 1, stamina: 5, snowballs: 3 },
-      rival: Fighter { warmth: 2, stamina: 6, snowballs: 2 },
+      me: Player { warmth: 1, stamina: 5, snowballs: 3 },
+      rival: Player { warmth: 2, stamina: 6, snowballs: 2 },
     }
 
     expect said == Reading { from_start: 0.007042, at_most: 0.008878, weakest }

@@ -37,7 +37,9 @@ type Round {
 }
   claim 1 <= @number <= @numbers.rounds and @action_count == @duel.actions.size
   claim @division.numbers == @numbers
-  claim every side, moves in @payoffs.moves { moves.has_legal_sets(@duel, @numbers.shapes[side]) }
+  claim every side, moves in @payoffs.moves {
+    moves.has_legal_sets(@duel, @numbers.combinations[side])
+  }
 
 // The bytes are legal mixes for this round's pairs from `first` up to `end`.
 spec fn Round.is_covered(self, mixes: [u8], first: Int, end: Int) -> Bool {
@@ -117,7 +119,7 @@ pub fn solve(duel: Duel, numbers: Numbering, least_weight: LeastWeight = 1) -> S
   Solved { mixes, least_weight, sides }
 }
 
-// What each pair of fighters is worth once the rounds are used up.
+// What each pair is worth once the rounds are used up.
 fn final_worths(duel: Duel, numbers: Numbering) -> List<Worth> {
   parallel.filled_by(numbers.pair_count(), id => {
     end = numbers.position_in(duel.rounds + 1, numbers.pair(id))
@@ -162,7 +164,7 @@ simd fn Round.solve_run(self, index: Size, edit worths: [Worth], needed: [Action
 }
 
 // A matrix's noise, and the choice among equally good mixes, depend on who has the rows. So
-// that goes to the fighter with the higher number, and on a tie to each in turn. If it went by
+// that goes to the player with the higher combination, and on a tie to each in turn. If it went by
 // side, the order of the fighters would change the answers.
 inline fn Round.solve_pair(self, edit game: Matrix, pair: Pair) -> Solution {
   if pair.me >= pair.rival { return @payoffs.solve(edit game, pair) }

@@ -1,6 +1,6 @@
 import random
 import ./description
-import ./duel { Fighter, Position, Side }
+import ./duel { Player, Position, Side }
 import ./fractions { Perfect }
 import ./mix_table { Table }
 import ./model
@@ -19,8 +19,8 @@ test "a guessing game that was solved by hand" {
   // With one duck left against one snowball and two rounds to go, it's matching pennies: the
   // thrower wins unless the duck comes in the same round as the throw.
   (_, weights) = solve_and_read(samples.guessing.replace("  gains 1 snowball", ""))
-  thrower = Fighter { warmth: 1, stamina: 0, snowballs: 1 }
-  ducker = Fighter { warmth: 1, stamina: 1, snowballs: 0 }
+  thrower = Player { warmth: 1, stamina: 0, snowballs: 1 }
+  ducker = Player { warmth: 1, stamina: 1, snowballs: 0 }
   position = Position { round: 1, me: thrower, rival: ducker }
   expect weights[position][..3] == [128, 0, 128]
   expect weights[position.mirrored()][..3] == [0, 128, 128]
@@ -149,8 +149,8 @@ test "the lead is what the start is worth to the first fighter" (seed: Int) {
 fn seen_from(side: Side, rival_side: Side, at: Position) -> Position {
   Position {
     round: at.round,
-    me: Fighter { ..at.me, side },
-    rival: Fighter { ..at.rival, side: rival_side },
+    me: Player { ..at.me, side },
+    rival: Player { ..at.rival, side: rival_side },
   }
 }
 

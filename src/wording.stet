@@ -1,6 +1,6 @@
 // Puts mixes and rules into words.
 import unicode
-import ./duel { Action, Duel, Fighter, Profile, Side, Supplies }
+import ./duel { Action, Duel, Player, Profile, Side, Supplies }
 import ./mix { Mix, whole }
 
 // Begins a complaint with the fighter that it's about, if there is one.
@@ -19,8 +19,8 @@ pub fn odds(duel: Duel, chosen: Mix) -> Text {
 }
 
 // Such as "Me (imp)", or just "Me" in a duel without fighters.
-pub fn player(duel: Duel, role: Str, fighter: Fighter) -> Text {
-  if duel.has_fighters() { "{role} ({duel.name(fighter.side)})" } else { role }
+pub fn label(duel: Duel, role: Str, player: Player) -> Text {
+  if duel.has_fighters() { "{role} ({duel.name(player.side)})" } else { role }
 }
 
 pub fn ranges(duel: Duel) -> Text {
