@@ -1,5 +1,5 @@
-// Numbers the combinations that one side can have: by warmth, then stamina, then snowballs.
-import ./duel { Player, Profile, Side }
+// Numbers the combinations that one fighter can have: by warmth, then stamina, then snowballs.
+import ./duel { Fighter, FighterId, Player }
 
 pub const max_combinations = 4096
 
@@ -7,7 +7,7 @@ pub type CombinationId = Int where 0 <= it < max_combinations
 pub type Count = Int where 1 <= it <= max_combinations
 
 pub type Combinations {
-  pub readonly side: Side,
+  pub readonly fighter: FighterId,
   pub readonly warmth_levels: Count,
   pub readonly stamina_levels: Count,
   pub readonly snowball_levels: Count,
@@ -18,31 +18,31 @@ pub type Combinations {
   claim @warmth_step == @stamina_levels * @snowball_levels
   claim @count == @warmth_levels * @warmth_step
 
-pub spec fn Combinations.is_for(self, profile: Profile) -> Bool {
-  @warmth_levels == profile.warmth
-    and @stamina_levels == profile.capacity.stamina + 1
-    and @snowball_levels == profile.capacity.snowballs + 1
+pub spec fn Combinations.is_for(self, fighter: Fighter) -> Bool {
+  @warmth_levels == fighter.warmth
+    and @stamina_levels == fighter.capacity.stamina + 1
+    and @snowball_levels == fighter.capacity.snowballs + 1
 }
 
-pub fn count_of(profile: Profile) -> Int {
-  profile.warmth * (profile.capacity.stamina + 1) * (profile.capacity.snowballs + 1)
+pub fn count_of(fighter: Fighter) -> Int {
+  fighter.warmth * (fighter.capacity.stamina + 1) * (fighter.capacity.snowballs + 1)
 }
 
 // Returns none if there are too many.
-pub fn Combinations.of(profile: Profile, side: Side) -> Combinations? {
-  claim (result is not none) == (count_of(profile) <= 4096)
+pub fn Combinations.of(fighter: Fighter, id: FighterId) -> Combinations? {
+  claim (result is not none) == (count_of(fighter) <= 4096)
   claim if result is some(combinations) {
-    combinations.is_for(profile)
-      and combinations.side == side
-      and combinations.count == count_of(profile)
+    combinations.is_for(fighter)
+      and combinations.fighter == id
+      and combinations.count == count_of(fighter)
   }
 
-  count = try Count.of(count_of(profile))
-  stamina_levels = profile.capacity.stamina + 1
-  snowball_levels = profile.capacity.snowballs + 1
+  count = try Count.of(count_of(fighter))
+  stamina_levels = fighter.capacity.stamina + 1
+  snowball_levels = fighter.capacity.snowballs + 1
   Combinations {
-    side,
-    warmth_levels: profile.warmth,
+    fighter: id,
+    warmth_levels: fighter.warmth,
     stamina_levels,
     snowball_levels,
     warmth_step: stamina_levels * snowball_levels,
@@ -51,7 +51,7 @@ pub fn Combinations.of(profile: Profile, side: Side) -> Combinations? {
 }
 
 pub fn Combinations.has(self, player: Player) -> Bool {
-  player.side == @side
+  player.fighter == @fighter
     and 1 <= player.warmth <= @warmth_levels
     and player.stamina < @stamina_levels
     and player.snowballs < @snowball_levels
@@ -68,7 +68,7 @@ pub fn Combinations.id_of(self, player: Player) -> CombinationId {
 pub fn Combinations.player(self, id: CombinationId) -> Player {
   supplies = id % @warmth_step
   Player {
-    side: @side,
+    fighter: @fighter,
     warmth: id / @warmth_step + 1,
     stamina: supplies / @snowball_levels,
     snowballs: supplies % @snowball_levels,

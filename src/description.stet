@@ -1,5 +1,5 @@
 // Reads the text in which a designer describes a duel. README.md has the format.
-import ./duel { Action, Amount, Duel, Profile, Supplies, max_amount, max_sides }
+import ./duel { Action, Amount, Duel, Fighter, Supplies, max_amount, max_fighters }
 import ./mix { ActionId, ActionSet, max_actions }
 import ./wording
 
@@ -30,8 +30,8 @@ data Draft {
 // A `lacks` line, whose action may not have been read yet.
 data Lack { line: Int, action: Text }
 
-// A fighter's own lines. The one side of a duel without fighters has none, and no name.
-data SideDraft {
+// A fighter's own lines. The nameless fighter of a description that names none has no lines.
+data FighterDraft {
   line: Int? = none,
   name: Text? = none,
   settings: Map<Setting, Amount> = Map(),
@@ -42,7 +42,7 @@ type Reader {
   line: Int = 0,
   settings: Map<Setting, Amount> = Map(),
   drafts: List<Draft> = [],
-  fighters: List<SideDraft> = [],
+  fighters: List<FighterDraft> = [],
   // The place of the fighter that the current line is about, if any.
   current_fighter: Size? = none,
 }
@@ -124,12 +124,12 @@ fn Reader.begin_fighter(edit self, name: Str) {
     fail @mistake("there are two fighters named {name}")
   }
 
-  if @fighters.size == max_sides {
+  if @fighters.size == max_fighters {
     fail @mistake("a duel has two fighters or none, and this is a third")
   }
 
   @current_fighter = @fighters.size
-  @fighters.push(SideDraft { line: @line, name })
+  @fighters.push(FighterDraft { line: @line, name })
 }
 
 fn Reader.add_lack(edit self, action: Str) {
@@ -186,40 +186,43 @@ fn Reader.finish(self) -> Duel {
     }
   }
 
-  nameless = SideDraft {}
+  nameless = FighterDraft {}
   rounds = @setting(nameless, :rounds)
-  var sides = @fighters.map(fighter => @profile(fighter))
-  if sides.is_empty() { sides.push(@profile(nameless)) }
+  var fighters = @fighters.map(draft => @fighter(draft))
+  if fighters.is_empty() { fighters.push(@fighter(nameless)) }
 
   actions = @drafts.map(draft => @action(draft))
-  for profile in sides {
-    if profile.free_actions(actions) == 0 {
+  for fighter in fighters {
+    if fighter.free_actions(actions) == 0 {
       message = "some action has to cost nothing, or a player may be stuck"
-      fail Mistake { line: none, message: wording.about(profile.name, message) }
+      fail Mistake { line: none, message: wording.about(fighter.name, message) }
     }
   }
 
-  Duel { rounds, sides, actions }
+  Duel { rounds, fighters, actions }
 }
 
-fn Reader.profile(self, side: SideDraft) -> Profile {
-  warmth = @setting(side, :warmth)
-  capacity = Supplies { stamina: @setting(side, :stamina), snowballs: @setting(side, :snowballs) }
-  starting_snowballs = @setting(side, :starting_snowballs)
+fn Reader.fighter(self, draft: FighterDraft) -> Fighter {
+  warmth = @setting(draft, :warmth)
+  capacity = Supplies { stamina: @setting(draft, :stamina), snowballs: @setting(draft, :snowballs) }
+  starting_snowballs = @setting(draft, :starting_snowballs)
   if starting_snowballs > capacity.snowballs {
     message = "starting_snowballs is more than a player can hold"
-    fail Mistake { line: none, message: wording.about(side.name, message) }
+    fail Mistake { line: none, message: wording.about(draft.name, message) }
   }
 
   var lacks: ActionSet = 0
-  for lack in side.lacks { lacks |= mix.only(@action_id(lack.action, lack.line)) }
-  Profile { name: side.name, warmth, capacity, starting_snowballs, lacks }
+  for lack in draft.lacks { lacks |= mix.only(@action_id(lack.action, lack.line)) }
+  Fighter { name: draft.name, warmth, capacity, starting_snowballs, lacks }
 }
 
-fn Reader.setting(self, side: SideDraft, setting: Setting) -> Amount {
-  if (side.settings.get(setting) else @settings.get(setting)) is some(amount) { return amount }
+fn Reader.setting(self, draft: FighterDraft, setting: Setting) -> Amount {
+  if (draft.settings.get(setting) else @settings.get(setting)) is some(amount) { return amount }
   if setting.is_required {
-    fail Mistake { line: side.line, message: wording.about(side.name, "{setting.name} isn't set") }
+    fail Mistake {
+      line: draft.line,
+      message: wording.about(draft.name, "{setting.name} isn't set"),
+    }
   }
 
   0

@@ -23,8 +23,8 @@ test "a description with every kind of line" {
     """
   expect parse(text) == Duel {
     rounds: 5,
-    sides: [
-      Profile { warmth: 3, capacity: Supplies { stamina: 4, snowballs: 2 }, starting_snowballs: 1 },
+    fighters: [
+      Fighter { warmth: 3, capacity: Supplies { stamina: 4, snowballs: 2 }, starting_snowballs: 1 },
     ],
     actions: [
       Action {
@@ -108,15 +108,15 @@ test "a fighter's own settings come before the shared ones, wherever those are" 
       stamina 0
       lacks duck
     """
-  expect parse(text).sides == [
-    Profile {
+  expect parse(text).fighters == [
+    Fighter {
       name: "giant",
       warmth: 6,
       capacity: Supplies { stamina: 4, snowballs: 2 },
       starting_snowballs: 2,
       lacks: 0b011,
     },
-    Profile {
+    Fighter {
       name: "duck",
       warmth: 3,
       capacity: Supplies { stamina: 0, snowballs: 1 },

@@ -4,12 +4,12 @@
 // whichever of the two is numbered first. A *run* is a stretch of matchups that one thread solves.
 import ./numbering { Numbering, Pair }
 
-// With two sides, a run has this many pairs, however few combinations either side has.
+// With two fighters, a run has this many pairs, however few combinations either fighter has.
 const run_size = 512
 
 pub type Division {
   pub readonly numbers: Numbering,
-  // The first side's combination n has a matchup with each rival from 0 up to `rival_counts[n]`.
+  // The first fighter's combination n has a matchup with each rival from 0 up to `rival_counts[n]`.
   pub readonly rival_counts: List<Int>,
   // The number of each run's first pair, and last of all, how many pairs there are.
   pub readonly run_starts: List<Int>,
@@ -21,14 +21,14 @@ pub fn Division.new(numbers: Numbering) -> Division {
   claim result.numbers == numbers
 
   count = numbers.combinations[0].count
-  if numbers.side_count == 1 {
-    // A pair whose rival is the higher is a mirror image. Each run is a shell of the numbering.
+  if numbers.fighter_count == 1 {
     prove every shell in 0..count {
-      numbers.pair(shell * shell) == Pair { side: 0, me: shell, rival: 0 }
+      numbers.pair(shell * shell) == Pair { fighter: 0, me: shell, rival: 0 }
     } by {
-      numbering.pairs_read_back(numbers, Pair { side: 0, me: shell, rival: 0 })
+      numbering.pairs_read_back(numbers, Pair { fighter: 0, me: shell, rival: 0 })
     }
 
+    // A pair whose rival is the higher is a mirror image. Each run is a shell of the numbering.
     return Division {
       numbers,
       rival_counts: List.filled_by(count, me => me + 1),
@@ -50,8 +50,8 @@ pub inline fn Division.first_matchup(self, run: Size) -> Pair {
   proved require run < @run_count()
   claim is_matchup(@numbers, result) and @numbers.pair_id(result) == @run_starts[run]
 
-  // The first side sees every matchup. Spelling that out lets the compiler rely on it.
-  Pair { ..@numbers.pair(@run_starts[run]), side: 0 }
+  // The first fighter sees every matchup. Spelling that out lets the compiler rely on it.
+  Pair { ..@numbers.pair(@run_starts[run]), fighter: 0 }
 }
 
 pub inline fn Division.matchup_after(self, pair: Pair) -> Pair {
@@ -61,9 +61,9 @@ pub inline fn Division.matchup_after(self, pair: Pair) -> Pair {
   claim is_matchup(@numbers, result) and @numbers.pair_id(result) == next_id
 
   if pair.rival + 1 < @rival_counts[pair.me] {
-    Pair { side: 0, me: pair.me, rival: pair.rival + 1 }
+    Pair { fighter: 0, me: pair.me, rival: pair.rival + 1 }
   } else {
-    Pair { side: 0, me: pair.me + 1, rival: 0 }
+    Pair { fighter: 0, me: pair.me + 1, rival: 0 }
   }
 }
 
@@ -73,7 +73,7 @@ pub spec fn is_matchup(numbers: Numbering, pair: Pair) -> Bool {
 
 spec fn has_every_matchup(numbers: Numbering, rival_counts: [Int]) -> Bool {
   rival_counts.size == numbers.combinations[0].count and every me, count in rival_counts {
-    count == if numbers.side_count == 1 { me + 1 } else { numbers.combinations[1].count }
+    count == if numbers.fighter_count == 1 { me + 1 } else { numbers.combinations[1].count }
   }
 }
 

@@ -18,8 +18,8 @@ pub data Action {
 
 pub type Actions = List<Action> where 1 <= it.size <= max_actions
 
-// What a player starts with, can hold and can't do. Only a fighter's profile has a name.
-pub data Profile {
+// Such as the giant or the imp: what it starts with, can hold and can't do.
+pub data Fighter {
   name: Text? = none,
   warmth: Positive,
   capacity: Supplies,
@@ -27,17 +27,19 @@ pub data Profile {
   lacks: ActionSet = 0,
 } where starting_snowballs <= capacity.snowballs
 
-// A duel has a side for each fighter, in the description's order. Without fighters it has just one,
-// which both players are on.
-pub const max_sides = 2
+// A duel has the two fighters of its description, in order. If that names none, it has a single
+// nameless one, and both players are that fighter.
+pub const max_fighters = 2
 
-pub type Side = Int where 0 <= it < max_sides
-pub type Sides = List<Profile> where 1 <= it.size <= max_sides
+// A fighter's place in that list.
+pub type FighterId = Int where 0 <= it < max_fighters
+pub type Fighters = List<Fighter> where 1 <= it.size <= max_fighters
 
-pub data Duel { rounds: Positive, sides: Sides, actions: Actions }
+pub data Duel { rounds: Positive, fighters: Fighters, actions: Actions }
 
-// Who one player is, and the combination that they have now. With no warmth left, they're out.
-pub data Player { side: Side = 0, warmth: Amount, stamina: Amount, snowballs: Amount }
+// Which fighter one player is, and the combination that they have now. With no warmth left, they're
+// out.
+pub data Player { fighter: FighterId = 0, warmth: Amount, stamina: Amount, snowballs: Amount }
 
 pub Player is Shown {
   fn text(self) -> Text {
@@ -46,10 +48,10 @@ pub Player is Shown {
 }
 
 // Reads warmth, stamina and snowballs from text such as "3,5,1".
-pub fn Player.parse(text: Str, side: Side) -> Player? {
+pub fn Player.parse(text: Str, fighter: FighterId) -> Player? {
   [warmth, stamina, snowballs] = text.split(',').list() else return none
   Player {
-    side,
+    fighter,
     warmth: try Amount.of(try warmth.to_int()),
     stamina: try Amount.of(try stamina.to_int()),
     snowballs: try Amount.of(try snowballs.to_int()),
@@ -67,8 +69,8 @@ pub table Outcome | score: Int {
 
 pub fn Action.is_free(self) -> Bool { @cost == Supplies {} }
 
-// Those of the actions that cost nothing, and that this side doesn't lack.
-pub fn Profile.free_actions(self, actions: [Action]) -> ActionSet {
+// Those of the actions that cost nothing, and that this fighter doesn't lack.
+pub fn Fighter.free_actions(self, actions: [Action]) -> ActionSet {
   claim every id in 0..max_actions {
     mix.has(result, id) == (id < actions.size and actions[id].is_free() and not mix.has(@lacks, id))
   }
@@ -88,50 +90,52 @@ pub fn Player.can_afford(self, action: Action) -> Bool {
 // The same position, as the other player sees it.
 pub fn Position.mirrored(self) -> Position { Position { round: @round, me: @rival, rival: @me } }
 
-pub fn Duel.has_fighters(self) -> Bool { @sides.size == 2 }
+pub fn Duel.has_two_fighters(self) -> Bool { @fighters.size == 2 }
 
-pub fn Duel.name(self, side: Side) -> Str { @sides[side].name else panic("the duel has fighters") }
-
-pub fn Duel.rival_side(self, side: Side) -> Side { @sides.size - 1 - side }
-
-// The first position, as the player on this side sees it.
-pub fn Duel.start(self, side: Side) -> Position {
-  require side < @sides.size
-
-  Position { round: 1, me: @fresh(side), rival: @fresh(@rival_side(side)) }
+pub fn Duel.name(self, fighter: FighterId) -> Str {
+  @fighters[fighter].name else panic("the duel has fighters")
 }
 
-fn Duel.fresh(self, side: Side) -> Player {
-  profile = @sides[side]
+pub fn Duel.rival_of(self, fighter: FighterId) -> FighterId { @fighters.size - 1 - fighter }
+
+// The first position, as this fighter sees it.
+pub fn Duel.start(self, fighter: FighterId) -> Position {
+  require fighter < @fighters.size
+
+  Position { round: 1, me: @fresh(fighter), rival: @fresh(@rival_of(fighter)) }
+}
+
+fn Duel.fresh(self, id: FighterId) -> Player {
+  fighter = @fighters[id]
   Player {
-    side,
-    warmth: profile.warmth,
-    stamina: profile.capacity.stamina,
-    snowballs: profile.starting_snowballs,
+    fighter: id,
+    warmth: fighter.warmth,
+    stamina: fighter.capacity.stamina,
+    snowballs: fighter.starting_snowballs,
   }
 }
 
-// Whether there's such an action, and this side doesn't lack it.
-pub fn Duel.has_action(self, side: Side, id: ActionId) -> Bool {
-  side < @sides.size and id < @actions.size and not mix.has(@sides[side].lacks, id)
+// Whether there's such an action, and this fighter doesn't lack it.
+pub fn Duel.has_action(self, fighter: FighterId, id: ActionId) -> Bool {
+  fighter < @fighters.size and id < @actions.size and not mix.has(@fighters[fighter].lacks, id)
 }
 
 pub fn Duel.is_legal(self, player: Player, id: ActionId) -> Bool {
   claim result
-    == (player.side < @sides.size
+    == (player.fighter < @fighters.size
       and id < @actions.size
-      and not mix.has(@sides[player.side].lacks, id)
+      and not mix.has(@fighters[player.fighter].lacks, id)
       and @actions[id].cost.stamina <= player.stamina
       and @actions[id].cost.snowballs <= player.snowballs)
 
-  @has_action(player.side, id) and player.can_afford(@actions[id])
+  @has_action(player.fighter, id) and player.can_afford(@actions[id])
 }
 
-// Finds the action with this name, even if the side lacks it. Or else, of the actions that it has,
-// finds the only one whose name starts this way.
-pub fn Duel.find_action(self, side: Side, typed: Str) -> ActionId? {
+// Finds the action with this name, even if the fighter lacks it. Or else, of the actions that it
+// has, finds the only one whose name starts this way.
+pub fn Duel.find_action(self, fighter: FighterId, typed: Str) -> ActionId? {
   claim if result is some(id) { id < @actions.size and @actions[id].name.starts_with(typed) }
-  claim if result is some(id) { @actions[id].name == typed or @has_action(side, id) }
+  claim if result is some(id) { @actions[id].name == typed or @has_action(fighter, id) }
   claim if any action in @actions { action.name == typed } {
     result is some(id) and @actions[id].name == typed
   }
@@ -141,7 +145,7 @@ pub fn Duel.find_action(self, side: Side, typed: Str) -> ActionId? {
 
   var found: ActionId? = none
   for id, action in @actions {
-    if not (@has_action(side, id) and action.name.starts_with(typed)) { continue }
+    if not (@has_action(fighter, id) and action.name.starts_with(typed)) { continue }
     if found is not none { return none }
     found = id
   }
@@ -173,7 +177,7 @@ pub fn Duel.after_acting(self, player: Player, action: Action) -> Player {
 
   stamina = player.stamina - action.cost.stamina + action.gain.stamina
   snowballs = player.snowballs - action.cost.snowballs + action.gain.snowballs
-  capacity = @sides[player.side].capacity
+  capacity = @fighters[player.fighter].capacity
   Player {
     ..player,
     stamina: min(stamina, capacity.stamina),

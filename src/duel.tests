@@ -5,8 +5,8 @@ const pack = 2
 fn sample() -> Duel {
   Duel {
     rounds: 5,
-    sides: [
-      Profile { warmth: 3, capacity: Supplies { stamina: 4, snowballs: 2 }, starting_snowballs: 1 },
+    fighters: [
+      Fighter { warmth: 3, capacity: Supplies { stamina: 4, snowballs: 2 }, starting_snowballs: 1 },
     ],
     actions: [
       Action {
@@ -61,7 +61,7 @@ test "an action can be named by its start, if no other starts that way" {
 }
 
 fn giant_and_imp() -> Duel {
-  giant = Profile {
+  giant = Fighter {
     name: "giant",
     warmth: 6,
     capacity: Supplies { stamina: 2, snowballs: 1 },
@@ -69,11 +69,11 @@ fn giant_and_imp() -> Duel {
     lacks: mix.only(duck),
   }
 
-  Duel { ..sample(), sides: [giant, Profile { ..sample().sides[0], name: "imp" }] }
+  Duel { ..sample(), fighters: [giant, Fighter { ..sample().fighters[0], name: "imp" }] }
 }
 
 fn imp(warmth: Amount, stamina: Amount, snowballs: Amount) -> Player {
-  Player { side: 1, warmth, stamina, snowballs }
+  Player { fighter: 1, warmth, stamina, snowballs }
 }
 
 test "an action is illegal for just the fighter that lacks it" {

@@ -4,14 +4,14 @@ import io
 import sockets
 import system
 import tasks
+import ./combinations { max_combinations }
 import ./description { Mistake }
-import ./duel { Duel, Player, Position, Side }
+import ./duel { Duel, FighterId, Player, Position }
 import ./mix { LeastWeight }
 import ./mix_table { Table, Unreadable }
 import ./numbering { Numbering, TooLarge, max_positions }
 import ./play
 import ./report
-import ./combinations { max_combinations }
 import ./solver
 import ./wording
 
@@ -179,9 +179,9 @@ fn refuse_mistake(source: cli.File, mistake: Mistake) -> Refusal {
 
 fn refuse_size(source: cli.File, rules: Duel, size: TooLarge) -> Refusal {
   complaint = match size {
-    :combinations(side, count) => {
+    :combinations(fighter, count) => {
       what = "combinations of warmth, stamina and snowballs"
-      wording.about(rules.sides[side].name, excess(count, what, max_combinations))
+      wording.about(rules.fighters[fighter].name, excess(count, what, max_combinations))
     }
     :positions(count) => excess(count, "positions", max_positions)
   }
@@ -193,29 +193,29 @@ fn excess(count: Int, what: Str, limit: Int) -> Text {
   "there are {count.with_commas()} {what}, and the limit is {limit.with_commas()}"
 }
 
-// The side that `--as` picks.
-fn own_side(rules: Duel, fighter: Text?) -> Side {
-  claim if fighter is none { succeeds and result == 0 }
-  claim if fighter is not none {
-    succeeds == any profile in rules.sides { profile.name == fighter }
+// The fighter that `--as` picks.
+fn own_fighter(rules: Duel, name: Text?) -> FighterId {
+  claim if name is none { succeeds and result == 0 }
+  claim if name is not none {
+    succeeds == any fighter in rules.fighters { fighter.name == name }
   }
 
-  claim if succeeds and fighter is not none {
-    result < rules.sides.size and rules.sides[result].name == fighter
+  claim if succeeds and name is not none {
+    result < rules.fighters.size and rules.fighters[result].name == name
   }
 
-  name = fighter else return 0
-  rules.sides.find_where(profile => profile.name == name)
-    else fail Refusal { message: "there's no fighter named {name}" }
+  typed = name else return 0
+  rules.fighters.find_where(fighter => fighter.name == typed)
+    else fail Refusal { message: "there's no fighter named {typed}" }
 }
 
 fn show(stored: Table, options: Show) {
-  start = stored.duel.start(own_side(stored.duel, options.fighter))
+  start = stored.duel.start(own_fighter(stored.duel, options.fighter))
   position = Position {
     round: options.round,
-    me: if options.me is some(text) { parse_player(text, start.me.side) } else { start.me },
+    me: if options.me is some(text) { parse_player(text, start.me.fighter) } else { start.me },
     rival: if options.rival is some(text) {
-      parse_player(text, start.rival.side)
+      parse_player(text, start.rival.fighter)
     } else {
       start.rival
     },
@@ -235,8 +235,8 @@ fn show(stored: Table, options: Show) {
     """)
 }
 
-fn parse_player(text: Str, side: Side) -> Player {
-  Player.parse(text, side) else fail Refusal {
+fn parse_player(text: Str, fighter: FighterId) -> Player {
+  Player.parse(text, fighter) else fail Refusal {
     message: "expected warmth, stamina and snowballs, such as 3,5,1, but found `{text}`",
   }
 }
@@ -248,7 +248,7 @@ fn run(command: Command) {
     :play(file, options) => {
       contents = io.read(file.path())
       stored = Table.read(contents)
-      play.play(stored, own_side(stored.duel, options.fighter))
+      play.play(stored, own_fighter(stored.duel, options.fighter))
     }
   }
 }

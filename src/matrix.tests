@@ -34,8 +34,8 @@ test "equally safe choices are compared on all of their cells, and then the firs
   rows: List<List<F64>> = [[0.0, 0.0, 0.75], [0.0, 0.5, 0.5], [0.0, 0.75, 0.0], [0.0, 0.5, 0.5]]
   expect is_near(matrix_of(rows).solve().rows, [0.0, 1.0, 0.0, 0.0])
 
-  other_side = List.filled_by(3, j => rows.map(row => -row[j]))
-  expect is_near(matrix_of(other_side).solve().columns, [0.0, 1.0, 0.0, 0.0])
+  transposed = List.filled_by(3, j => rows.map(row => -row[j]))
+  expect is_near(matrix_of(transposed).solve().columns, [0.0, 1.0, 0.0, 0.0])
 }
 
 test "the check refuses either player's mix if it's off by over a billionth, or isn't a mix" {

@@ -5,15 +5,15 @@ import ./duel { Action, Duel, Player, Position }
 pub fn legal(duel: Duel, player: Player) -> List<Int> {
   List.filled_by(duel.actions.size, id => id).filter(id => {
     cost = duel.actions[id].cost
-    is_lacked = (duel.sides[player.side].lacks >> id) % 2 == 1
+    is_lacked = (duel.fighters[player.fighter].lacks >> id) % 2 == 1
     not is_lacked and cost.stamina <= player.stamina and cost.snowballs <= player.snowballs
   })
 }
 
 fn changed(duel: Duel, player: Player, action: Action, hit: Int) -> Player {
-  capacity = duel.sides[player.side].capacity
+  capacity = duel.fighters[player.fighter].capacity
   Player {
-    side: player.side,
+    fighter: player.fighter,
     warmth: max(0, player.warmth - hit),
     stamina: min(capacity.stamina, player.stamina + action.gain.stamina - action.cost.stamina),
     snowballs: min(
@@ -131,7 +131,8 @@ pub fn matrix_value(rows: [List<F64>]) -> F64 {
 
 // Every position that can come up before the duel is over, as each side sees it.
 pub fn reachable(duel: Duel) -> Set<Position> {
-  var found = Set<Position>(), waiting = List.filled_by(duel.sides.size, side => duel.start(side))
+  var found = Set<Position>()
+  var waiting = List.filled_by(duel.fighters.size, fighter => duel.start(fighter))
   while waiting.pop() is some(at) {
     if final_score(duel, at) is not none or found.has(at) { continue }
     found.add(at)

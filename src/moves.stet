@@ -1,9 +1,9 @@
-// The rules again, worked out ahead for each of one side's combinations, so that the solver can
+// The rules again, worked out ahead for each of one fighter's combinations, so that the solver can
 // play a round with two subtractions.
-import ./duel { Amount, Duel, Player, Position, max_sides }
+import ./combinations { CombinationId, Combinations }
+import ./duel { Amount, Duel, Player, Position, max_fighters }
 import ./mix { ActionId, ActionSet, max_actions }
 import ./numbering { Numbering }
-import ./combinations { CombinationId, Combinations }
 
 pub data Move {
   action: ActionId,
@@ -54,13 +54,13 @@ pub fn Moves.new(duel: Duel, combinations: Combinations) -> Moves {
   Moves { choices, drops }
 }
 
-// A side's moves are at its own place, and its rival's are at the other.
-pub type BothMoves = [Moves; max_sides]
+// A fighter's moves are at its own place, and its rival's are at the other.
+pub type BothMoves = [Moves; max_fighters]
 
-pub fn of_both_sides(duel: Duel, numbers: Numbering) -> BothMoves {
-  claim every side in 0..max_sides {
-    result[side].has_legal_sets(duel, numbers.combinations[side])
-      and result[side].has_moves(duel, numbers.combinations[side])
+pub fn of_both_fighters(duel: Duel, numbers: Numbering) -> BothMoves {
+  claim every fighter in 0..max_fighters {
+    result[fighter].has_legal_sets(duel, numbers.combinations[fighter])
+      and result[fighter].has_moves(duel, numbers.combinations[fighter])
   }
 
   [Moves(duel, numbers.combinations[0]), Moves(duel, numbers.combinations[1])]

@@ -2,119 +2,118 @@
 //
 // A pair of combinations has a number within its round, and the rounds run from last to first,
 // which is the order they're solved in.
-import ./duel { Duel, Position, Positive, Profile, Side, max_sides }
+import ./combinations { CombinationId, Combinations, count_of, max_combinations, no_id_is_unused }
+import ./duel { Duel, Fighter, FighterId, Position, Positive, max_fighters }
 import ./mix { ActionId }
-import ./combinations { CombinationId, Combinations, count_of, no_id_is_unused, max_combinations }
 
 // The solver works in memory. This and `max_combinations` keep it to about 3 GB.
 pub const max_positions = 250_000_000
 
-// A position within its round: the side that sees it, its combination, and the rival's.
-pub data Pair { side: Side, me: CombinationId, rival: CombinationId }
+// A position within its round: the fighter that sees it, its combination, and the rival's.
+pub data Pair { fighter: FighterId, me: CombinationId, rival: CombinationId }
 
 pub type PairId = Int where 0 <= it < max_combinations * max_combinations
 
-pub type TooLarge = combinations(Side, Int) | positions(Int)
+pub type TooLarge = combinations(FighterId, Int) | positions(Int)
 
 pub type Numbering {
   pub readonly rounds: Positive,
-  pub readonly side_count: Int where 1 <= it <= max_sides,
-  // A lone side is here twice, so a side's rival is always at `1 - side`.
-  pub readonly combinations: [Combinations; max_sides],
+  pub readonly fighter_count: Int where 1 <= it <= max_fighters,
+  // A lone fighter is here twice, so a fighter's rival is always at `1 - fighter`.
+  pub readonly combinations: [Combinations; max_fighters],
 }
-  claim @combinations[0].side == 0
-  claim if @side_count == 1 {
+  claim @combinations[0].fighter == 0
+  claim if @fighter_count == 1 {
     @combinations[1] == @combinations[0]
   } else {
-    @combinations[1].side == 1
+    @combinations[1].fighter == 1
   }
 
 pub spec fn Numbering.is_for(self, duel: Duel) -> Bool {
   @rounds == duel.rounds
-    and @side_count == duel.sides.size
-    and @combinations[0].is_for(duel.sides[0])
-    and @combinations[1].is_for(duel.sides[@side_count - 1])
+    and @fighter_count == duel.fighters.size
+    and @combinations[0].is_for(duel.fighters[0])
+    and @combinations[1].is_for(duel.fighters[@fighter_count - 1])
 }
 
-spec fn combination_count(profile: Profile) -> Int {
-  profile.warmth * (profile.capacity.stamina + 1) * (profile.capacity.snowballs + 1)
+spec fn combination_count(fighter: Fighter) -> Int {
+  fighter.warmth * (fighter.capacity.stamina + 1) * (fighter.capacity.snowballs + 1)
 }
 
 pub fn Numbering.new(duel: Duel) -> Numbering {
   claim if succeeds { result.is_for(duel) }
 
-  spec first = combination_count(duel.sides[0])
-  spec second = combination_count(duel.sides[duel.sides.size - 1])
+  spec first = combination_count(duel.fighters[0])
+  spec second = combination_count(duel.fighters[duel.fighters.size - 1])
   claim succeeds
     == (max(first, second) <= 4096
-      and duel.sides.size * duel.rounds * first * second <= 250_000_000)
+      and duel.fighters.size * duel.rounds * first * second <= 250_000_000)
 
   numbers = Numbering {
     rounds: duel.rounds,
-    side_count: duel.sides.size,
-    combinations: [combinations_of(duel, 0), combinations_of(duel, duel.rival_side(0))],
+    fighter_count: duel.fighters.size,
+    combinations: [combinations_of(duel, 0), combinations_of(duel, duel.rival_of(0))],
   }
 
   if numbers.position_count() > max_positions { fail TooLarge.positions(numbers.position_count()) }
   numbers
 }
 
-fn combinations_of(duel: Duel, side: Side) -> Combinations {
-  Combinations.of(duel.sides[side], side)
-    else fail TooLarge.combinations(side, count_of(duel.sides[side]))
+fn combinations_of(duel: Duel, fighter: FighterId) -> Combinations {
+  Combinations.of(duel.fighters[fighter], fighter)
+    else fail TooLarge.combinations(fighter, count_of(duel.fighters[fighter]))
 }
 
 pub fn Numbering.pair_count(self) -> Size {
-  @side_count * @combinations[0].count * @combinations[1].count
+  @fighter_count * @combinations[0].count * @combinations[1].count
 }
 
 pub fn Numbering.position_count(self) -> Size { @rounds * @pair_count() }
 
 pub fn Numbering.has(self, position: Position) -> Bool {
-  side = position.me.side
+  fighter = position.me.fighter
   1 <= position.round <= @rounds
-    and @combinations[side].has(position.me)
-    and @combinations[1 - side].has(position.rival)
+    and @combinations[fighter].has(position.me)
+    and @combinations[1 - fighter].has(position.rival)
 }
 
 pub spec fn Numbering.has_pair(self, pair: Pair) -> Bool {
-  pair.side < @side_count
-    and pair.me < @combinations[pair.side].count
-    and pair.rival < @combinations[1 - pair.side].count
+  pair.fighter < @fighter_count
+    and pair.me < @combinations[pair.fighter].count
+    and pair.rival < @combinations[1 - pair.fighter].count
 }
 
 // The same pair, as the other player sees it.
 pub inline fn Numbering.mirrored(self, pair: Pair) -> Pair {
-  Pair { side: @side_count - 1 - pair.side, me: pair.rival, rival: pair.me }
+  Pair { fighter: @fighter_count - 1 - pair.fighter, me: pair.rival, rival: pair.me }
 }
 
-// A position is next to its mirror image, which the same payoff matrix solves. With two sides,
-// pairs go by the first side's combination, then by the second's, and then by the side that sees
-// them.
+// A position is next to its mirror image, which the same payoff matrix solves. With two fighters,
+// pairs go by the first fighter's combination, then by the second's, and then by the fighter that
+// sees them.
 pub inline fn Numbering.pair_id(self, pair: Pair) -> Size {
-  Pair { side, me, rival } = pair
-  if @side_count == 1 { return shell_pair_id(me, rival) }
-  (first, second) = if side == 0 { (me, rival) } else { (rival, me) }
-  2 * (first * @combinations[1].count + second) + side
+  Pair { fighter, me, rival } = pair
+  if @fighter_count == 1 { return shell_pair_id(me, rival) }
+  (first, second) = if fighter == 0 { (me, rival) } else { (rival, me) }
+  2 * (first * @combinations[1].count + second) + fighter
 }
 
 pub fn Numbering.pair(self, id: Size) -> Pair {
   require id < @pair_count()
   claim @has_pair(result) and @pair_id(result) == id
 
-  if @side_count == 1 {
+  if @fighter_count == 1 {
     (me, rival) = shell_pair(id)
-    return Pair { side: 0, me, rival }
+    return Pair { fighter: 0, me, rival }
   }
 
   (first, second) = (id / 2 / @combinations[1].count, id / 2 % @combinations[1].count)
-  pair = Pair { side: 0, me: first, rival: second }
+  pair = Pair { fighter: 0, me: first, rival: second }
   if id % 2 == 0 { pair } else { @mirrored(pair) }
 }
 
-// With one side, pairs are numbered in shells. Shell n has those whose higher combination is n, in
-// the order (n, 0), (0, n), (n, 1), (1, n) … (n, n), and starts at n². So each shell is a run that
-// one thread can fill.
+// With one fighter, pairs are numbered in shells. Shell n has those whose higher combination is n,
+// in the order (n, 0), (0, n), (n, 1), (1, n) … (n, n), and starts at n².
 pub inline fn shell_pair_id(me: CombinationId, rival: CombinationId) -> PairId {
   shell = max(me, rival)
   shell * shell + 2 * min(me, rival) + Int(me < rival)
@@ -128,27 +127,27 @@ pub fn shell_pair(id: PairId) -> (CombinationId, CombinationId) {
   if offset % 2 == 0 { (shell, offset / 2) } else { (offset / 2, shell) }
 }
 
-// Puts a side's positions in the order that they'd have in a duel without fighters. Unlike the
+// Puts a fighter's positions in the order that they'd have in a duel without fighters. Unlike the
 // order of their numbers, it doesn't depend on which fighter is listed first.
 pub inline fn rank(round: Int, pair: Pair) -> Int {
   shell_pair_id(pair.me, pair.rival) - round * max_combinations * max_combinations
 }
 
 pub fn Numbering.pair_of(self, position: Position) -> Pair {
-  side = position.me.side
+  fighter = position.me.fighter
   Pair {
-    side,
-    me: @combinations[side].id_of(position.me),
-    rival: @combinations[1 - side].id_of(position.rival),
+    fighter,
+    me: @combinations[fighter].id_of(position.me),
+    rival: @combinations[1 - fighter].id_of(position.rival),
   }
 }
 
 pub fn Numbering.position_in(self, round: Int, pair: Pair) -> Position {
-  Pair { side, me, rival } = pair
+  Pair { fighter, me, rival } = pair
   Position {
     round,
-    me: @combinations[side].player(me),
-    rival: @combinations[1 - side].player(rival),
+    me: @combinations[fighter].player(me),
+    rival: @combinations[1 - fighter].player(rival),
   }
 }
 
@@ -171,15 +170,15 @@ pub proof fn no_number_is_unused(numbering: Numbering, number: Size) {
   claim numbering.has(numbering.position(number))
   claim numbering.number(numbering.position(number)) == number
 
-  Pair { side, me, rival } = numbering.pair(number % numbering.pair_count())
-  no_id_is_unused(numbering.combinations[side], me)
-  no_id_is_unused(numbering.combinations[1 - side], rival)
+  Pair { fighter, me, rival } = numbering.pair(number % numbering.pair_count())
+  no_id_is_unused(numbering.combinations[fighter], me)
+  no_id_is_unused(numbering.combinations[1 - fighter], rival)
 }
 
 // With the next lemma, this says that every position that can come up has a number.
-pub proof fn the_start_has_a_number(numbering: Numbering, duel: Duel, side: Side) {
-  require numbering.is_for(duel) and side < duel.sides.size
-  claim numbering.has(duel.start(side))
+pub proof fn the_start_has_a_number(numbering: Numbering, duel: Duel, fighter: FighterId) {
+  require numbering.is_for(duel) and fighter < duel.fighters.size
+  claim numbering.has(duel.start(fighter))
 }
 
 pub proof fn play_stays_within_the_numbers(
@@ -200,8 +199,8 @@ pub proof fn play_stays_within_the_numbers(
 pub spec fn Numbering.round_start(self, round: Int) -> Int { (@rounds - round) * @pair_count() }
 
 pub proof fn a_pair_has_its_place(numbering: Numbering, round: Positive, pair: Pair) {
-  spec mine = numbering.combinations[pair.side]
-  spec theirs = numbering.combinations[1 - pair.side]
+  spec mine = numbering.combinations[pair.fighter]
+  spec theirs = numbering.combinations[1 - pair.fighter]
 
   require round <= numbering.rounds and numbering.has_pair(pair)
 

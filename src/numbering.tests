@@ -11,12 +11,17 @@ test "pairs are numbered in shells" {
     == [(0, 0), (1, 0), (0, 1), (1, 1), (2, 0), (0, 2), (2, 1), (1, 2), (2, 2)]
 }
 
-fn every_combination(side: Side, warmth: Int, stamina: Int, snowballs: Int) -> List<Player> {
+fn every_combination(
+  fighter: FighterId,
+  warmth: Int,
+  stamina: Int,
+  snowballs: Int,
+) -> List<Player> {
   var players = List<Player>()
   for w in 1..=warmth {
     for s in 0..=stamina {
       for b in 0..=snowballs {
-        players.push(Player { side, warmth: w, stamina: s, snowballs: b })
+        players.push(Player { fighter, warmth: w, stamina: s, snowballs: b })
       }
     }
   }
@@ -70,9 +75,11 @@ test "both sides' positions take up every number once" {
   expect numbers.sorted() == List.filled_by(numbering.position_count(), number => number)
 }
 
-test "the order of two sides' pairs stays the same, so that old tables can be read" {
+test "the order of two fighters' pairs stays the same, so that old tables can be read" {
   numbering = numbering_between(1, "warmth 2", "warmth 3")
-  expect List.filled_by(8, id => numbering.pair(id)).map(pair => (pair.side, pair.me, pair.rival))
+  expect List
+      .filled_by(8, id => numbering.pair(id))
+      .map(pair => (pair.fighter, pair.me, pair.rival))
     == [(0, 0, 0), (1, 0, 0), (0, 0, 1), (1, 1, 0), (0, 0, 2), (1, 2, 0), (0, 1, 0), (1, 0, 1)]
 }
 

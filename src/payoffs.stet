@@ -1,7 +1,7 @@
 // What a round's positions are worth, given what those of the next round are.
 //
 // A win is worth 1, a draw 0 and a loss -1.
-import ./duel { Side }
+import ./duel { FighterId }
 import ./matrix { Matrix, Solution, Vector, greater, lesser }
 import ./mix { Mix, max_actions, whole }
 import ./moves { BothMoves, Choices, Move, MoveList }
@@ -35,16 +35,16 @@ pub data Payoffs {
 
 // What the player who sees the pair can do.
 pub inline fn Payoffs.choices(self, pair: Pair) -> read Choices {
-  @moves[pair.side].choices[pair.me]
+  @moves[pair.fighter].choices[pair.me]
 }
 
 inline fn Payoffs.replies(self, pair: Pair) -> read MoveList {
-  @moves[1 - pair.side].choices[pair.rival].moves
+  @moves[1 - pair.fighter].choices[pair.rival].moves
 }
 
-inline fn Payoffs.after(self, side: Side, mine: Move, theirs: Move) -> Worth {
-  (me, rival) = (@moves[side].after(mine, theirs), @moves[1 - side].after(theirs, mine))
-  if min(me, rival) >= 0 { return @later[@numbers.pair_id(Pair { side, me, rival })] }
+inline fn Payoffs.after(self, fighter: FighterId, mine: Move, theirs: Move) -> Worth {
+  (me, rival) = (@moves[fighter].after(mine, theirs), @moves[1 - fighter].after(theirs, mine))
+  if min(me, rival) >= 0 { return @later[@numbers.pair_id(Pair { fighter, me, rival })] }
   settled(F64(Int(me >= 0) - Int(rival >= 0)))
 }
 
@@ -55,7 +55,7 @@ inline fn Payoffs.fill(self, edit game: Matrix, pair: Pair) {
   game.columns = theirs.size
   for i, my_move in mine {
     for j, their_move in theirs {
-      game.cells[i][j] = @after(pair.side, my_move, their_move).value
+      game.cells[i][j] = @after(pair.fighter, my_move, their_move).value
     }
   }
 }
@@ -75,7 +75,7 @@ pub inline fn Payoffs.secured(self, pair: Pair, chosen: Mix) -> F64 {
     weight = chosen.weights[my_move.action]
     if weight == 0 { continue }
     for j, their_move in replies {
-      totals[j] += F64(weight) * @after(pair.side, my_move, their_move).secured
+      totals[j] += F64(weight) * @after(pair.fighter, my_move, their_move).secured
     }
   }
 

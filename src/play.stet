@@ -2,7 +2,7 @@
 import io
 import system
 import ./commitment { commit }
-import ./duel { Duel, Player, Outcome, Position, Side }
+import ./duel { Duel, FighterId, Outcome, Player, Position }
 import ./mix { ActionId }
 import ./mix_table { Table }
 import ./wording
@@ -13,14 +13,14 @@ table verdict(outcome: Outcome) -> Str {
   :loss => "The computer wins."
 }
 
-// In every position here, `me` is the user, who's on this side.
-pub fn play(stored: Table, side: Side) {
+// In every position here, `me` is the user, who's this fighter.
+pub fn play(stored: Table, fighter: FighterId) {
   // Each round begins where the last one ended.
   claim before play_round(_, from) {
     if play_round called {
       last play_round returned reached and reached == from
     } else {
-      from == stored.duel.start(side)
+      from == stored.duel.start(fighter)
     }
   }
 
@@ -35,13 +35,13 @@ pub fn play(stored: Table, side: Side) {
       }
   }
 
-  io.write_stdout(wording.rules(stored.duel, side))
-  var position = stored.duel.start(side)
+  io.write_stdout(wording.rules(stored.duel, fighter))
+  var position = stored.duel.start(fighter)
   loop {
     invariant if play_round called {
       last play_round returned reached and reached == position
     } else {
-      position == stored.duel.start(side)
+      position == stored.duel.start(fighter)
     }
 
     if stored.duel.outcome(position) is some(outcome) {
@@ -123,7 +123,7 @@ fn ask(duel: Duel, you: Player) -> ActionId? {
     duel.is_legal(you, id)
       and last io.read_stdin_line(_) returned typed
       and typed is some(line)
-      and named_action(duel, you.side, line) == id
+      and named_action(duel, you.fighter, line) == id
   }
 
   claim if succeeds and result is none { last io.read_stdin_line(_) returned none }
@@ -132,7 +132,7 @@ fn ask(duel: Duel, you: Player) -> ActionId? {
   claim before io.read_stdin_line(_) {
     every io.read_stdin_line(_) returned typed {
       typed is some(line)
-        and not (named_action(duel, you.side, line) is some(id) and duel.is_legal(you, id))
+        and not (named_action(duel, you.fighter, line) is some(id) and duel.is_legal(you, id))
     }
   }
 
@@ -144,18 +144,18 @@ fn ask(duel: Duel, you: Player) -> ActionId? {
   loop {
     io.write_stdout("Your move ({names.join(", ")})? ")
     line = try io.read_stdin_line(system.no_limit)
-    match named_action(duel, you.side, line) {
+    match named_action(duel, you.fighter, line) {
       some(id) if duel.is_legal(you, id) => return id
-      some(id) if not duel.has_action(you.side, id) =>
-        io.write_stdout("{duel.name(you.side)} can't {duel.actions[id].name}.\n")
+      some(id) if not duel.has_action(you.fighter, id) =>
+        io.write_stdout("{duel.name(you.fighter)} can't {duel.actions[id].name}.\n")
       some(id) => io.write_stdout("You can't afford to {duel.actions[id].name}.\n")
       none => io.write_stdout("Type an action's name, or enough of its start to tell it apart.\n")
     }
   }
 }
 
-fn named_action(duel: Duel, side: Side, line: [u8]) -> ActionId? {
-  duel.find_action(side, line.utf8_lossy().trim().lower_ascii())
+fn named_action(duel: Duel, fighter: FighterId, line: [u8]) -> ActionId? {
+  duel.find_action(fighter, line.utf8_lossy().trim().lower_ascii())
 }
 
 fn standings(position: Position) -> Text {

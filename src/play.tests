@@ -174,12 +174,12 @@ fn model_hits(from: Position, to: Position) -> Text {
 // has, so nothing but the seal can tell of the computer's choice.
 fn expect_play_as_in_model(
   rules: Duel,
-  side: Side,
+  fighter: FighterId,
   weights: Map<Position, List<Int>>,
   edit rng: random.Rng,
 ) {
-  game = start_command(if side == 0 { "play t" } else { "play t --as imp" })
-  var at = rules.start(side), screen = wording.rules(rules, side)
+  game = start_command(if fighter == 0 { "play t" } else { "play t --as imp" })
+  var at = rules.start(fighter), screen = wording.rules(rules, fighter)
   expect becomes_true(1s, () => game.stdout().ends_with("? "))
   while model.final_score(rules, at) is none {
     waiting = game.stdout()
@@ -219,7 +219,7 @@ fn expect_play_as_in_model(
 }
 
 test "any duel is played and shown as the model has it" (seed: Int) with scenarios {
-  (text, side) = each(
+  (text, fighter) = each(
     (samples.random_duel(seed), 0),
     (samples.random_match(seed), 0),
     (samples.random_match(seed), 1),
@@ -229,7 +229,7 @@ test "any duel is played and shown as the model has it" (seed: Int) with scenari
     weights = samples.stored_weights(Table.read(saved))
     var rng = random.new(seed)
     for _ in 0..3 {
-      expect_play_as_in_model(description.parse(text), side, weights, edit rng)
+      expect_play_as_in_model(description.parse(text), fighter, weights, edit rng)
     }
   })
 }

@@ -1,11 +1,11 @@
 // Finds the positions that can come up in a duel, whatever the players choose.
 import bitset { BitSet }
 import parallel
+import ./combinations { CombinationId }
 import ./division { Division }
 import ./duel { Duel }
 import ./moves { BothMoves }
 import ./numbering { Pair }
-import ./combinations { CombinationId }
 
 // Each part of the work fills a set of its own, and the sets are then joined.
 const parts = 16
@@ -15,8 +15,10 @@ pub fn reachable(duel: Duel, division: Division, moves: BothMoves) -> List<BitSe
   claim result.size == duel.rounds
 
   numbers = division.numbers
-  starts =
-    List.filled_by(duel.sides.size, side => numbers.pair_id(numbers.pair_of(duel.start(side))))
+  starts = List.filled_by(
+    duel.fighters.size,
+    fighter => numbers.pair_id(numbers.pair_of(duel.start(fighter))),
+  )
   var rounds: List<BitSet> = [BitSet.of(starts)]
   while rounds.size < duel.rounds {
     now = rounds[rounds.size - 1]
@@ -45,12 +47,12 @@ fn add_successors(
 ) {
   numbers = division.numbers
   for second in 0..division.rival_counts[first] {
-    if not now.has(numbers.pair_id(Pair { side: 0, me: first, rival: second })) { continue }
+    if not now.has(numbers.pair_id(Pair { fighter: 0, me: first, rival: second })) { continue }
     for mine in moves[0].choices[first].moves {
       for theirs in moves[1].choices[second].moves {
         (me, rival) = (moves[0].after(mine, theirs), moves[1].after(theirs, mine))
         if me < 0 or rival < 0 { continue }
-        next = Pair { side: 0, me, rival }
+        next = Pair { fighter: 0, me, rival }
         if found.add(numbers.pair_id(next)) { found.add(numbers.pair_id(numbers.mirrored(next))) }
       }
     }

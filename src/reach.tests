@@ -8,7 +8,7 @@ fn expect_same_as_model(text: Str) {
   rules = description.parse(text)
   numbers = Numbering(rules)
   var found = Set<Position>()
-  for at, pairs in reachable(rules, Division(numbers), moves.of_both_sides(rules, numbers)) {
+  for at, pairs in reachable(rules, Division(numbers), moves.of_both_fighters(rules, numbers)) {
     for id in pairs.iter() { found.add(numbers.position_in(at + 1, numbers.pair(id))) }
   }
 

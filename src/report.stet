@@ -1,6 +1,6 @@
 // What the designer is told about a solved duel.
 import unicode
-import ./duel { Duel, Side }
+import ./duel { Duel, FighterId }
 import ./findings { Findings }
 import ./mix { ActionId, LeastWeight, packed_size }
 import ./numbering { Numbering }
@@ -11,11 +11,11 @@ const least_shown = 0.0000005
 
 pub fn text(duel: Duel, numbers: Numbering, solved: Solved) -> Text {
   var parts: List<Text> = [sizes(duel, numbers, solved) + least_allowed(solved.least_weight)]
-  if duel.has_fighters() { parts.push(standing(duel, solved.lead())) }
-  for side, summary in solved.sides {
-    heading = if duel.has_fighters() { "For {duel.name(side)}:\n" } else { "" }
-    parts.push(heading + usage(duel, side, summary.findings))
-    parts.push(useless(duel, side, summary.findings))
+  if duel.has_two_fighters() { parts.push(standing(duel, solved.lead())) }
+  for fighter, summary in solved.summaries {
+    heading = if duel.has_two_fighters() { "For {duel.name(fighter)}:\n" } else { "" }
+    parts.push(heading + usage(duel, fighter, summary.findings))
+    parts.push(useless(duel, fighter, summary.findings))
     parts.push(rounding(summary))
   }
 
@@ -23,7 +23,7 @@ pub fn text(duel: Duel, numbers: Numbering, solved: Solved) -> Text {
 }
 
 fn sizes(duel: Duel, numbers: Numbering, solved: Solved) -> Text {
-  reachable = solved.sides.sum(summary => summary.findings.reachable)
+  reachable = solved.summaries.sum(summary => summary.findings.reachable)
   positions = numbers.position_count().with_noun("position")
   "Solved {positions}, and stored each mix in {packed_size(duel.actions.size)} bytes.\n"
     + "Of those, {reachable.with_commas()} can come up in a duel, and the rest of this is about them.\n"
@@ -40,20 +40,20 @@ fn standing(duel: Duel, lead: F64) -> Text {
   "With perfect play, {duel.name(leader)} is ahead by {margin}.\n"
 }
 
-fn usage(duel: Duel, side: Side, findings: Findings) -> Text {
+fn usage(duel: Duel, fighter: FighterId, findings: Findings) -> Text {
   var rows: List<List<Text>> = [["action", "legal in", "picked in"]]
   for id, action in duel.actions {
-    if not duel.has_action(side, id) { continue }
+    if not duel.has_action(fighter, id) { continue }
     rows.push([action.name, findings.legal[id].with_commas(), findings.picked[id].with_commas()])
   }
 
   unicode.format_table(rows, [:left, :right, :right])
 }
 
-fn useless(duel: Duel, side: Side, findings: Findings) -> Text {
+fn useless(duel: Duel, fighter: FighterId, findings: Findings) -> Text {
   var names = List<Str>()
   for id, action in duel.actions {
-    if duel.has_action(side, id) and findings.is_useless(id) { names.push(action.name) }
+    if duel.has_action(fighter, id) and findings.is_useless(id) { names.push(action.name) }
   }
 
   if names.is_empty() { return "Useless actions: none\n" }
@@ -66,43 +66,45 @@ fn useless(duel: Duel, side: Side, findings: Findings) -> Text {
   // Without its quotes, this name would seem to say that no action is useless.
   listed = if names is ["none"] { "\"none\"" } else { names.join(", ") }
   var out = "Useless actions: {listed}\n  {advice}\n"
-  if action_to_keep(duel, side, findings) is some(id) {
+  if action_to_keep(duel, fighter, findings) is some(id) {
     out.add("  Keep {duel.actions[id].name}, though: it's the only action that costs nothing.\n")
   }
 
   out
 }
 
-spec fn has_free(duel: Duel, side: Side, id: Int) -> Bool {
+spec fn has_free(duel: Duel, fighter: FighterId, id: Int) -> Bool {
   0 <= id < duel.actions.size
-    and side < duel.sides.size
-    and not mix.has(duel.sides[side].lacks, id)
+    and fighter < duel.fighters.size
+    and not mix.has(duel.fighters[fighter].lacks, id)
     and duel.actions[id].cost.stamina == 0
     and duel.actions[id].cost.snowballs == 0
 }
 
-spec fn has_other_free(duel: Duel, side: Side, id: Int) -> Bool {
-  any other in 0..duel.actions.size { other != id and has_free(duel, side, other) }
+spec fn has_other_free(duel: Duel, fighter: FighterId, id: Int) -> Bool {
+  any other in 0..duel.actions.size { other != id and has_free(duel, fighter, other) }
 }
 
-// A side has to have a free action, so its only one has to stay, even if it's useless.
-fn action_to_keep(duel: Duel, side: Side, findings: Findings) -> ActionId? {
+// A fighter has to have a free action, so its only one has to stay, even if it's useless.
+fn action_to_keep(duel: Duel, fighter: FighterId, findings: Findings) -> ActionId? {
   claim if result is some(id) { id < duel.actions.size }
   claim every id in 0..duel.actions.size {
     (result == id)
       == (findings.is_useless(id)
-        and has_free(duel, side, id)
-        and not has_other_free(duel, side, id))
+        and has_free(duel, fighter, id)
+        and not has_other_free(duel, fighter, id))
   }
 
-  // Dropping any other useless action leaves the side a free one.
-  claim if any id in 0..duel.actions.size { has_free(duel, side, id) } {
+  // Dropping any other useless action leaves the fighter a free one.
+  claim if any id in 0..duel.actions.size { has_free(duel, fighter, id) } {
     every dropped in 0..duel.actions.size {
-      if findings.is_useless(dropped) and result != dropped { has_other_free(duel, side, dropped) }
+      if findings.is_useless(dropped) and result != dropped {
+        has_other_free(duel, fighter, dropped)
+      }
     }
   }
 
-  free = duel.sides[side].free_actions(duel.actions)
+  free = duel.fighters[fighter].free_actions(duel.actions)
   for id in 0..duel.actions.size {
     if free == mix.only(id) and findings.is_useless(id) { return id }
   }

@@ -53,29 +53,29 @@ fn numbers_beside(report: Str, label: Str) -> List<Str> {
   words.filter(word => word.to_float() is not none)
 }
 
-fn read_weakest(report: Str, rules: Duel, side: Side) -> Position? {
+fn read_weakest(report: Str, rules: Duel, fighter: FighterId) -> Position? {
   [_, round] = numbers_beside(report, "at most") else return none
   Position {
     round: try round.to_int(),
-    me: try Player.parse(numbers_beside(report, "the table's player has").join(","), side),
+    me: try Player.parse(numbers_beside(report, "the table's player has").join(","), fighter),
     rival: try Player.parse(
       numbers_beside(report, "the opponent has").join(","),
-      rules.rival_side(side),
+      rules.rival_of(fighter),
     ),
   }
 }
 
-fn read_report(whole: Str, rules: Duel, side: Side) -> Reading? {
-  report = part_for(whole, rules, side)
+fn read_report(whole: Str, rules: Duel, fighter: FighterId) -> Reading? {
+  report = part_for(whole, rules, fighter)
   Reading {
     from_start: try numbers_beside(report, "from the start")[0].to_float(),
     at_most: try numbers_beside(report, "at most")[0].to_float(),
-    weakest: read_weakest(report, rules, side),
+    weakest: read_weakest(report, rules, fighter),
   }
 }
 
-fn part_for(report: Str, rules: Duel, side: Side) -> Str {
-  if rules.has_fighters() { report.split_text("\nFor ").list()[side + 1] } else { report }
+fn part_for(report: Str, rules: Duel, fighter: FighterId) -> Str {
+  if rules.has_two_fighters() { report.split_text("\nFor ").list()[fighter + 1] } else { report }
 }
 
 // The report has six decimal places.
@@ -90,13 +90,14 @@ fn expect_true_report(written: Str, options: Str, check_more: fn(Reading, Map<Po
     rules = description.parse(written)
     gains = model.gains(rules, samples.stored_weights(Table.read(saved)))
 
-    for side in 0..rules.sides.size {
-      said = read_report(report, rules, side) else panic("it has both gains")
-      own_gains = gains.filter_map((at, gain) => if at.me.side == side { some(gain) } else { none })
-      expect prints_as(gains[rules.start(side)], said.from_start)
+    for fighter in 0..rules.fighters.size {
+      said = read_report(report, rules, fighter) else panic("it has both gains")
+      own_gains =
+        gains.filter_map((at, gain) => if at.me.fighter == fighter { some(gain) } else { none })
+      expect prints_as(gains[rules.start(fighter)], said.from_start)
       expect prints_as(own_gains.max() else panic("there's a start"), said.at_most)
       expect (said.weakest is none) == (said.at_most == 0.0)
-      expect prints_as(gains[said.weakest else rules.start(side)], said.at_most)
+      expect prints_as(gains[said.weakest else rules.start(fighter)], said.at_most)
       check_more(said, gains)
     }
   })
@@ -180,8 +181,8 @@ test "a fighter can lack any one of its useless actions, unless it's told to kee
   written = samples.random_match(seed)
   rules = description.parse(written)
   numbers = Numbering(rules)
-  (side, heading) = each((0, "fighter giant\n"), (1, "fighter imp\n"))
-  lines = part_for(text(rules, numbers, solver.solve(rules, numbers)), rules, side).lines()
+  (fighter, heading) = each((0, "fighter giant\n"), (1, "fighter imp\n"))
+  lines = part_for(text(rules, numbers, solver.solve(rules, numbers)), rules, fighter).lines()
   listed = lines.filter_map(line => line.strip_prefix("Useless actions: "))[0]
   var expected = List<Text>()
   for name in listed.split_text(", ").filter(name => name != "none") {
@@ -202,14 +203,14 @@ fn read_useless(listed: Str) -> List<Str> {
 test "a reader can tell just which actions are useless, whatever they're called" (seed: Int) {
   var rules = description.parse(each(samples.random_duel(seed), samples.random_match(seed)))
   rules.actions[each(0..rules.actions.size)].name = "none"
-  side = each(0..rules.sides.size)
+  fighter = each(0..rules.fighters.size)
   for needed in 0..1 << rules.actions.size {
     var expected = List<Str>()
     for id, action in rules.actions {
-      if rules.has_action(side, id) and (needed >> id) % 2 == 0 { expected.push(action.name) }
+      if rules.has_action(fighter, id) and (needed >> id) % 2 == 0 { expected.push(action.name) }
     }
 
-    printed = useless(rules, side, Findings { needed: u8(needed) })
+    printed = useless(rules, fighter, Findings { needed: u8(needed) })
     expect read_useless(printed.lines()[0].trim_prefix("Useless actions: ")) == expected
   }
 }

@@ -9,20 +9,22 @@ import ./findings { Findings }
 import ./matrix { Matrix, Solution, Vector }
 import ./mix { ActionSet, LeastWeight, Mix, Share, max_actions, packed_size }
 import ./mix_table { append_mix, are_legal_mixes, legal_runs_join, one_more_legal_mix }
-import ./moves { of_both_sides }
+import ./moves { of_both_fighters }
 import ./numbering { Numbering, Pair }
 import ./payoffs { Payoffs, Worth, settled }
 import ./reach
 
-// What the solver found out about one side, with that side as the table's player.
+// What the solver found out about one fighter, with that fighter as the table's player.
 pub data Summary { start: Worth, findings: Findings }
 
-pub data Solved { mixes: List<u8>, least_weight: LeastWeight, sides: List<Summary> }
+pub data Solved { mixes: List<u8>, least_weight: LeastWeight, summaries: List<Summary> }
 
-// What the start is worth to the first of two sides. The second's worth is the opposite, but for
+// What the start is worth to the first of two fighters. The second's worth is the opposite, but for
 // noise. Using both makes the result just the opposite if they trade places, and 0 if they're
 // alike.
-pub fn Solved.lead(self) -> F64 { (@sides[0].start.value - @sides[1].start.value) / 2.0 }
+pub fn Solved.lead(self) -> F64 {
+  (@summaries[0].start.value - @summaries[1].start.value) / 2.0
+}
 
 // One round's work, which all of the threads read.
 type Round {
@@ -37,8 +39,8 @@ type Round {
 }
   claim 1 <= @number <= @numbers.rounds and @action_count == @duel.actions.size
   claim @division.numbers == @numbers
-  claim every side, moves in @payoffs.moves {
-    moves.has_legal_sets(@duel, @numbers.combinations[side])
+  claim every fighter, moves in @payoffs.moves {
+    moves.has_legal_sets(@duel, @numbers.combinations[fighter])
   }
 
 // The bytes are legal mixes for this round's pairs from `first` up to `end`.
@@ -48,7 +50,7 @@ spec fn Round.is_covered(self, mixes: [u8], first: Int, end: Int) -> Bool {
 }
 
 // What one thread makes of a round's pairs, from the one that's numbered `first` on. It has
-// findings for each side.
+// findings for each fighter.
 type Run { first: Int, mixes: List<u8>, findings: List<Findings> }
 
 pub fn solve(duel: Duel, numbers: Numbering, least_weight: LeastWeight = 1) -> Solved {
@@ -58,12 +60,12 @@ pub fn solve(duel: Duel, numbers: Numbering, least_weight: LeastWeight = 1) -> S
   // afford, and has no weight under the least.
   claim are_legal_mixes(result.mixes, duel, numbers, least_weight, 0, numbers.position_count())
 
-  moves = of_both_sides(duel, numbers)
+  moves = of_both_fighters(duel, numbers)
   action_count = duel.actions.size
   division = Division(numbers)
   run_starts = division.run_starts
   var later = final_worths(duel, numbers), worths = List.filled(numbers.pair_count(), settled(0.0))
-  var mixes = List<u8>(), findings = List.filled(numbers.side_count, Findings {})
+  var mixes = List<u8>(), findings = List.filled(numbers.fighter_count, Findings {})
   mixes.reserve(numbers.position_count() * packed_size(action_count))
 
   for at, reachable in reverse reach.reachable(duel, division, moves) {
@@ -103,20 +105,20 @@ pub fn solve(duel: Duel, numbers: Numbering, least_weight: LeastWeight = 1) -> S
         end,
       )
       mixes.extend(run.mixes)
-      for side, found in run.findings { findings[side].merge(found) }
+      for fighter, found in run.findings { findings[fighter].merge(found) }
     }
 
     swap(edit worths, edit later)
   }
 
-  sides = List.filled_by(numbers.side_count, side => {
+  summaries = List.filled_by(numbers.fighter_count, fighter => {
     Summary {
-      start: later[numbers.pair_id(numbers.pair_of(duel.start(side)))],
-      findings: findings[side],
+      start: later[numbers.pair_id(numbers.pair_of(duel.start(fighter)))],
+      findings: findings[fighter],
     }
   })
 
-  Solved { mixes, least_weight, sides }
+  Solved { mixes, least_weight, summaries }
 }
 
 // What each pair is worth once the rounds are used up.
@@ -127,8 +129,8 @@ fn final_worths(duel: Duel, numbers: Numbering) -> List<Worth> {
   })
 }
 
-// Fills in the worths of one run's pairs. It doesn't look again into the actions that each side is
-// already known to need.
+// Fills in the worths of one run's pairs. It doesn't look again into the actions that each fighter
+// is already known to need.
 simd fn Round.solve_run(self, index: Size, edit worths: [Worth], needed: [ActionSet]) -> Run {
   proved require index < @division.run_count()
   claim @is_covered(result.mixes, @division.run_starts[index], @division.run_starts[index + 1])
@@ -165,7 +167,7 @@ simd fn Round.solve_run(self, index: Size, edit worths: [Worth], needed: [Action
 
 // A matrix's noise, and the choice among equally good mixes, depend on who has the rows. So
 // that goes to the player with the higher combination, and on a tie to each in turn. If it went by
-// side, the order of the fighters would change the answers.
+// fighter, the order that they're listed in would change the answers.
 inline fn Round.solve_pair(self, edit game: Matrix, pair: Pair) -> Solution {
   if pair.me >= pair.rival { return @payoffs.solve(edit game, pair) }
   @payoffs.solve(edit game, @numbers.mirrored(pair)).mirrored()
@@ -187,7 +189,7 @@ inline fn Round.finish_pair(
   chosen = @store(edit run.mixes, run.first, pair, solution.rows)
   worth = Worth { value: solution.value, secured: @payoffs.secured(pair, chosen) }
   if @reachable.has(id) {
-    edit findings = run.findings[pair.side]
+    edit findings = run.findings[pair.fighter]
     findings.count(@payoffs.choices(pair).legal, chosen)
     findings.look_for_weakest(@numbers, @number, pair, worth.gain())
     findings.look_for_needed(@payoffs, pair, solution)

@@ -1,6 +1,6 @@
 import random
 import ./description
-import ./duel { Player, Position, Side }
+import ./duel { FighterId, Player, Position }
 import ./fractions { Perfect }
 import ./mix_table { Table }
 import ./model
@@ -73,21 +73,21 @@ test "thirds are rounded the same way, however nearly the duel is decided" {
   }
 }
 
-// Returns the first side's gain from the start.
+// Returns the first fighter's gain from the start.
 fn expect_gains_as_in_model(text: Str, least: LeastWeight = 1) -> F64 {
   rules = description.parse(text)
   (solved, weights) = solve_and_read(text, least)
   gains = model.gains(rules, weights)
-  for side in 0..rules.sides.size {
-    Summary { start, findings } = solved.sides[side]
-    expect (start.gain() - gains[rules.start(side)]).abs() < 1e-8
+  for fighter in 0..rules.fighters.size {
+    Summary { start, findings } = solved.summaries[fighter]
+    expect (start.gain() - gains[rules.start(fighter)]).abs() < 1e-8
     greatest = findings.greatest_gain()
-    expect gains.all((at, gain) => at.me.side != side or gain < greatest + 1e-8)
-    weakest = findings.weakest?.position else rules.start(side)
-    expect weakest.me.side == side and (greatest - gains[weakest]).abs() < 1e-8
+    expect gains.all((at, gain) => at.me.fighter != fighter or gain < greatest + 1e-8)
+    weakest = findings.weakest?.position else rules.start(fighter)
+    expect weakest.me.fighter == fighter and (greatest - gains[weakest]).abs() < 1e-8
   }
 
-  solved.sides[0].start.gain()
+  solved.summaries[0].start.gain()
 }
 
 test "a perfect rival gains just what the solver says" (seed: Int) {
@@ -130,11 +130,11 @@ test "a least weight changes what's picked, but no value and no useless action" 
   plain = solve(rules, Numbering(rules))
   (trimmed, weights) = solve_and_read(text, least)
   reachable = model.reachable(rules)
-  for side, summary in trimmed.sides {
-    expect summary.start.value == plain.sides[side].start.value
-    expect summary.findings.needed == plain.sides[side].findings.needed
+  for fighter, summary in trimmed.summaries {
+    expect summary.start.value == plain.summaries[fighter].start.value
+    expect summary.findings.needed == plain.summaries[fighter].findings.needed
     for action, picked in summary.findings.picked {
-      expect picked == reachable.count(at => at.me.side == side and weights[at][action] > 0)
+      expect picked == reachable.count(at => at.me.fighter == fighter and weights[at][action] > 0)
     }
   }
 }
@@ -146,26 +146,27 @@ test "the lead is what the start is worth to the first fighter" (seed: Int) {
   expect (solve(rules, Numbering(rules)).lead() - value).abs() < 1e-8
 }
 
-fn seen_from(side: Side, rival_side: Side, at: Position) -> Position {
+fn seen_from(fighter: FighterId, rival: FighterId, at: Position) -> Position {
   Position {
     round: at.round,
-    me: Player { ..at.me, side },
-    rival: Player { ..at.rival, side: rival_side },
+    me: Player { ..at.me, fighter },
+    rival: Player { ..at.rival, fighter: rival },
   }
 }
 
-// All that the solver makes of one side, with nothing left in it that says which side that is.
+// All that the solver makes of one fighter, with nothing left in it that says which fighter that
+// is.
 fn answers_for(
-  side: Side,
+  fighter: FighterId,
   solved: (Solved, Map<Position, List<Int>>),
 ) -> (Summary, Map<Position, List<Int>>) {
-  var summary = solved.0.sides[side], weights = Map<Position, List<Int>>()
+  var summary = solved.0.summaries[fighter], weights = Map<Position, List<Int>>()
   if edit summary.findings.weakest is some(weakest) {
     weakest.position = seen_from(0, 0, weakest.position)
   }
 
   for at, stored in solved.1 {
-    if at.me.side == side { weights[seen_from(0, 0, at)] = stored }
+    if at.me.fighter == fighter { weights[seen_from(0, 0, at)] = stored }
   }
 
   (summary, weights)
@@ -180,15 +181,15 @@ test "the order of the fighters changes nothing" (seed: Int, drawn_least: LeastW
   one = solve_and_read(base + giant + imp, least)
   other = solve_and_read(base + imp + giant, least)
   expect one.0.lead() == -other.0.lead()
-  for side in 0..2 {
-    expect answers_for(side, one) == answers_for(1 - side, other)
+  for fighter in 0..2 {
+    expect answers_for(fighter, one) == answers_for(1 - fighter, other)
   }
 }
 
 fn expect_twins_to_change_nothing(base: Str) {
   twins = solve_and_read("{base}fighter a\nfighter b")
-  for side in 0..2 {
-    expect answers_for(side, twins) == answers_for(0, solve_and_read(base))
+  for fighter in 0..2 {
+    expect answers_for(fighter, twins) == answers_for(0, solve_and_read(base))
   }
 }
 
@@ -212,9 +213,9 @@ test "an action is useless just when no reachable position needs it" (seed: Int)
   text = each(samples.random_duel(seed), samples.random_match(seed))
   rules = description.parse(text)
   (solved, weights) = solve_and_read(text)
-  side = each(0..rules.sides.size)
-  findings = solved.sides[side].findings
-  reachable = model.reachable(rules).filter(at => at.me.side == side)
+  fighter = each(0..rules.fighters.size)
+  findings = solved.summaries[fighter].findings
+  reachable = model.reachable(rules).filter(at => at.me.fighter == fighter)
   expect findings.reachable == reachable.size
 
   var values = Map<Position, F64>()
@@ -242,8 +243,8 @@ fn findings_on_resting(scores: [F64; 4]) -> Findings {
     "rounds 2\nwarmth 1\nstamina 1\nsnowballs 0\naction rest\ngains 1 stamina\naction wait"
   )
   numbers = Numbering(rules)
-  moves = of_both_sides(rules, numbers)
-  reachable = BitSet.of([numbers.pair_id(Pair { side: 0, me: 0, rival: 0 })])
+  moves = of_both_fighters(rules, numbers)
+  reachable = BitSet.of([numbers.pair_id(Pair { fighter: 0, me: 0, rival: 0 })])
   division = Division(numbers)
   later = scores.map(score => settled(score))
   round = Round {

@@ -1,6 +1,6 @@
 // Puts mixes and rules into words.
 import unicode
-import ./duel { Action, Duel, Player, Profile, Side, Supplies }
+import ./duel { Action, Duel, Fighter, FighterId, Player, Supplies }
 import ./mix { Mix, whole }
 
 // Begins a complaint with the fighter that it's about, if there is one.
@@ -20,22 +20,22 @@ pub fn odds(duel: Duel, chosen: Mix) -> Text {
 
 // Such as "Me (imp)", or just "Me" in a duel without fighters.
 pub fn label(duel: Duel, role: Str, player: Player) -> Text {
-  if duel.has_fighters() { "{role} ({duel.name(player.side)})" } else { role }
+  if duel.has_two_fighters() { "{role} ({duel.name(player.fighter)})" } else { role }
 }
 
 pub fn ranges(duel: Duel) -> Text {
-  separator = if duel.has_fighters() { "; " } else { ", " }
-  sides = duel.sides.map(profile => about(profile.name, own_ranges(profile)))
-  "the round is 1 to {duel.rounds}{separator}{sides.join(separator)}"
+  separator = if duel.has_two_fighters() { "; " } else { ", " }
+  fighters = duel.fighters.map(fighter => about(fighter.name, own_ranges(fighter)))
+  "the round is 1 to {duel.rounds}{separator}{fighters.join(separator)}"
 }
 
-fn own_ranges(profile: Profile) -> Text {
-  "warmth 1 to {profile.warmth}, "
-    + "stamina 0 to {profile.capacity.stamina} and snowballs 0 to {profile.capacity.snowballs}"
+fn own_ranges(fighter: Fighter) -> Text {
+  "warmth 1 to {fighter.warmth}, "
+    + "stamina 0 to {fighter.capacity.stamina} and snowballs 0 to {fighter.capacity.snowballs}"
 }
 
-// What the player on this side needs to know before the first round.
-pub fn rules(duel: Duel, side: Side) -> Text {
+// What the player who's this fighter needs to know before the first round.
+pub fn rules(duel: Duel, fighter: FighterId) -> Text {
   var rows: List<List<Text>> = [["action", "costs", "gains", "hits"]]
   for action in duel.actions {
     rows.push([action.name, supplies(action.cost), supplies(action.gain), hits(duel, action)])
@@ -43,27 +43,27 @@ pub fn rules(duel: Duel, side: Side) -> Text {
 
   """
     Leave the computer with no warmth, or be the warmer after {duel.rounds.with_noun("round")}.
-    {players(duel, side)}To leave, press Ctrl-D.
+    {players(duel, fighter)}To leave, press Ctrl-D.
 
     {unicode.format_table(rows, [:left, :left, :left, :left])}
     """
 }
 
-fn players(duel: Duel, side: Side) -> Text {
-  if not duel.has_fighters() { return "You {abilities(duel, side)}. " }
-  other = duel.rival_side(side)
-  "You are {duel.name(side)}, who {abilities(duel, side)}.\n"
+fn players(duel: Duel, fighter: FighterId) -> Text {
+  if not duel.has_two_fighters() { return "You {abilities(duel, fighter)}. " }
+  other = duel.rival_of(fighter)
+  "You are {duel.name(fighter)}, who {abilities(duel, fighter)}.\n"
     + "The computer is {duel.name(other)}, who {abilities(duel, other)}.\n"
 }
 
 // Such as "can hold 4 stamina and 1 snowball, and lacks duck".
-fn abilities(duel: Duel, side: Side) -> Text {
+fn abilities(duel: Duel, fighter: FighterId) -> Text {
   var lacked = List<Str>()
   for id, action in duel.actions {
-    if not duel.has_action(side, id) { lacked.push(action.name) }
+    if not duel.has_action(fighter, id) { lacked.push(action.name) }
   }
 
-  capacity = duel.sides[side].capacity
+  capacity = duel.fighters[fighter].capacity
   holds = "can hold {capacity.stamina} stamina and {capacity.snowballs.with_noun("snowball")}"
   if lacked.is_empty() { holds } else { "{holds}, and lacks {lacked.join(", ")}" }
 }
