@@ -8,15 +8,7 @@ import server/scenarios {
   run_command, set_disk_fault, start_command, write_file,
 }
 import ./samples
-
-fn with_tool(scene: fn()) {
-  longer = samples.guessing.replace("rounds 2", "rounds 3")
-  scenarios.run(main, autostart: false, files: [("a", samples.guessing), ("b", longer)], scene)
-}
-
-fn refused(message: Str) -> CommandResult {
-  CommandResult { exit_code: 1, stderr: "duel: {message}\n" }
-}
+import ./tool { refused, run_solve, saved_table, with_table, with_tool }
 
 // With a duck for each round, either player can make sure of a draw by ducking alone.
 test "solve prints a report" with scenarios {
@@ -46,7 +38,6 @@ test "solve prints a report" with scenarios {
 // In rock, paper, scissors, thirds round to 86, 85 and 85, so paper gains one duel in 256.
 test "the report says what the rounding gives away" with scenarios {
   with_tool(() => {
-    write_file("thirds", samples.rock_paper_scissors)
     expected = """
         0.003906 from the start
         0.003906 at most, from round 1, where
@@ -54,13 +45,12 @@ test "the report says what the rounding gives away" with scenarios {
           the opponent has 1 warmth, 0 stamina, 0 snowballs
 
       """
-    expect run_command("solve thirds -o t").stdout.ends_with(expected)
+    expect run_solve(samples.rock_paper_scissors).stdout.ends_with(expected)
   })
 }
 
 fn useless_line(text: Str) -> Text {
-  write_file("changed", text)
-  lines = run_command("solve changed -o t").stdout
+  lines = run_solve(text).stdout
   lines.lines().first_where(line => line.starts_with("Useless")) else "none"
 }
 
@@ -100,7 +90,6 @@ fn report_with(positions: Int, reachable: Int, middle: Str) -> CommandResult {
 
 test "the report says to keep the only free action, if it's useless" with scenarios {
   with_tool(() => {
-    write_file("shoving", samples.shoving)
     expected = """
       shove          5          5
       wait           5          0
@@ -109,7 +98,7 @@ test "the report says to keep the only free action, if it's useless" with scenar
         A perfect player does as well without it.
         Keep wait, though: it's the only action that costs nothing.
       """
-    expect run_command("solve shoving -o t") == report_with(72, 5, expected)
+    expect run_solve(samples.shoving) == report_with(72, 5, expected)
   })
 }
 
@@ -131,7 +120,6 @@ test "the same, if it's one of several useless actions" with scenarios {
         costs 1 snowballs
         hits for 1
       """
-    write_file("hurling", hurling)
     expected = """
       throw          1          1
       rest           1          0
@@ -141,13 +129,12 @@ test "the same, if it's one of several useless actions" with scenarios {
         A perfect player does as well without any one of them. Drop one, and solve again.
         Keep rest, though: it's the only action that costs nothing.
       """
-    expect run_command("solve hurling -o t") == report_with(16, 1, expected)
+    expect run_solve(hurling) == report_with(16, 1, expected)
   })
 }
 
 test "no action has to be kept if two are free, and a cost of 0 is no cost" with scenarios {
   with_tool(() => {
-    write_file("idling", "{samples.shoving}\naction idle\n  costs 0 stamina\n")
     expected = """
       shove          5          5
       wait           5          0
@@ -156,13 +143,13 @@ test "no action has to be kept if two are free, and a cost of 0 is no cost" with
       Useless actions: wait, idle
         A perfect player does as well without any one of them. Drop one, and solve again.
       """
-    expect run_command("solve idling -o t") == report_with(72, 5, expected)
+    expect run_solve("{samples.shoving}\naction idle\n  costs 0 stamina\n")
+      == report_with(72, 5, expected)
   })
 }
 
 test "the report doesn't say to keep a free action that's needed" with scenarios {
   with_tool(() => {
-    write_file("taunting", samples.taunting)
     expected = """
       shove          4          4
       taunt          4          0
@@ -171,7 +158,7 @@ test "the report doesn't say to keep a free action that's needed" with scenarios
       Useless actions: taunt
         A perfect player does as well without it.
       """
-    expect run_command("solve taunting -o t") == report_with(32, 10, expected)
+    expect run_solve(samples.taunting) == report_with(32, 10, expected)
   })
 }
 
@@ -195,8 +182,7 @@ test "a lone useless action that's named none is in quotes" with scenarios {
       Keep none, though: it's the only action that costs nothing.
     """
   with_tool(() => {
-    write_file("idling", written)
-    expect run_command("solve idling -o t") == report_with(4, 1, expected)
+    expect run_solve(written) == report_with(4, 1, expected)
     expect useless_line("{written}\naction wait") == "Useless actions: none, wait"
   })
 }
@@ -216,7 +202,7 @@ test "solve says what's wrong with its input, and saves nothing" with scenarios 
     expect run_command("solve long -o t")
       == refused("long: there are 251,000,000 positions, and the limit is 250,000,000")
     expect run_command("solve missing -o t")
-      == CommandResult { exit_code: 2, stderr: "duel: \"missing\": no such file or folder\n" }
+      == refused("\"missing\": no such file or folder", exit_code: 2)
     expect read_file("t") is none
   })
 }
@@ -224,13 +210,13 @@ test "solve says what's wrong with its input, and saves nothing" with scenarios 
 test "saving a table over its own description is a bad command line" with scenarios {
   with_tool(() => {
     expect run_command("solve a -o ./a")
-      == CommandResult { exit_code: 2, stderr: "duel: the table would overwrite the description\n" }
+      == refused("the table would overwrite the description", exit_code: 2)
     expect read_file("a") == samples.guessing
   })
 }
 
 fn not_replaced(path: Str) -> CommandResult {
-  CommandResult { exit_code: 2, stderr: "duel: {path} isn't a table, so it wasn't replaced\n" }
+  refused("{path} isn't a table, so it wasn't replaced", exit_code: 2)
 }
 
 test "another description isn't replaced, and is named as it was typed" with scenarios {
@@ -275,8 +261,7 @@ test "a file that can't be read isn't replaced, whatever it holds" with scenario
   with_tool(() => {
     write_file("t", contents)
     file_details.chmod("t", 0o200)
-    expect run_command("solve a -o t")
-      == CommandResult { exit_code: 2, stderr: "duel: \"t\": access is denied\n" }
+    expect run_command("solve a -o t") == refused("\"t\": access is denied", exit_code: 2)
     file_details.chmod("t", 0o600)
     expect read_file("t") == contents
   })
@@ -323,8 +308,7 @@ test "wherever a table can't be saved, that's said after any mistake, and before
 
     expect run_command("solve typo -o {path}")
       == refused("typo:1: expected a number from 1 to 65535, but found `two`")
-    expect run_command("solve largest -o {path}")
-      == CommandResult { exit_code: 2, stderr: "duel: \"{path}\": {reason}\n" }
+    expect run_command("solve largest -o {path}") == refused("\"{path}\": {reason}", exit_code: 2)
     expect (io.list_names("."), io.list_names("out")) == names
   })
 }
@@ -388,16 +372,12 @@ test "any description that can be read is solved, or is refused as a bad one" (
 }
 
 test "whatever fails, the table is the old one or the new one" with scenarios {
-  with_tool(() => {
-    expect run_command("solve a -o t").exit_code == 0
-    check_all_or_nothing("solve b -o t")
-  })
+  with_table(samples.guessing, () => { check_all_or_nothing("solve b -o t") })
 }
 
 test "whenever solve is asked to stop, it leaves a whole table and no other file" with scenarios {
   signal: unix.SignalKind = each(:int, :term, :hup)
-  with_tool(() => {
-    expect run_command("solve a -o t").exit_code == 0
+  with_table(samples.guessing, () => {
     names = io.list_names(".")
 
     // The save syncs the file and then its folder, and each now takes a second.
@@ -414,8 +394,7 @@ test "whenever solve is asked to stop, it leaves a whole table and no other file
 
 test "the same, at any one of its file operations" with scenarios {
   operation = each(1..60)
-  with_tool(() => {
-    expect run_command("solve a -o t").exit_code == 0
+  with_table(samples.guessing, () => {
     names = io.list_names(".")
     solving = start_command("solve b -o t")
     _ = sim.pause_at_file_operation(
@@ -434,9 +413,7 @@ test "two solves at once leave the table of one of them" with scenarios {
 }
 
 test "show prints both mixes" with scenarios {
-  with_tool(() => {
-    write_file("no-packing", samples.guessing.replace("  gains 1 snowball", ""))
-    expect run_command("solve no-packing -o t").exit_code == 0
+  with_table(samples.guessing.replace("  gains 1 snowball", ""), () => {
     expected = """
       Round 1 of 2
       Me, with 1 warmth, 0 stamina, 1 snowball: throw 128/256, pack 128/256
@@ -450,8 +427,7 @@ test "show prints both mixes" with scenarios {
 }
 
 test "show refuses a position that isn't in the table" with scenarios {
-  with_tool(() => {
-    expect run_command("solve a -o t").exit_code == 0
+  with_table(samples.guessing, () => {
     ranges = "the round is 1 to 2, warmth 1 to 1, stamina 0 to 2 and snowballs 0 to 1"
     for option in ["--round 0", "--round 3", "--me 0,0,0", "--me 1,3,0", "--rival 1,0,2"] {
       expect run_command("show t {option}") == refused("there's no such position: {ranges}")
@@ -468,7 +444,7 @@ test "a file that isn't a whole table is refused" with scenarios {
   with_tool(() => {
     expect run_command("show a") == refused("that file isn't a table that `solve` made")
     expect run_command("solve a -o t").exit_code == 0
-    saved = read_file_bytes("t") else panic("it was saved")
+    saved = saved_table()
     write_file("t", saved[..saved.size - 1])
     expect run_command("show t") == refused("the table is damaged")
   })
@@ -523,8 +499,7 @@ const for_imp = """
 
 test "the report says who's ahead, and has a part for each fighter" with scenarios {
   with_tool(() => {
-    write_file("match", samples.giant_and_imp)
-    expect run_command("solve match -o t")
+    expect run_solve(samples.giant_and_imp)
       == CommandResult { stdout: "{imp_is_ahead}\n{for_giant}\n{for_imp}" }
   })
 }
@@ -545,15 +520,13 @@ test "the same, with the imp listed first and only the stamina shared" with scen
     """
   actions = samples.giant_and_imp.cut_text("fighter imp\n").1 else panic("there's an imp")
   with_tool(() => {
-    write_file("match", "{fighters}{actions}\nstamina 2  # shared, since it follows an action\n")
-    expect run_command("solve match -o t")
+    expect run_solve("{fighters}{actions}\nstamina 2  # shared, since it follows an action\n")
       == CommandResult { stdout: "{imp_is_ahead}\n{for_imp}\n{for_giant}" }
   })
 }
 
 test "a fighter is told to keep the only free action that it has" with scenarios {
   with_tool(() => {
-    write_file("match", "{samples.shoving}\nfighter giant\nlacks idle\nfighter imp\naction idle")
     expected = """
       Solved 144 positions, and stored each mix in 2 bytes.
       Of those, 10 can come up in a duel, and the rest of this is about them.
@@ -587,7 +560,8 @@ test "a fighter is told to keep the only free action that it has" with scenarios
         0.000000 at most
 
       """
-    expect run_command("solve match -o t") == CommandResult { stdout: expected }
+    expect run_solve("{samples.shoving}\nfighter giant\nlacks idle\nfighter imp\naction idle")
+      == CommandResult { stdout: expected }
   })
 }
 
@@ -601,17 +575,9 @@ test "a refusal that's about one fighter names it" with scenarios {
     ),
   )
   with_tool(() => {
-    write_file("match", "{samples.shoving}\nfighter imp\nfighter giant\n{lines}\naction idle")
-    expect run_command("solve match -o t") == refused("match: for giant, {complaint}")
+    expect run_solve("{samples.shoving}\nfighter imp\nfighter giant\n{lines}\naction idle")
+      == refused("duel: for giant, {complaint}")
     expect read_file("t") is none
-  })
-}
-
-fn with_giant_and_imp(scene: fn()) {
-  with_tool(() => {
-    write_file("match", samples.giant_and_imp)
-    expect run_command("solve match -o t").exit_code == 0
-    scene()
   })
 }
 
@@ -620,14 +586,14 @@ test "show begins with each fighter at its own start, and with me as the first" 
   imp = "(imp), with 2 warmth, 2 stamina, 2 snowballs: throw 205/256, rest 51/256"
   (command, me, rival) =
     each(("show t", giant, imp), ("show t --as giant", giant, imp), ("show t --as imp", imp, giant))
-  with_giant_and_imp(() => {
+  with_table(samples.giant_and_imp, () => {
     expect run_command(command)
       == CommandResult { stdout: "Round 1 of 3\nMe {me}\nRival {rival}\n" }
   })
 }
 
 test "show prints a later position from the second fighter's side" with scenarios {
-  with_giant_and_imp(() => {
+  with_table(samples.giant_and_imp, () => {
     expected = """
       Round 2 of 3
       Me (imp), with 2 warmth, 2 stamina, 1 snowball: throw 146/256, duck 85/256, pack 25/256
@@ -642,7 +608,7 @@ test "show prints a later position from the second fighter's side" with scenario
 test "each fighter has to be within its own ranges" with scenarios {
   ranges = "the round is 1 to 3; for giant, warmth 1 to 3, stamina 0 to 2 and snowballs 0 to 1; "
     + "for imp, warmth 1 to 2, stamina 0 to 2 and snowballs 0 to 2"
-  with_giant_and_imp(() => {
+  with_table(samples.giant_and_imp, () => {
     for options in [
       "--as imp --me 3,2,1",
       "--as imp --rival 1,1,2",
@@ -656,7 +622,7 @@ test "each fighter has to be within its own ranges" with scenarios {
 
 test "--as has to be the whole name of one of the table's fighters" with scenarios {
   command = each("show", "play")
-  with_giant_and_imp(() => {
+  with_table(samples.giant_and_imp, () => {
     for name in ["troll", "gi", "Imp"] {
       expect run_command("{command} t --as {name}", input: "rest\n")
         == refused("there's no fighter named {name}")
@@ -719,8 +685,7 @@ test "--least drops the weights under it, and the report says what it was" with 
 
     """
   with_tool(() => {
-    write_file("guess", four_way_guess)
-    expect run_command("solve guess -o t --least 39") == CommandResult { stdout: printed }
+    expect run_solve(four_way_guess, "--least 39") == CommandResult { stdout: printed }
     expect run_command("show t --me 2,1,1 --rival 3,1,1") == CommandResult { stdout: mixes }
   })
 }
@@ -751,10 +716,9 @@ test "--least 1 is the same as leaving it out" with scenarios {
 
     """
   with_tool(() => {
-    write_file("guess", four_way_guess)
-    expect run_command("solve guess -o t --least 1") == CommandResult { stdout: printed }
+    expect run_solve(four_way_guess, "--least 1") == CommandResult { stdout: printed }
     expect run_command("show t --me 2,1,1 --rival 3,1,1") == CommandResult { stdout: mixes }
-    expect run_command("solve guess -o plain") == CommandResult { stdout: printed }
+    expect run_command("solve duel -o plain") == CommandResult { stdout: printed }
     expect read_file_bytes("t") == read_file_bytes("plain")
   })
 }
@@ -826,8 +790,7 @@ test "--least goes for both fighters" with scenarios {
 
     """
   with_tool(() => {
-    write_file("match", written)
-    expect run_command("solve match -o t --least 68") == CommandResult { stdout: printed }
+    expect run_solve(written, "--least 68") == CommandResult { stdout: printed }
     expect run_command("show t --as imp --me 3,1,0 --rival 2,1,0")
       == CommandResult { stdout: mixes }
   })
@@ -837,8 +800,7 @@ test "--least goes for both fighters" with scenarios {
 test "a mix with no weight as large as --least keeps one action, and the report has the cost"
     with scenarios {
   with_tool(() => {
-    write_file("thirds", samples.rock_paper_scissors)
-    solved = run_command("solve thirds -o t --least {each(87, 128)}")
+    solved = run_solve(samples.rock_paper_scissors, "--least {each(87, 128)}")
     expect solved.stdout.contains("  1.000000 from the start\n  1.000000 at most")
     expect run_command("show t").stdout.ends_with(": rock 256/256\n")
     expect run_command("play t", input: "paper\n").stdout.contains("You win")
@@ -846,8 +808,7 @@ test "a mix with no weight as large as --least keeps one action, and the report 
 }
 
 test "--least has to be a whole number from 1 to 128, or no file is changed" with scenarios {
-  with_tool(() => {
-    expect run_command("solve a -o t").exit_code == 0
+  with_table(samples.guessing, () => {
     (names, saved) = (io.list_names("."), read_file_bytes("t"))
     path = each("t", "new")
     for least in ["0", "129", "-1", "272", "1.5", "16/256", "lots", "99999999999999999999", ""] {
@@ -922,8 +883,7 @@ test "of actions that lose the same in the rounding, the first listed are served
 
     """
   with_tool(() => {
-    write_file("ties", written)
-    expect run_command("solve ties -o t {option}") == CommandResult { stdout: printed }
+    expect run_solve(written, option) == CommandResult { stdout: printed }
     expect run_command("show t --round 2 --me 3,0,0 --rival 1,0,0")
       == CommandResult { stdout: mixes }
   })

@@ -2,18 +2,11 @@
 import codec
 import random
 import sha256
-import server/scenarios { becomes_true, read_file_bytes, run_command, start_command }
+import server/scenarios { becomes_true, run_command, start_command }
 import ./description
-import ./main
 import ./model
 import ./samples
-
-fn with_table(text: Str, scene: fn()) {
-  scenarios.run(main.main, autostart: false, files: [("duel", text)], () => {
-    expect run_command("solve duel -o t").exit_code == 0
-    scene()
-  })
-}
+import ./tool { saved_table, with_table }
 
 // The rest of each line that has this text in it.
 fn after_each(output: Str, marker: Str) -> List<Str> {
@@ -225,7 +218,7 @@ test "any duel is played and shown as the model has it" (seed: Int) with scenari
     (samples.random_match(seed), 1),
   )
   with_table(text, () => {
-    saved = read_file_bytes("t") else panic("it was saved")
+    saved = saved_table()
     weights = samples.stored_weights(Table.read(saved))
     var rng = random.new(seed)
     for _ in 0..3 {

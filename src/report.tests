@@ -1,12 +1,12 @@
-import server/scenarios { read_file_bytes, run_command }
+import server/scenarios
 import ./description
 import ./duel { Player, Position }
 import ./findings { Weakest }
-import ./main
 import ./mix_table { Table }
 import ./model
 import ./payoffs { Worth }
 import ./samples
+import ./tool { run_solve, saved_table, with_tool }
 
 test "a gain that's only noise isn't traced to a position" {
   player = Player { warmth: 1, stamina: 0, snowballs: 0 }
@@ -84,9 +84,9 @@ fn prints_as(gain: F64, printed: F64) -> Bool { (gain - printed).abs() < 0.51e-6
 // Runs the real command, and checks what it prints against what the model gains from the file that
 // it saved. It then passes both to `check_more`.
 fn expect_true_report(written: Str, options: Str, check_more: fn(Reading, Map<Position, F64>)) {
-  scenarios.run(main.main, autostart: false, files: [("duel", written)], () => {
-    report = run_command("solve duel -o t {options}").stdout
-    saved = read_file_bytes("t") else panic("it was saved")
+  with_tool(() => {
+    report = run_solve(written, options).stdout
+    saved = saved_table()
     rules = description.parse(written)
     gains = model.gains(rules, samples.stored_weights(Table.read(saved)))
 
@@ -151,8 +151,8 @@ test "dropping a useless action gets the duel refused just when the report says 
   seed: Int,
 ) with scenarios {
   written = samples.random_duel(seed)
-  scenarios.run(main.main, autostart: false, files: [("duel", written)], () => {
-    report = run_command("solve duel -o t").stdout
+  with_tool(() => {
+    report = run_solve(written).stdout
     listed = report.lines().filter_map(line => line.strip_prefix("Useless actions: "))[0]
     var expected = List<Text>()
     for name in listed.split_text(", ") {
