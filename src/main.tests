@@ -102,7 +102,8 @@ test "the report says to keep the only free action, if it's useless" with scenar
   })
 }
 
-test "the same, if it's one of several useless actions" with scenarios {
+test "the report says to keep the only free action, if it's one of several useless ones"
+    with scenarios {
   with_tool(() => {
     hurling = """
       rounds 1
@@ -372,7 +373,7 @@ test "any description that can be read is solved, or is refused as a bad one" (
 }
 
 test "whatever fails, the table is the old one or the new one" with scenarios {
-  with_table(samples.guessing, () => { check_all_or_nothing("solve b -o t") })
+  with_table(samples.guessing, () => check_all_or_nothing("solve b -o t"))
 }
 
 test "whenever solve is asked to stop, it leaves a whole table and no other file" with scenarios {
@@ -392,7 +393,8 @@ test "whenever solve is asked to stop, it leaves a whole table and no other file
   })
 }
 
-test "the same, at any one of its file operations" with scenarios {
+test "a signal at any one of solve's file operations leaves a whole table and no other file"
+    with scenarios {
   operation = each(1..60)
   with_table(samples.guessing, () => {
     names = io.list_names(".")
@@ -504,7 +506,8 @@ test "the report says who's ahead, and has a part for each fighter" with scenari
   })
 }
 
-test "the same, with the imp listed first and only the stamina shared" with scenarios {
+test "listing the imp first, and sharing only the stamina, just swaps the report's parts"
+    with scenarios {
   fighters = """
     rounds 3
     fighter imp

@@ -170,6 +170,6 @@ fn each_matrix_of_a_long_duel(seed: Int, visit: fn(Matrix)) {
   }
 }
 
-test "nor is any matrix of a long duel, whose values come ever closer to each other" {
+test "no matrix of a long duel, whose values come ever closer, is left to whole numbers" {
   each_matrix_of_a_long_duel(each(0..100), game => { expect is_solved_in_floats(game) })
 }

@@ -15,11 +15,11 @@ fn expect_same_as_model(text: Str) {
   expect found == model.reachable(rules)
 }
 
-test "it finds the positions that a plain search does" (seed: Int) {
+test "the positions that can come up are those that a plain search finds" (seed: Int) {
   expect_same_as_model(samples.random_duel(seed))
 }
 
-test "the same, from both sides of a duel between two fighters" (seed: Int) {
+test "the positions that can come up between two fighters are found from both sides" (seed: Int) {
   expect_same_as_model(samples.random_match(seed))
 }
 

@@ -108,12 +108,16 @@ test "the printed gains are what a perfect opponent gets from the saved table" (
   expect_true_report(each(samples.random_duel(seed), samples.random_match(seed)), "", (_, _) => {})
 }
 
-test "the same, with the small weights left out" (seed: Int, least: LeastWeight) with scenarios {
+test "the printed gains are true of a table whose small weights were left out" (
+  seed: Int,
+  least: LeastWeight,
+) with scenarios {
   written = each(samples.random_duel(seed), samples.random_match(seed))
   expect_true_report(written, "--least {least}", (_, _) => {})
 }
 
-test "the same, where the greatest gain comes late and is against one side only" with scenarios {
+test "the printed gains are true where the greatest comes late, and against one side only"
+    with scenarios {
   expect_true_report(samples.long_guessing(), "", (said, gains) => {
     weakest = said.weakest else panic("there's a gain")
     expect 0.0 < said.from_start < said.at_most
@@ -123,7 +127,8 @@ test "the same, where the greatest gain comes late and is against one side only"
 
 const backyard: [u8] = embed "../duels/backyard.duel"
 
-test "the same, on the README's duel, which is far larger than a generated one" with scenarios {
+test "the printed gains are true of the backyard duel, which is far larger than a generated one"
+    with scenarios {
   set_time_limit(120s)
   expect_true_report(backyard.utf8_lossy(), "", (said, _) => {
     weakest = Position {

@@ -94,17 +94,20 @@ test "a perfect rival gains just what the solver says" (seed: Int) {
   _ = expect_gains_as_in_model(each(samples.random_duel(seed), samples.random_match(seed)))
 }
 
-test "the same, in a duel that's long enough for the rounding to add up" {
+test "the gains are right in a duel that's long enough for the rounding to add up" {
   expect expect_gains_as_in_model(samples.long_guessing()) > 0.0001
 }
 
-test "the same, between fighters whose rounds take several runs each" {
+test "the gains are right between fighters whose rounds take several runs each" {
   fighters = "\nfighter giant\nstamina 4\nsnowballs 2\nfighter imp\nsnowballs 2"
   expect Division(Numbering(description.parse(samples.long_guessing() + fighters))).run_count() == 3
   expect expect_gains_as_in_model(samples.long_guessing() + fighters) > 0.0001
 }
 
-test "the same, against mixes that have lost their small weights" (seed: Int, least: LeastWeight) {
+test "the gains are right against mixes that have lost their small weights" (
+  seed: Int,
+  least: LeastWeight,
+) {
   text = each(samples.random_duel(seed), samples.random_match(seed), samples.long_guessing())
   _ = expect_gains_as_in_model(text, least)
 }
