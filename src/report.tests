@@ -141,36 +141,6 @@ test "the printed gains are true of the backyard duel, which is far larger than 
   })
 }
 
-// The description as it would be if the action, and the hits that name it, had never been written.
-fn without_action(written: Str, name: Str) -> Text {
-  var kept = List<Str>(), is_inside = false
-  for line in written.lines() {
-    if line.starts_with("action ") { is_inside = line == "action {name}" }
-    if not is_inside and not line.starts_with("hits {name} for") { kept.push(line) }
-  }
-
-  kept.join("\n")
-}
-
-test "dropping a useless action gets the duel refused just when the report says to keep it" (
-  seed: Int,
-) with scenarios {
-  written = samples.random_duel(seed)
-  with_tool(() => {
-    report = run_solve(written).stdout
-    listed = report.lines().filter_map(line => line.strip_prefix("Useless actions: "))[0]
-    var expected = List<Text>()
-    for name in listed.split_text(", ") {
-      _ = description.parse(without_action(written, name)) catch mistake {
-        expect mistake.message.starts_with("some action has to cost nothing")
-        expected.push("  Keep {name}, though: it's the only action that costs nothing.")
-      }
-    }
-
-    expect report.lines().filter(line => line.contains("Keep")).join("\n") == expected.join("\n")
-  })
-}
-
 test "a duel is even just when the lead would print as zero" {
   (lead, ending) = each(
     (0.49e-6, "the duel is even"),

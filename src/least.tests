@@ -1,0 +1,192 @@
+// What `--least` does to the table and the report.
+import io
+import server/scenarios { CommandResult, read_file_bytes, run_command }
+import ./samples
+import ./tool { run_solve, with_table, with_tool }
+
+const four_way_guess = """
+  rounds 2
+  warmth 4
+  stamina 1
+  snowballs 1
+  starting_snowballs 0
+  action throw
+    gains 1 stamina
+    hits throw for 2
+    hits pack for 1
+  action lob
+    costs 1 snowballs
+    gains 1 stamina
+    hits lob for 2
+    hits pack for 1
+  action duck
+    costs 1 stamina
+    hits throw for 2
+    hits duck for 1
+  action pack
+    costs 1 stamina
+    hits lob for 0
+    hits for 2
+  """
+
+test "--least drops the weights under it, and the report says what it was" with scenarios {
+  printed = """
+    Solved 512 positions, and stored each mix in 3 bytes.
+    Of those, 10 can come up in a duel, and the rest of this is about them.
+    The least weight allowed is 39/256.
+
+    action  legal in  picked in
+    throw         10          7
+    lob            0          0
+    duck           4          2
+    pack           4          1
+
+    Useless actions: lob
+      A perfect player does as well without it.
+
+    What a perfect opponent gains from the rounding, if a win is 1 and a loss is -1:
+      0.000000 from the start
+      0.000000 at most
+
+    """
+  mixes = """
+    Round 1 of 2
+    Me, with 2 warmth, 1 stamina, 1 snowball: throw 136/256, lob 77/256, pack 43/256
+    Rival, with 3 warmth, 1 stamina, 1 snowball: throw 50/256, lob 131/256, pack 75/256
+
+    """
+  with_tool(() => {
+    expect run_solve(four_way_guess, "--least 39") == CommandResult { stdout: printed }
+    expect run_command("show t --me 2,1,1 --rival 3,1,1") == CommandResult { stdout: mixes }
+  })
+}
+
+test "--least 1 is the same as leaving it out" with scenarios {
+  printed = """
+    Solved 512 positions, and stored each mix in 3 bytes.
+    Of those, 10 can come up in a duel, and the rest of this is about them.
+
+    action  legal in  picked in
+    throw         10          7
+    lob            0          0
+    duck           4          2
+    pack           4          1
+
+    Useless actions: lob
+      A perfect player does as well without it.
+
+    What a perfect opponent gains from the rounding, if a win is 1 and a loss is -1:
+      0.000000 from the start
+      0.000000 at most
+
+    """
+  mixes = """
+    Round 1 of 2
+    Me, with 2 warmth, 1 stamina, 1 snowball: throw 123/256, lob 70/256, duck 24/256, pack 39/256
+    Rival, with 3 warmth, 1 stamina, 1 snowball: throw 47/256, lob 123/256, duck 16/256, pack 70/256
+
+    """
+  with_tool(() => {
+    expect run_solve(four_way_guess, "--least 1") == CommandResult { stdout: printed }
+    expect run_command("show t --me 2,1,1 --rival 3,1,1") == CommandResult { stdout: mixes }
+    expect run_command("solve duel -o plain") == CommandResult { stdout: printed }
+    expect read_file_bytes("t") == read_file_bytes("plain")
+  })
+}
+
+test "--least goes for both fighters" with scenarios {
+  written = """
+    rounds 4
+    warmth 2
+    stamina 3
+    snowballs 2
+    fighter giant
+      warmth 4
+      starting_snowballs 0
+    fighter imp
+      warmth 3
+      snowballs 2
+    action throw
+      costs 1 stamina
+      hits throw for 0
+      hits for 1
+    action lob
+      gains 3 stamina
+      gains 1 snowballs
+      hits lob for 2
+    action duck
+      gains 1 stamina
+      gains 2 snowballs
+      hits throw for 0
+      hits for 2
+    """
+  printed = """
+    Solved 13,824 positions, and stored each mix in 2 bytes.
+    Of those, 278 can come up in a duel, and the rest of this is about them.
+    The least weight allowed is 68/256.
+
+    With perfect play, giant is ahead by 1.000000.
+
+    For giant:
+    action  legal in  picked in
+    throw        131        121
+    lob          139          2
+    duck         139         16
+
+    Useless actions: lob
+      A perfect player does as well without it.
+
+    What a perfect opponent gains from the rounding, if a win is 1 and a loss is -1:
+      0.000000 from the start
+      0.000000 at most
+
+    For imp:
+    action  legal in  picked in
+    throw        130         79
+    lob          139          0
+    duck         139         60
+
+    Useless actions: lob
+      A perfect player does as well without it.
+
+    What a perfect opponent gains from the rounding, if a win is 1 and a loss is -1:
+      0.000000 from the start
+      0.000000 at most
+
+    """
+  mixes = """
+    Round 1 of 4
+    Me (imp), with 3 warmth, 1 stamina, 0 snowballs: throw 147/256, duck 109/256
+    Rival (giant), with 2 warmth, 1 stamina, 0 snowballs: throw 135/256, lob 121/256
+
+    """
+  with_tool(() => {
+    expect run_solve(written, "--least 68") == CommandResult { stdout: printed }
+    expect run_command("show t --as imp --me 3,1,0 --rival 2,1,0")
+      == CommandResult { stdout: mixes }
+  })
+}
+
+// Thirds round to 86, 85 and 85. If rock is all that's left, paper always wins.
+test "a mix with no weight as large as --least keeps one action, and the report has the cost"
+    with scenarios {
+  with_tool(() => {
+    solved = run_solve(samples.rock_paper_scissors, "--least {each(87, 128)}")
+    expect solved.stdout.contains("  1.000000 from the start\n  1.000000 at most")
+    expect run_command("show t").stdout.ends_with(": rock 256/256\n")
+    expect run_command("play t", input: "paper\n").stdout.contains("You win")
+  })
+}
+
+test "--least has to be a whole number from 1 to 128, or no file is changed" with scenarios {
+  with_table(samples.guessing, () => {
+    (names, saved) = (io.list_names("."), read_file_bytes("t"))
+    path = each("t", "new")
+    for least in ["0", "129", "-1", "272", "1.5", "16/256", "lots", "99999999999999999999", ""] {
+      solved = run_command("solve b -o {path} --least {least}")
+      expect solved.exit_code == 2 and solved.stdout == ""
+      expect solved.stderr.lines()[0].contains("--least")
+      expect io.list_names(".") == names and read_file_bytes("t") == saved
+    }
+  })
+}
