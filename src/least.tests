@@ -1,6 +1,7 @@
 // What `--least` does to the table and the report.
 import io
 import server/scenarios { CommandResult, read_file_bytes, run_command }
+import ./report_text { Opening, drop_it, report_of, section }
 import ./samples
 import ./tool { run_solve, with_table, with_tool }
 
@@ -29,26 +30,22 @@ const four_way_guess = """
     hits for 2
   """
 
-test "--least drops the weights under it, and the report says what it was" with scenarios {
-  printed = """
-    Solved 512 positions, and stored each mix in 3 bytes.
-    Of those, 10 can come up in a duel, and the rest of this is about them.
-    The least weight allowed is 39/256.
-
-    action  legal in  picked in
+// In this duel, `--least 39` changes nothing in the report but its opening.
+fn four_way_report(least: Int?) -> CommandResult {
+  actions = """
     throw         10          7
     lob            0          0
     duck           4          2
     pack           4          1
 
     Useless actions: lob
-      A perfect player does as well without it.
-
-    What a perfect opponent gains from the rounding, if a win is 1 and a loss is -1:
-      0.000000 from the start
-      0.000000 at most
-
+      {drop_it}
     """
+  report_of(Opening { positions: 512, reachable: 10, mix_size: 3, least }, [section(actions)])
+}
+
+test "--least drops the weights under it, and the report says what it was" with scenarios {
+  printed = four_way_report(39)
   mixes = """
     Round 1 of 2
     Me, with 2 warmth, 1 stamina, 1 snowball: throw 136/256, lob 77/256, pack 43/256
@@ -56,30 +53,13 @@ test "--least drops the weights under it, and the report says what it was" with 
 
     """
   with_tool(() => {
-    expect run_solve(four_way_guess, "--least 39") == CommandResult { stdout: printed }
+    expect run_solve(four_way_guess, "--least 39") == printed
     expect run_command("show t --me 2,1,1 --rival 3,1,1") == CommandResult { stdout: mixes }
   })
 }
 
 test "--least 1 is the same as leaving it out" with scenarios {
-  printed = """
-    Solved 512 positions, and stored each mix in 3 bytes.
-    Of those, 10 can come up in a duel, and the rest of this is about them.
-
-    action  legal in  picked in
-    throw         10          7
-    lob            0          0
-    duck           4          2
-    pack           4          1
-
-    Useless actions: lob
-      A perfect player does as well without it.
-
-    What a perfect opponent gains from the rounding, if a win is 1 and a loss is -1:
-      0.000000 from the start
-      0.000000 at most
-
-    """
+  printed = four_way_report(none)
   mixes = """
     Round 1 of 2
     Me, with 2 warmth, 1 stamina, 1 snowball: throw 123/256, lob 70/256, duck 24/256, pack 39/256
@@ -87,9 +67,9 @@ test "--least 1 is the same as leaving it out" with scenarios {
 
     """
   with_tool(() => {
-    expect run_solve(four_way_guess, "--least 1") == CommandResult { stdout: printed }
+    expect run_solve(four_way_guess, "--least 1") == printed
     expect run_command("show t --me 2,1,1 --rival 3,1,1") == CommandResult { stdout: mixes }
-    expect run_command("solve duel -o plain") == CommandResult { stdout: printed }
+    expect run_command("solve duel -o plain") == printed
     expect read_file_bytes("t") == read_file_bytes("plain")
   })
 }
@@ -120,40 +100,30 @@ test "--least goes for both fighters" with scenarios {
       hits throw for 0
       hits for 2
     """
-  printed = """
-    Solved 13,824 positions, and stored each mix in 2 bytes.
-    Of those, 278 can come up in a duel, and the rest of this is about them.
-    The least weight allowed is 68/256.
-
-    With perfect play, giant is ahead by 1.000000.
-
-    For giant:
-    action  legal in  picked in
+  giant = """
     throw        131        121
     lob          139          2
     duck         139         16
 
     Useless actions: lob
-      A perfect player does as well without it.
-
-    What a perfect opponent gains from the rounding, if a win is 1 and a loss is -1:
-      0.000000 from the start
-      0.000000 at most
-
-    For imp:
-    action  legal in  picked in
+      {drop_it}
+    """
+  imp = """
     throw        130         79
     lob          139          0
     duck         139         60
 
     Useless actions: lob
-      A perfect player does as well without it.
-
-    What a perfect opponent gains from the rounding, if a win is 1 and a loss is -1:
-      0.000000 from the start
-      0.000000 at most
-
+      {drop_it}
     """
+  opening = Opening {
+    positions: 13_824,
+    reachable: 278,
+    least: 68,
+    standing: "giant is ahead by 1.000000",
+  }
+
+  printed = report_of(opening, [section(giant, fighter: "giant"), section(imp, fighter: "imp")])
   mixes = """
     Round 1 of 4
     Me (imp), with 3 warmth, 1 stamina, 0 snowballs: throw 147/256, duck 109/256
@@ -161,7 +131,7 @@ test "--least goes for both fighters" with scenarios {
 
     """
   with_tool(() => {
-    expect run_solve(written, "--least 68") == CommandResult { stdout: printed }
+    expect run_solve(written, "--least 68") == printed
     expect run_command("show t --as imp --me 3,1,0 --rival 2,1,0")
       == CommandResult { stdout: mixes }
   })

@@ -5,6 +5,7 @@ import ./findings { Weakest }
 import ./mix_table { Table }
 import ./model
 import ./payoffs { Worth }
+import ./report_text { read_useless, section_for }
 import ./samples
 import ./tool { run_solve, saved_table, with_tool }
 
@@ -66,16 +67,12 @@ fn read_weakest(report: Str, rules: Duel, fighter: FighterId) -> Position? {
 }
 
 fn read_report(whole: Str, rules: Duel, fighter: FighterId) -> Reading? {
-  report = part_for(whole, rules, fighter)
+  report = section_for(whole, rules, fighter)
   Reading {
     from_start: try numbers_beside(report, "from the start")[0].to_float(),
     at_most: try numbers_beside(report, "at most")[0].to_float(),
     weakest: read_weakest(report, rules, fighter),
   }
-}
-
-fn part_for(report: Str, rules: Duel, fighter: FighterId) -> Str {
-  if rules.has_two_fighters() { report.split_text("\nFor ").list()[fighter + 1] } else { report }
 }
 
 // The report has six decimal places.
@@ -152,29 +149,6 @@ test "a duel is even just when the lead would print as zero" {
     == "With perfect play, {ending}.\n"
 }
 
-test "a fighter can lack any one of its useless actions, unless it's told to keep it" (seed: Int) {
-  written = samples.random_match(seed)
-  rules = description.parse(written)
-  numbers = Numbering(rules)
-  (fighter, heading) = each((0, "fighter giant\n"), (1, "fighter imp\n"))
-  lines = part_for(text(rules, numbers, solver.solve(rules, numbers)), rules, fighter).lines()
-  listed = lines.filter_map(line => line.strip_prefix("Useless actions: "))[0]
-  var expected = List<Text>()
-  for name in listed.split_text(", ").filter(name => name != "none") {
-    _ = description.parse(written.replace(heading, "{heading}lacks {name}\n")) catch mistake {
-      expect mistake.message.contains("some action has to cost nothing")
-      expected.push("  Keep {name}, though: it's the only action that costs nothing.")
-    }
-  }
-
-  expect lines.filter(line => line.contains("Keep")).join("\n") == expected.join("\n")
-}
-
-// The names that a reader takes from the list of useless actions.
-fn read_useless(listed: Str) -> List<Str> {
-  if listed == "none" { [] } else { listed.split_text(", ").map(name => name.trim_chars("\"")) }
-}
-
 test "a reader can tell just which actions are useless, whatever they're called" (seed: Int) {
   var rules = description.parse(each(samples.random_duel(seed), samples.random_match(seed)))
   rules.actions[each(0..rules.actions.size)].name = "none"
@@ -186,6 +160,6 @@ test "a reader can tell just which actions are useless, whatever they're called"
     }
 
     printed = useless(rules, fighter, Findings { needed: u8(needed) })
-    expect read_useless(printed.lines()[0].trim_prefix("Useless actions: ")) == expected
+    expect read_useless(printed) == expected
   }
 }

@@ -1,59 +1,47 @@
 // What the report says of useless actions.
-import server/scenarios { CommandResult }
+import server/scenarios
 import ./description
+import ./numbering { Numbering }
+import ./report
+import ./report_text {
+  Opening, drop_it, drop_one, keep, read_useless, report_of, section, section_for,
+}
 import ./samples
+import ./solver
 import ./tool { run_solve, with_tool }
 
-fn useless_line(text: Str) -> Text {
-  lines = run_solve(text).stdout
-  lines.lines().first_where(line => line.starts_with("Useless")) else "none"
+fn useless_in(written: Str) -> List<Text> {
+  read_useless(run_solve(written).stdout).map(name => "{name}")
 }
 
 test "the report names useless actions" with scenarios {
   with_tool(() => {
     base = samples.guessing.replace("rounds 2", "rounds 4")
-    expect useless_line(base) == "Useless actions: none"
+    expect useless_in(base).is_empty()
 
     // A worse throw, which comes first and so is picked when it makes no difference.
     worse = "action fling\ncosts 1 snowball\ncosts 1 stamina\nhits for 1\nhits duck for 0\n"
-    expect useless_line("{worse}{base}") == "Useless actions: fling"
+    expect useless_in("{worse}{base}") == ["fling"]
 
     // It would win at once, but there's no time to pack for it.
     roomy = base.replace("\nsnowballs 1", "\nsnowballs 5")
-    expect useless_line("{roomy}\naction bury\ncosts 5 snowballs\nhits for 1")
-      == "Useless actions: bury"
-    expect useless_line("{base}\naction scoop\ngains 1 snowball") == "Useless actions: pack, scoop"
+    expect useless_in("{roomy}\naction bury\ncosts 5 snowballs\nhits for 1") == ["bury"]
+    expect useless_in("{base}\naction scoop\ngains 1 snowball") == ["pack", "scoop"]
   })
-}
-
-// The argument is the middle of the report, from the first action to the advice.
-fn report_with(positions: Int, reachable: Int, middle: Str) -> CommandResult {
-  stdout = """
-    Solved {positions} positions, and stored each mix in 2 bytes.
-    Of those, {reachable} can come up in a duel, and the rest of this is about them.
-
-    action  legal in  picked in
-    {middle}
-
-    What a perfect opponent gains from the rounding, if a win is 1 and a loss is -1:
-      0.000000 from the start
-      0.000000 at most
-
-    """
-  CommandResult { stdout }
 }
 
 test "the report says to keep the only free action, if it's useless" with scenarios {
   with_tool(() => {
-    expected = """
+    actions = """
       shove          5          5
       wait           5          0
 
       Useless actions: wait
-        A perfect player does as well without it.
-        Keep wait, though: it's the only action that costs nothing.
+        {drop_it}
+        {keep("wait")}
       """
-    expect run_solve(samples.shoving) == report_with(72, 5, expected)
+    expect run_solve(samples.shoving)
+      == report_of(Opening { positions: 72, reachable: 5 }, [section(actions)])
   })
 }
 
@@ -76,45 +64,47 @@ test "the report says to keep the only free action, if it's one of several usele
         costs 1 snowballs
         hits for 1
       """
-    expected = """
+    actions = """
       throw          1          1
       rest           1          0
       hurl           1          0
 
       Useless actions: throw, rest, hurl
-        A perfect player does as well without any one of them. Drop one, and solve again.
-        Keep rest, though: it's the only action that costs nothing.
+        {drop_one}
+        {keep("rest")}
       """
-    expect run_solve(hurling) == report_with(16, 1, expected)
+    expect run_solve(hurling)
+      == report_of(Opening { positions: 16, reachable: 1 }, [section(actions)])
   })
 }
 
 test "no action has to be kept if two are free, and a cost of 0 is no cost" with scenarios {
   with_tool(() => {
-    expected = """
+    actions = """
       shove          5          5
       wait           5          0
       idle           5          0
 
       Useless actions: wait, idle
-        A perfect player does as well without any one of them. Drop one, and solve again.
+        {drop_one}
       """
     expect run_solve("{samples.shoving}\naction idle\n  costs 0 stamina\n")
-      == report_with(72, 5, expected)
+      == report_of(Opening { positions: 72, reachable: 5 }, [section(actions)])
   })
 }
 
 test "the report doesn't say to keep a free action that's needed" with scenarios {
   with_tool(() => {
-    expected = """
+    actions = """
       shove          4          4
       taunt          4          0
       rest          10          6
 
       Useless actions: taunt
-        A perfect player does as well without it.
+        {drop_it}
       """
-    expect run_solve(samples.taunting) == report_with(32, 10, expected)
+    expect run_solve(samples.taunting)
+      == report_of(Opening { positions: 32, reachable: 10 }, [section(actions)])
   })
 }
 
@@ -129,17 +119,18 @@ test "a lone useless action that's named none is in quotes" with scenarios {
       hits for 1
     action none
     """
-  expected = """
+  actions = """
     shove          1          1
     none           1          0
 
     Useless actions: "none"
-      A perfect player does as well without it.
-      Keep none, though: it's the only action that costs nothing.
+      {drop_it}
+      {keep("none")}
     """
   with_tool(() => {
-    expect run_solve(written) == report_with(4, 1, expected)
-    expect useless_line("{written}\naction wait") == "Useless actions: none, wait"
+    expect run_solve(written)
+      == report_of(Opening { positions: 4, reachable: 1 }, [section(actions)])
+    expect useless_in("{written}\naction wait") == ["none", "wait"]
   })
 }
 
@@ -154,21 +145,37 @@ fn without_action(written: Str, name: Str) -> Text {
   kept.join("\n")
 }
 
+// The report has to say to keep just those useless actions without which the duel is refused.
+// `about` is how a mistake names the fighter.
+fn expect_true_advice(printed: Str, about: Str, dropping: fn(Str) -> Text) {
+  var expected = List<Text>()
+  for name in read_useless(printed) {
+    _ = description.parse(dropping(name)) catch mistake {
+      expect mistake.message.starts_with("{about}some action has to cost nothing")
+      expected.push("  {keep(name)}")
+    }
+  }
+
+  expect printed.lines().filter(line => line.contains("Keep")).join("\n") == expected.join("\n")
+}
+
 test "dropping a useless action gets the duel refused just when the report says to keep it" (
   seed: Int,
 ) with scenarios {
   written = samples.random_duel(seed)
   with_tool(() => {
-    report = run_solve(written).stdout
-    listed = report.lines().filter_map(line => line.strip_prefix("Useless actions: "))[0]
-    var expected = List<Text>()
-    for name in listed.split_text(", ") {
-      _ = description.parse(without_action(written, name)) catch mistake {
-        expect mistake.message.starts_with("some action has to cost nothing")
-        expected.push("  Keep {name}, though: it's the only action that costs nothing.")
-      }
-    }
+    expect_true_advice(run_solve(written).stdout, "", name => without_action(written, name))
+  })
+}
 
-    expect report.lines().filter(line => line.contains("Keep")).join("\n") == expected.join("\n")
+test "a fighter can lack any one of its useless actions, unless it's told to keep it" (seed: Int) {
+  written = samples.random_match(seed)
+  rules = description.parse(written)
+  numbers = Numbering(rules)
+  printed = report.text(rules, numbers, solver.solve(rules, numbers))
+  (fighter, name) = each((0, "giant"), (1, "imp"))
+  heading = "fighter {name}\n"
+  expect_true_advice(section_for(printed, rules, fighter), "for {name}, ", action => {
+    written.replace(heading, "{heading}lacks {action}\n")
   })
 }
