@@ -243,7 +243,7 @@ Playing:
   are even. Both are compared exactly, on generated duels.
 - Where only one mix is perfect, it's rounded just as it is in exact fractions, ties included, on
   tiny generated duels with and without fighters and `--least`.
-- duels/backyard.duel has the table and the report that test/run.sh records, also with `--least 1`.
+- duels/backyard.duel has the table and the report that test/pinned.sh records, also with `--least 1`.
 - Two duels that are hard for floating point take less than four times as long as an easy one.
 - `--least` changes neither what the start is worth nor the useless actions, and the gains and the
   "picked in" counts are those of the stored mixes, on generated duels with and without fighters.
