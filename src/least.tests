@@ -1,7 +1,7 @@
 // What `--least` does to the table and the report.
 import io
 import server/scenarios { CommandResult, read_file_bytes, run_command }
-import ./report_text { Opening, drop_it, report_of, section }
+import ./report_text { Opening, drop_it, gains_of, report_of, section, with_only }
 import ./samples
 import ./tool { run_solve, with_table, with_tool }
 
@@ -145,6 +145,37 @@ test "a mix with no weight as large as --least keeps one action, and the report 
     expect solved.stdout.contains("  1.000000 from the start\n  1.000000 at most")
     expect run_command("show t").stdout.ends_with(": rock 256/256\n")
     expect run_command("play t", input: "paper\n").stdout.contains("You win")
+  })
+}
+
+test "actions that --least leaves out of every mix can still be needed" with scenarios {
+  written = """
+    rounds 1
+    warmth 1
+    stamina 0
+    snowballs 0
+    starting_snowballs 0
+    action throw
+      hits lob for 1
+    action duck
+      hits throw for 1
+    action lob
+      hits duck for 1
+    """
+  actions = """
+    throw          1          1
+    duck           1          0
+    lob            1          0
+
+    Useless actions: none
+    """
+  gains = gains_of("1.000000", "1.000000", 1, with_only(1), with_only(1))
+  own_mix = "with {with_only(1)}: throw 256/256"
+  with_tool(() => {
+    expect run_solve(written, "--least 87")
+      == report_of(Opening { positions: 1, reachable: 1, least: 87 }, [section(actions, gains)])
+    expect run_command("show t")
+      == CommandResult { stdout: "Round 1 of 1\nMe, {own_mix}\nRival, {own_mix}\n" }
   })
 }
 

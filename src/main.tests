@@ -65,3 +65,20 @@ test "a refusal that's about one fighter names it" with scenarios {
     expect read_file("t") is none
   })
 }
+
+test "with two fighters, each one's combinations are limited, and positions count for both"
+    with scenarios {
+  (settings, complaint) = each(
+    (
+      "rounds 1\nwarmth 1\nstamina 0\nsnowballs 0\nfighter imp\nfighter giant\nwarmth 17\nstamina 240",
+      "for giant, there are 4,097 combinations of warmth, stamina and snowballs, and the limit is 4,096",
+    ),
+    (
+      "rounds 126\nwarmth 10\nstamina 9\nsnowballs 9\nfighter giant\nfighter imp",
+      "there are 252,000,000 positions, and the limit is 250,000,000",
+    ),
+  )
+  with_tool(() => {
+    expect run_solve("{settings}\naction wait\n") == refused("duel: {complaint}")
+  })
+}

@@ -2,11 +2,11 @@
 import codec
 import random
 import sha256
-import server/scenarios { becomes_true, run_command, start_command }
+import server/scenarios { becomes_true, run_command, start_command, write_file }
 import ./description
 import ./model
 import ./samples
-import ./tool { saved_table, with_table }
+import ./tool { refused, saved_table, with_table, with_tool }
 
 // The rest of each line that has this text in it.
 fn after_each(output: Str, marker: Str) -> List<Str> {
@@ -141,6 +141,13 @@ fn independent_bits(take rows: List<List<Bool>>) -> Int {
 test "a seal hides its action behind 128 random bits" with scenarios {
   with_table("rounds 200\nwarmth 1\nstamina 0\nsnowballs 0\naction rest", () => {
     expect independent_bits(salts_of_a_long_duel()) >= 128
+  })
+}
+
+test "a damaged table is refused before anything is played" with scenarios {
+  with_tool(() => {
+    write_file("t", "DUELMIX1 and then damage")
+    expect run_command("play t", input: "wait\n") == refused("the table is damaged")
   })
 }
 

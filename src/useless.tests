@@ -134,6 +134,42 @@ test "a lone useless action that's named none is in quotes" with scenarios {
   })
 }
 
+test "an action named none is in quotes only for the fighter to whom it's useless" with scenarios {
+  written = """
+    rounds 1
+    warmth 1
+    stamina 1
+    snowballs 0
+    fighter giant
+    fighter imp
+      stamina 0
+    action shove
+      costs 1 stamina
+      hits for 1
+    action none
+    """
+  giant = """
+    shove          1          1
+    none           1          0
+
+    Useless actions: "none"
+      {drop_it}
+      {keep("none")}
+    """
+  imp = """
+    shove          0          0
+    none           1          1
+
+    Useless actions: shove
+      {drop_it}
+    """
+  opening = Opening { positions: 4, reachable: 2, standing: "giant is ahead by 1.000000" }
+  with_tool(() => {
+    expect run_solve(written)
+      == report_of(opening, [section(giant, fighter: "giant"), section(imp, fighter: "imp")])
+  })
+}
+
 // The description as it would be if the action, and the hits that name it, had never been written.
 fn without_action(written: Str, name: Str) -> Text {
   var kept = List<Str>(), is_inside = false
