@@ -1,6 +1,7 @@
 // The simplex method in whole numbers, for the rare matrix that floating point can't solve.
 import big { Integer }
-import ./matrix { Labels, Matrix, Vector }
+import ./labels { Labels }
+import ./matrix { Matrix, Vector }
 import ./mix { max_actions }
 
 // Cells are rounded to multiples of 2^-40, which is a thousandth of the matrix module's tolerance.

@@ -2,10 +2,12 @@
 //
 // A win is worth 1, a draw 0 and a loss -1.
 import ./duel { FighterId }
-import ./matrix { Matrix, Solution, Vector, greater, lesser }
+import ./matrix { Matrix, Solution, Vector }
+import ./minimax
 import ./mix { Mix, max_actions, whole }
 import ./moves { BothMoves, Choices, Move, MoveList }
 import ./numbering { Numbering, Pair }
+import ./precision { greater, lesser }
 
 // An action is needed where doing without it costs more than this, which is well above the error in
 // a matrix's value.
@@ -64,7 +66,7 @@ inline fn Payoffs.fill(self, edit game: Matrix, pair: Pair) {
 // that one matrix can be used again without being cleared.
 pub inline fn Payoffs.solve(self, edit game: Matrix, pair: Pair) -> Solution {
   @fill(edit game, pair)
-  game.solve()
+  minimax.solve(game)
 }
 
 // What a mix gets against the rival's best reply to it.
@@ -91,5 +93,5 @@ pub fn Payoffs.needs(self, pair: Pair, row: Int, value: F64) -> Bool {
   if game.rows == 1 { return true }
   game.rows -= 1
   game.cells[row] = game.cells[game.rows]
-  game.solve().value < value - least_loss
+  minimax.solve(game).value < value - least_loss
 }

@@ -1,4 +1,16 @@
-// The two kinds of floating-point number that the simplex method can work in.
+// The two kinds of floating-point number that the simplex method can work in, and helpers for F64s.
+
+// Differences below this are taken to be floating-point noise.
+pub const noise = 1e-12
+
+// These are one instruction each, since unlike min and max they needn't deal with a NaN.
+pub inline fn lesser(a: F64, b: F64) -> F64 {
+  if a < b { a } else { b }
+}
+
+pub inline fn greater(a: F64, b: F64) -> F64 {
+  if a > b { a } else { b }
+}
 
 pub trait Real: Plain {
   // Dividing by less than this would magnify the noise too much.

@@ -1,4 +1,6 @@
 import random
+import ./matrix { Dimension, Vector }
+import ./mix { max_actions }
 
 fn matrix_of(rows: [List<F64>]) -> Matrix {
   var cells = [[0.0; max_actions]; max_actions]
@@ -11,31 +13,31 @@ fn is_near(found: [F64], expected: [F64]) -> Bool {
 }
 
 test "rock, paper, scissors, where rock's win counts double" {
-  solution = matrix_of([[0.0, -0.5, 1.0], [0.5, 0.0, -0.5], [-1.0, 0.5, 0.0]]).solve()
+  solution = solve(matrix_of([[0.0, -0.5, 1.0], [0.5, 0.0, -0.5], [-1.0, 0.5, 0.0]]))
   expect is_near([solution.value], [0.0])
   expect is_near(solution.rows, [0.25, 0.5, 0.25])
   expect is_near(solution.columns, [0.25, 0.5, 0.25])
 }
 
 test "an uneven game, with a column that's never worth picking" {
-  solution = matrix_of([[1.0, 1.0, -1.0], [-1.0, 1.0, 0.0]]).solve()
+  solution = solve(matrix_of([[1.0, 1.0, -1.0], [-1.0, 1.0, 0.0]]))
   expect is_near([solution.value], [-1.0 / 3.0])
   expect is_near(solution.rows, [1.0 / 3.0, 2.0 / 3.0])
   expect is_near(solution.columns, [1.0 / 3.0, 0.0, 2.0 / 3.0])
 }
 
 test "of two safe choices, each player takes the one that punishes mistakes" {
-  solution = matrix_of([[0.0, 0.0, 0.0], [0.0, 0.0, 1.0], [0.0, -1.0, 0.0]]).solve()
+  solution = solve(matrix_of([[0.0, 0.0, 0.0], [0.0, 0.0, 1.0], [0.0, -1.0, 0.0]]))
   expect is_near(solution.rows, [0.0, 1.0, 0.0])
   expect is_near(solution.columns, [0.0, 1.0, 0.0])
 }
 
 test "equally safe choices are compared on all of their cells, and then the first is taken" {
   rows: List<List<F64>> = [[0.0, 0.0, 0.75], [0.0, 0.5, 0.5], [0.0, 0.75, 0.0], [0.0, 0.5, 0.5]]
-  expect is_near(matrix_of(rows).solve().rows, [0.0, 1.0, 0.0, 0.0])
+  expect is_near(solve(matrix_of(rows)).rows, [0.0, 1.0, 0.0, 0.0])
 
   transposed = List.filled_by(3, j => rows.map(row => -row[j]))
-  expect is_near(matrix_of(transposed).solve().columns, [0.0, 1.0, 0.0, 0.0])
+  expect is_near(solve(matrix_of(transposed)).columns, [0.0, 1.0, 0.0, 0.0])
 }
 
 test "the check refuses either player's mix if it's off by over a billionth, or isn't a mix" {
@@ -92,12 +94,12 @@ fn awkward_matrix(rows: Dimension, columns: Dimension, seed: Int) -> Matrix {
 
 test "any matrix is solved" (rows: Dimension, columns: Dimension, seed: Int) {
   game = awkward_matrix(rows, columns, seed)
-  expect_solved(game, game.solve())
+  expect_solved(game, solve(game))
 }
 
 test "wide numbers alone solve an awkward matrix" (rows: Dimension, columns: Dimension, seed: Int) {
   game = awkward_matrix(rows, columns, seed)
-  expect_solved(game, game.solve_widely() else panic("it isn't solved"))
+  expect_solved(game, solve_widely(game) else panic("it isn't solved"))
 }
 
 test "exact arithmetic alone solves any matrix" (rows: Dimension, columns: Dimension, seed: Int) {
@@ -110,8 +112,9 @@ test "F64s seldom fail, and the matrix is solved when they do" {
   var failures = 0
   for seed in 0..3000 {
     game = awkward_matrix(8, 8, seed)
-    expect_solved(game, game.solve())
-    if game.simplex<F64>() is some((rows, columns)) and game.checked(rows, columns) is not none {
+    expect_solved(game, solve(game))
+    if simplex.solve<F64>(game) is some((rows, columns))
+        and game.checked(rows, columns) is not none {
       continue
     }
 
@@ -128,13 +131,13 @@ test "F64s alone solve ordinary matrices of every shape" {
   for _ in 0..20 {
     game =
       matrix_of(List.filled_by(height, _ => List.filled_by(width, _ => 2.0 * rng.float() - 1.0)))
-    (rows, columns) = game.simplex<F64>() else panic("it gave up")
+    (rows, columns) = simplex.solve<F64>(game) else panic("it gave up")
     expect_solved(game, game.checked(rows, columns) else panic("it isn't a solution"))
   }
 }
 
 fn is_solved_in_floats(game: Matrix) -> Bool {
-  (game.solve_in<F64>() else game.solve_widely()) is not none
+  (solve_in<F64>(game) else solve_widely(game)) is not none
 }
 
 // Whole numbers are so slow that one matrix in a few hundred would double a duel's time.
@@ -164,7 +167,7 @@ fn each_matrix_of_a_long_duel(seed: Int, visit: fn(Matrix)) {
         }))
 
         visit(game)
-        values[me][rival] = game.solve().value
+        values[me][rival] = solve(game).value
       }
     }
   }

@@ -1,0 +1,28 @@
+// The bookkeeping that the simplex method needs, in floating point and in whole numbers alike.
+import ./matrix { Vector }
+import ./mix { max_actions }
+import ./precision { greater }
+
+// Which variable each row and column of a simplex tableau stands for. The game's column j is j, and
+// the slack of its row i is max_actions + i.
+pub type Labels { pub readonly rows: [Int; max_actions], pub readonly columns: [Int; max_actions] }
+
+pub fn Labels.new() -> Labels {
+  Labels { rows: [8, 9, 10, 11, 12, 13, 14, 15], columns: [0, 1, 2, 3, 4, 5, 6, 7] }
+}
+
+pub fn Labels.exchange(edit self, row: Int, column: Int) {
+  swap(edit @rows[row], edit @columns[column])
+}
+
+// Returns the shares of the game's rows and columns, from the edges of a finished tableau.
+pub fn Labels.read_off(self, costs: Vector, limits: Vector) -> (Vector, Vector) {
+  var rows: Vector = [0.0; max_actions], columns: Vector = [0.0; max_actions]
+  for at in 0..max_actions {
+    // Noise can leave a zero slightly negative.
+    if @columns[at] >= max_actions { rows[@columns[at] - max_actions] = greater(costs[at], 0.0) }
+    if @rows[at] < max_actions { columns[@rows[at]] = greater(limits[at], 0.0) }
+  }
+
+  (rows, columns)
+}
