@@ -7,8 +7,15 @@ import ./precision { greater }
 // the slack of its row i is max_actions + i.
 pub type Labels { pub readonly rows: [Int; max_actions], pub readonly columns: [Int; max_actions] }
 
+// At first, the tableau's columns are the game's own, and its rows are the slacks.
 pub fn Labels.new() -> Labels {
-  Labels { rows: [8, 9, 10, 11, 12, 13, 14, 15], columns: [0, 1, 2, 3, 4, 5, 6, 7] }
+  Labels { rows: counting_from(max_actions), columns: counting_from(0) }
+}
+
+inline fn counting_from(first: Int) -> [Int; max_actions] {
+  var labels = [0; max_actions]
+  for at in 0..max_actions { labels[at] = first + at }
+  labels
 }
 
 pub fn Labels.exchange(edit self, row: Int, column: Int) {

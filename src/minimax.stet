@@ -10,14 +10,9 @@ import ./simplex
 pub inline fn solve(game: Matrix) -> Solution { saddle.solve(game) else solve_mixed(game) }
 
 fn solve_mixed(game: Matrix) -> Solution {
-  // Whole numbers are far slower, so they're only for what floating point has tried and failed at.
-  claim before exact.solve(_) {
-    last simplex.solve returned found and (found is none or last Matrix.checked returned none)
-  }
-
-  // Wide numbers come between F64s and those.
-  claim before exact.solve(_) { last solve_widely returned none }
-  claim before solve_widely(_) { last solve_in returned none }
+  // Each way is far slower than the one before, so it's tried only once that one has failed.
+  claim before solve_in<Wide>(_) { last solve_in<F64>(_) returned none }
+  claim before exact.solve(_) { last solve_in<Wide>(_) returned none }
 
   // Inlined, this would give the solver's loop a version for AVX-512, which measured slower.
   hint.no_inline()
@@ -30,6 +25,11 @@ fn solve_mixed(game: Matrix) -> Solution {
 }
 
 inline fn solve_in<N: Real>(game: Matrix) -> Solution? {
+  // It fails only if the simplex method gave up, or the check refused its answer.
+  claim if result is none {
+    last simplex.solve returned found and (found is none or last Matrix.checked returned none)
+  }
+
   (rows, columns) = try simplex.solve<N>(game)
   game.checked(rows, columns)
 }

@@ -22,6 +22,7 @@ pub trait Real: Plain {
   from_float(float: F64) -> Self
   nearest_float(self) -> F64
   is_below(self, other: Self) -> Bool
+  plus(self, float: F64) -> Self
   minus(self, other: Self) -> Self
   times(self, other: Self) -> Self
   over(self, other: Self) -> Self
@@ -37,6 +38,7 @@ pub F64 is Real {
   fn from_float(float: F64) -> F64 { float }
   fn nearest_float(self) -> F64 { self }
   fn is_below(self, other: F64) -> Bool { self < other }
+  fn plus(self, float: F64) -> F64 { self + float }
   fn minus(self, other: F64) -> F64 { self - other }
   fn times(self, other: F64) -> F64 { self * other }
   fn over(self, other: F64) -> F64 { self / other }
@@ -53,6 +55,8 @@ pub Wide is Real {
   fn from_float(float: F64) -> Wide { Wide { high: float, low: 0.0 } }
   fn nearest_float(self) -> F64 { @high }
   fn is_below(self, other: Wide) -> Bool { (@high, @low) < (other.high, other.low) }
+
+  inline fn plus(self, float: F64) -> Wide { exact_sum(@high, float).corrected(@low) }
 
   inline fn minus(self, other: Wide) -> Wide {
     exact_sum(@high, -other.high).corrected(@low - other.low)

@@ -96,7 +96,7 @@ inline fn Tableau.leaving_row(self, column: Int) -> Int? {
   var row: Int? = none, least_ratio = N.from_float(F64.infinity())
   for i in 0..@height {
     entry = @entries[i][column]
-    ratio = @limits[i].minus(N.from_float(-N.leeway)).over(entry)
+    ratio = @limits[i].plus(N.leeway).over(entry)
     if entry.nearest_float() > N.least_pivot and ratio.is_below(least_ratio) {
       (row, least_ratio) = (i, ratio)
     }
@@ -108,10 +108,13 @@ inline fn Tableau.leaving_row(self, column: Int) -> Int? {
 inline fn Tableau.pivot(edit self, row: Int, column: Int) {
   scale = N.from_float(1.0).over(@entries[row][column])
   step = @limits[row].times(scale)
+
+  // The pivot's row is scaled with a 1 in the pivot's own place. A mask puts that there, for the
+  // reason that `keep` gives.
   var pivot_row = @entries[row]
   for j in 0..max_actions {
     mask = keep[column][j]
-    pivot_row[j] = pivot_row[j].masked(mask).minus(N.from_float(mask - 1.0)).times(scale)
+    pivot_row[j] = pivot_row[j].masked(mask).plus(1.0 - mask).times(scale)
   }
 
   for i in 0..@height {
