@@ -1,9 +1,7 @@
 // The command line, and the files that it names.
 import cli
 import io
-import sockets
 import system
-import tasks
 import ./combinations { max_combinations }
 import ./description { Mistake }
 import ./duel { Duel, FighterId, Player, Position }
@@ -12,6 +10,7 @@ import ./mix_table { Table, Unreadable }
 import ./numbering { Numbering, TooLarge, max_positions }
 import ./play
 import ./report
+import ./saving { NotATable, check_savable, save_table }
 import ./solver
 import ./wording
 
@@ -29,7 +28,7 @@ claim before mix_table.write(text, mixes, _) {
 claim never uses files except [files.read, io.save_with]
 
 // And it only begins if the file that it would replace was found to hold no other data.
-claim before io.save_with(path, _, _) { last holds_other_data(path) returned false }
+claim before io.save_with(path, _, _) { last saving.holds_other_data(path) returned false }
 
 // Solves a snowball duel in which both players choose at once.
 data Options { command: Command }
@@ -69,8 +68,8 @@ type Refusal { message: Text, exit_code: u8 = 1 }
 
 fn solve(source: cli.File, out: cli.File, least: LeastWeight) {
   // A refusal doesn't wait for the solving.
-  claim before solver.solve(_, _, _) { last holds_other_data(out.path()) returned false }
-  claim before solver.solve(_, _, _) { check_savable(_) returned _ }
+  claim before solver.solve(_, _, _) { last saving.holds_other_data(out.path()) returned false }
+  claim before solver.solve(_, _, _) { check_savable(out.path()) returned _ }
 
   // No mix that's saved has a weight under the least.
   claim before mix_table.write(written, mixes, _) {
@@ -87,94 +86,22 @@ fn solve(source: cli.File, out: cli.File, least: LeastWeight) {
   text = description.decode(file) catch mistake { fail refuse_mistake(source, mistake) }
   rules = description.parse(text) catch mistake { fail refuse_mistake(source, mistake) }
   numbers = Numbering(rules) catch size { fail refuse_size(source, rules, size) }
-  check_replaceable(out)
-  check_savable(out)
+  check_savable(out.path())
   solved = solver.solve(rules, numbers, least)
 
   // Mixes that are legal for this least weight are legal for 1, as every table's have to be.
   proof mix_table.trimmed_mixes_are_legal(solved.mixes, rules, numbers, least)
-  save_table(out, text, solved.mixes)
+  save_table(out.path(), text, solved.mixes)
   io.write_stdout(report.text(rules, numbers, solved))
-}
-
-fn check_replaceable(out: cli.File) {
-  claim if fails Refusal(_) { holds_other_data(out.path()) returned true }
-
-  if holds_other_data(out.path()) {
-    fail Refusal { message: "{out.text()} isn't a table, so it wasn't replaced", exit_code: 2 }
-  }
-}
-
-// Whether the path leads to an ordinary file that's neither empty nor a table. Only its first bytes
-// count, since a table may be huge, or damaged further on.
-fn holds_other_data(path: Path) -> Bool {
-  claim never uses files except [io.stat, io.open, io.File.read_at]
-  claim if succeeds {
-    any io.stat(asked) returned _ { asked == path }
-  }
-
-  claim every contents: List<u8> {
-    every io.stat(_) returned found {
-      if succeeds and io.holds(path.display(), contents) {
-        result
-          == (found?.kind == :file and contents.size > 0 and not contents.starts_with("DUELMIX1"))
-      }
-    }
-  }
-
-  if io.stat(path)?.kind != :file { return false }
-  var start = List.filled(mix_table.magic.size, u8(0))
-  size = io.open(path).read_at(0, edit start)
-  size > 0 and start[..size] != mix_table.magic.bytes
-}
-
-// Long enough for a slow disk to sync the largest table. A second Ctrl-C doesn't wait for it.
-const time_to_clean_up = 1m
-
-// A signal still ends the program, but first the save removes its half-written file.
-fn with_cleanup_on_signal<E>(save: fn() fails E | io.Error) {
-  (_, received) = sockets.until_signal([:int, :term, :hup], time_to_clean_up, () => {
-    save() catch io.Error { reason: :canceled, .. } {}
-  })
-
-  if received is some(signal) {
-    Signals.exit_with_signal(signal)
-    tasks.quit(signal.exit_code())
-  }
-}
-
-type Abandoned {}
-
-// Begins a save and abandons it, which fails where the real one would, and leaves nothing behind.
-// The program's limits don't let it look at the table's folder.
-fn check_savable(out: cli.File) {
-  // To a save, a folder that's written as "out/" or "." is only an invalid path.
-  if io.stat(out.path())?.kind == :folder { fail io.error(out.path(), :is_folder) }
-  with_cleanup_on_signal(() => {
-    io.save_with(out.path(), _ => fail Abandoned {}) catch Abandoned(_) {}
-  })
-}
-
-fn save_table(out: cli.File, text: Str, mixes: [u8]) {
-  with_cleanup_on_signal(() => {
-    io.save_with(out.path(), add => {
-      claim if succeeds {
-        after mix_table.write(_, _, _) returned _ {
-          last holds_other_data(out.path()) returned false
-        }
-      }
-
-      mix_table.write(text, mixes, add)
-
-      // Solving and writing can take half a minute, in which another file may have got this name.
-      check_replaceable(out)
-    })
-  })
 }
 
 fn refuse_mistake(source: cli.File, mistake: Mistake) -> Refusal {
   place = if mistake.line is some(line) { ":{line}" } else { "" }
   Refusal { message: "{source.text()}{place}: {mistake.message}" }
+}
+
+fn refuse_replacing(out: cli.File) -> Refusal {
+  Refusal { message: "{out.text()} isn't a table, so it wasn't replaced", exit_code: 2 }
 }
 
 fn refuse_size(source: cli.File, rules: Duel, size: TooLarge) -> Refusal {
@@ -243,7 +170,9 @@ fn parse_player(text: Str, fighter: FighterId) -> Player {
 
 fn run(command: Command) {
   match command {
-    :solve(source, options) => solve(source, options.out, options.least)
+    :solve(source, options) => solve(source, options.out, options.least) catch NotATable(_) {
+      fail refuse_replacing(options.out)
+    }
     :show(file, options) => show(Table.read(io.read(file.path())), options)
     :play(file, options) => {
       contents = io.read(file.path())
