@@ -17,12 +17,8 @@ import ./wording
 // No move is read ahead of the round that it's for.
 claim never uses Stdin except [play.play_round]
 
-// A table is only written with a legal mix for every position of the description that it holds.
-claim before mix_table.write(text, mixes, _) {
-  rules = description.parse(text)
-  numbers = Numbering(rules)
-  mix_table.are_legal_mixes(mixes, rules, numbers, 1, 0, numbers.position_count())
-}
+// Only `solve` writes a table, so its claim about what's written covers them all.
+claim never uses mix_table.write except [solve]
 
 // Only an all-or-nothing save can touch the table that was there.
 claim never uses files except [files.read, io.save_with]
@@ -71,7 +67,8 @@ fn solve(source: cli.File, out: cli.File, least: LeastWeight) {
   claim before solver.solve(_, _, _) { last saving.holds_other_data(out.path()) returned false }
   claim before solver.solve(_, _, _) { check_savable(out.path()) returned _ }
 
-  // No mix that's saved has a weight under the least.
+  // A table is only written with a legal mix for every position of the description that it holds,
+  // and with no weight under the least.
   claim before mix_table.write(written, mixes, _) {
     solved_for = description.parse(written)
     order = Numbering(solved_for)
@@ -88,9 +85,6 @@ fn solve(source: cli.File, out: cli.File, least: LeastWeight) {
   numbers = Numbering(rules) catch size { fail refuse_size(source, rules, size) }
   check_savable(out.path())
   solved = solver.solve(rules, numbers, least)
-
-  // Mixes that are legal for this least weight are legal for 1, as every table's have to be.
-  proof mix_table.trimmed_mixes_are_legal(solved.mixes, rules, numbers, least)
   save_table(out.path(), text, solved.mixes)
   io.write_stdout(report.text(rules, numbers, solved))
 }

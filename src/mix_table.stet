@@ -190,12 +190,6 @@ pub proof fn a_changed_byte_is_noticed(file: [u8], at: Size, byte: u8) {
   if at < end { crc.crc32_shows_change(0, file[..end], at, byte) }
 }
 
-// Whatever least weight the mixes were made for, they'll do for a reader that asks for none.
-pub proof fn trimmed_mixes_are_legal(mixes: [u8], duel: Duel, numbers: Numbering, least: Int) {
-  require are_legal_mixes(mixes, duel, numbers, least, 0, numbers.position_count())
-  claim are_legal_mixes(mixes, duel, numbers, 1, 0, numbers.position_count())
-}
-
 // So `mix_at` refuses no position of a table that the solver filled.
 pub proof fn every_position_has_a_legal_mix(stored: Table, least: Int, position: Position) {
   spec numbers = stored.numbering
