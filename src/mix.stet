@@ -1,5 +1,7 @@
 // A mixed strategy, rounded to 256ths, and the few bytes that it's stored in.
 
+part rounding
+
 // A byte has a bit for each action, and a mix for this many packs into seven bytes.
 pub const max_actions = 8
 
@@ -92,65 +94,9 @@ pub fn Mix.rounded(shares: [Share; max_actions]) -> Mix {
     }
   }
 
-  total = shares.sum()
-  var weights: [Weight; max_actions] = [0; max_actions], lost = [0; max_actions], given = 0
-  for action in 0..max_actions {
-    invariant given == weights.sum()
-    invariant lost.sum() == shares[..action].sum() * whole - given * total
-    invariant every i in 0..max_actions { 0 <= lost[i] < total }
-    invariant every i in 0..max_actions {
-      if i >= action or shares[i] == 0 { weights[i] == 0 and lost[i] == 0 }
-    }
-
-    invariant every i in 0..action { lost[i] == shares[i] * whole - weights[i] * total }
-
-    if shares[action] == 0 { continue }
-    weights[action] = shares[action] * whole / total
-    lost[action] = shares[action] * whole - weights[action] * total
-    given += weights[action]
-  }
-
-  margin = total / 10_000_000
-  while given < whole {
-    invariant given == weights.sum() and given <= whole
-    invariant lost.sum() == (whole - given) * total
-    invariant every i in 0..max_actions {
-      if shares[i] == 0 { weights[i] == 0 and lost[i] == 0 }
-    }
-
-    invariant every i in 0..max_actions {
-      lost[i] == shares[i] * whole - weights[i] * total and -total < lost[i] < total
-    }
-
-    invariant every served in 0..max_actions {
-      every passed in 0..max_actions {
-        if lost[served] < 0 <= lost[passed] {
-          extra = lost[served] + total - lost[passed]
-          if passed < served { extra > margin } else { -extra <= 7 * margin }
-        }
-      }
-    }
-
-    // Going backward leaves no earlier action that ties with the one that's chosen.
-    var neediest = max_actions - 1, its_loss = lost[neediest]
-    for action in reverse 0..max_actions - 1 {
-      invariant action <= neediest < max_actions and its_loss == lost[neediest]
-      invariant every i in action..max_actions { lost[i] <= its_loss + (7 - action) * margin }
-      invariant every i in action..neediest { lost[i] + margin < its_loss }
-
-      if lost[action] + margin >= its_loss { (neediest, its_loss) = (action, lost[action]) }
-    }
-
-    // The losses add up to at least a 256th, so the greatest is far above the margins.
-    prove every i in 0..max_actions { lost[i] <= its_loss + 7 * margin }
-    prove total <= lost.sum() <= 8 * (its_loss + 7 * margin)
-    prove its_loss > 0
-    weights[neediest] += 1
-    lost[neediest] -= total
-    given += 1
-  }
-
-  Mix { weights }
+  var rounding = Rounding.down(shares)
+  rounding.hand_out_spares(shares)
+  Mix { weights: rounding.weights }
 }
 
 // The smallest weight, other than 0, that a table's mixes may have.
