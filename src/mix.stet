@@ -56,8 +56,11 @@ pub fn Mix.pick(self, roll: u8) -> ActionId {
   panic("a mix adds up to 256")
 }
 
+// The share that a chance of 1 becomes.
+const max_share = 1 << 40
+
 // An action's part of a mix before it's rounded. Only the ratios between shares matter.
-pub type Share = Int where 0 <= it <= 1 << 40
+pub type Share = Int where 0 <= it <= max_share
 
 // How far a weight is below its share, in units of which a 256th has `shares.sum()`. It's negative
 // just if the action got a spare 256th.
@@ -149,6 +152,30 @@ pub fn Mix.trimmed(self, least: LeastWeight) -> Mix {
 
   prove kept.sum() == staying and staying <= 256
   if @weights[heaviest] < least { Mix.always(heaviest) } else { Mix.rounded(kept) }
+}
+
+// The mix that's stored for these chances, which are for the legal actions only, in order.
+pub fn Mix.from_chances(
+  legal: ActionSet,
+  chances: [F64; max_actions],
+  least_weight: LeastWeight,
+) -> Mix {
+  claim every action in 0..max_actions {
+    if result.weights[action] > 0 { has(legal, action) }
+  }
+
+  claim result.has_none_under(least_weight)
+
+  var shares: [Share; max_actions] = [0; max_actions], at = 0
+  for action in 0..max_actions {
+    if not has(legal, action) { continue }
+    if chances[at] == 1.0 { return Mix.always(action) }
+    shares[action] = (chances[at] * F64(max_share)).to_int() else panic("a chance is from 0 to 1")
+    at += 1
+  }
+
+  rounded = Mix.rounded(shares)
+  if least_weight == 1 { rounded } else { rounded.trimmed(least_weight) }
 }
 
 // A packed mix has a byte for the weight of each action but the first, which gets what's left. A

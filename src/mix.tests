@@ -1,3 +1,4 @@
+import random
 import ./model
 
 test "what's left after rounding down goes to those that lost the most" {
@@ -11,6 +12,21 @@ test "rounding moves no weight by as much as a 256th" (shares: [Share; max_actio
   if total == 0 { return }
   for action, weight in Mix.rounded(shares).weights {
     expect (weight * total - shares[action] * whole).abs() < total
+  }
+}
+
+test "each legal action's weight is within a 256th of its chance" (legal: ActionSet, seed: Int) {
+  actions = List.filled_by(max_actions, id => id).filter(id => has(legal, id))
+  if actions.is_empty() { return }
+
+  // The sizes are far apart, so that some mixes are almost pure.
+  var rng = random.new(seed), chances = [0.0; max_actions]
+  sizes = actions.map(_ => rng.between(1, 1 << rng.below(12)))
+  for at, size in sizes { chances[at] = F64(size) / F64(sizes.sum()) }
+
+  weights = Mix.from_chances(legal, chances, 1).weights
+  for at, action in actions {
+    expect (F64(weights[action]) - 256.0 * chances[at]).abs() < 1.0
   }
 }
 

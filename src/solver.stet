@@ -7,7 +7,7 @@ import ./division { Division, is_matchup, no_matchup_is_split }
 import ./duel { Duel }
 import ./findings { Findings }
 import ./matrix { Matrix, Solution, Vector }
-import ./mix { ActionSet, LeastWeight, Mix, Share, max_actions, packed_size }
+import ./mix { ActionSet, LeastWeight, Mix, packed_size }
 import ./mix_table { append_mix, are_legal_mixes, legal_runs_join, one_more_legal_mix }
 import ./moves { of_both_fighters }
 import ./numbering { Numbering, Pair }
@@ -206,7 +206,7 @@ inline fn Round.store(self, edit mixes: List<u8>, first: Int, pair: Pair, chance
   proved require @numbers.has_pair(pair) and @is_covered(mixes, first, id)
   claim @is_covered(mixes, first, id + 1)
 
-  chosen = to_mix(@payoffs.choices(pair).legal, chances, @least_weight)
+  chosen = Mix.from_chances(@payoffs.choices(pair).legal, chances, @least_weight)
   append_mix(edit mixes, chosen, @action_count)
 
   spec start = @numbers.round_start(@number)
@@ -222,24 +222,4 @@ inline fn Round.store(self, edit mixes: List<u8>, first: Int, pair: Pair, chance
     start + id,
   )
   chosen
-}
-
-// The chances are for the legal actions only, in order.
-fn to_mix(legal: ActionSet, chances: Vector, least_weight: LeastWeight) -> Mix {
-  claim every action in 0..max_actions {
-    if result.weights[action] > 0 { mix.has(legal, action) }
-  }
-
-  claim result.has_none_under(least_weight)
-
-  var shares: [Share; max_actions] = [0; max_actions], at = 0
-  for action in 0..max_actions {
-    if not mix.has(legal, action) { continue }
-    if chances[at] == 1.0 { return Mix.always(action) }
-    shares[action] = (chances[at] * F64(1 << 40)).to_int() else panic("a chance is from 0 to 1")
-    at += 1
-  }
-
-  rounded = Mix.rounded(shares)
-  if least_weight == 1 { rounded } else { rounded.trimmed(least_weight) }
 }

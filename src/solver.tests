@@ -1,4 +1,3 @@
-import random
 import ./description
 import ./duel { FighterId, Player, Position }
 import ./fractions { Perfect }
@@ -278,19 +277,4 @@ test "an action that's too rare for the table to pick can still be needed" {
   edge = each(1e-3, 1e-5)
   findings = findings_on_resting([edge, -1.0, 0.0, 1.0])
   expect findings.picked[0] == 0 and not findings.is_useless(0)
-}
-
-test "each legal action's weight is within a 256th of its chance" (legal: ActionSet, seed: Int) {
-  actions = List.filled_by(max_actions, id => id).filter(id => mix.has(legal, id))
-  if actions.is_empty() { return }
-
-  // The sizes are far apart, so that some mixes are almost pure.
-  var rng = random.new(seed), chances: Vector = [0.0; max_actions]
-  sizes = actions.map(_ => rng.between(1, 1 << rng.below(12)))
-  for at, size in sizes { chances[at] = F64(size) / F64(sizes.sum()) }
-
-  weights = to_mix(legal, chances, 1).weights
-  for at, action in actions {
-    expect (F64(weights[action]) - 256.0 * chances[at]).abs() < 1.0
-  }
 }
