@@ -65,7 +65,10 @@ pub inline fn append_mix(edit mixes: List<u8>, chosen: Mix, action_count: Int) {
     read_mix(mixes[old mixes.size..]) == chosen
   }
 
-  mixes.extend(chosen.pack()[..packed_size(action_count)])
+  // It's quicker to copy a fixed number of bytes, and then drop the spare ones.
+  end = mixes.size + packed_size(action_count)
+  mixes.extend(chosen.pack())
+  mixes.truncate(end)
 }
 
 fn read_mix(bytes: [u8]) -> Mix? {

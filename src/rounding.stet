@@ -32,7 +32,7 @@ spec fn Rounding.is_fair(self, total: Int) -> Bool {
 }
 
 inline fn Rounding.down(shares: [Share; max_actions]) -> Rounding {
-  require shares.sum() > 0
+  proved require shares.sum() > 0
   claim result.accounts_for(shares)
   claim every loss in result.losses { loss >= 0 }
 

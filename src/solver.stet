@@ -7,7 +7,7 @@ import ./division { Division, is_matchup, no_matchup_is_split }
 import ./duel { Duel }
 import ./findings { Findings }
 import ./matrix { Matrix, Solution, Vector }
-import ./mix { ActionSet, LeastWeight, Mix, packed_size }
+import ./mix { ActionSet, LeastWeight, Mix, max_actions, packed_size }
 import ./mix_table { append_mix, are_legal_mixes, legal_runs_join, one_more_legal_mix }
 import ./moves { of_both_fighters }
 import ./numbering { Numbering, Pair }
@@ -137,7 +137,10 @@ simd fn Round.solve_run(self, index: Size, edit worths: [Worth], needed: [Action
 
   (first, end) = (@division.run_starts[index], @division.run_starts[index + 1])
   var run = Run { first, mixes: [], findings: needed.map(actions => Findings { needed: actions }) }
-  run.mixes.reserve(worths.size * packed_size(@action_count))
+
+  // Appending a mix briefly takes up to `max_actions` more bytes.
+  run.mixes.reserve(worths.size * packed_size(@action_count) + max_actions)
+
   var game = Matrix.new(), pair = @division.first_matchup(index), id = first
   loop {
     invariant is_matchup(@numbers, pair) and id == @numbers.pair_id(pair) and id < end
