@@ -1,58 +1,50 @@
 # duel
 
-Solves a snowball duel in which both players choose at once. It works out how often to pick each
-action in every position, packs those mixes into a table, tells the designer which actions are
-useless and which of two fighters is ahead, and plays against you.
+`duel` is a command for someone who's designing a snowball duel in which both players choose at
+once. In such a game, always making the same choice is a weakness, so a good player follows a *mix*,
+which says how often to pick each action. You describe the duel, and the command works out the best
+mix for every position and saves them all in a table. It tells you which actions are useless and
+which of two fighters is ahead, and it can play against you.
 
-    stet build
-    tmp/main solve duels/backyard.duel -o tmp/backyard.table
-    tmp/main show tmp/backyard.table --round 7 --me 1,5,3 --rival 2,6,2
-    tmp/main play tmp/backyard.table
+## A first duel
 
-`solve` replaces a file only if it's empty or begins as a table does, so a damaged table can be
-solved over. A path that it can't save to, such as a folder or a file in a missing folder, is
-refused before the solving. For the report alone, use `-o /dev/null`.
+This is the file duels/backyard.duel:
 
-A table is first written under a hidden name in the same folder, such as
-`.t.af63e94c860202a3.saving~` for `t`. That name belongs to `solve`, which may delete any file that
-has it.
-
-The exit code is 1 for a bad description, table, position or fighter's name, and 2 for a bad command
-line or a file that can't be read, written or replaced.
-
-A description has no limit on its size. Files are read whole, and so is a typed line, so a huge or
-endless one that's named by mistake can use up the memory.
-
-## Describing a duel
-
-    rounds 10
-    warmth 3               # what a player starts with, and loses when hit
-    stamina 4              # what a player starts with, and the most they can have
-    snowballs 2            # the most they can hold
-    starting_snowballs 1   # 0 if it's left out
+    # A short duel, for playing. Each attack has an answer, and each answer leaves an opening.
+    rounds 15
+    warmth 4
+    stamina 6
+    snowballs 3
+    starting_snowballs 1
 
     action throw
       costs 1 snowball
       costs 1 stamina
-      hits for 1           # whatever the other player does,
-      hits duck for 0      # except this
+      hits for 1
+      hits duck for 0
+      hits rest for 2
+
+    action lob  # It drops on someone who's keeping low, and sails over anyone else.
+      costs 1 snowball
+      costs 1 stamina
+      hits duck for 2
+
     action duck
-      costs 2 stamina
+      costs 1 stamina
+
     action pack
-      gains 1 snowball
-      gains 1 stamina
+      costs 1 stamina
+      gains 2 snowballs
 
-In each round, both players pick an action that they can pay for, so one action has to be free. They
-pay, keep as much of the gain as they can hold, and are hit, all at once. The duel ends when someone
-has no warmth or the rounds run out. The warmer player wins, and equal warmth is a draw.
+    action rest
+      gains 3 stamina
 
-A duel can have 8 actions, 4,096 combinations of one player's warmth, stamina and snowballs, and 250
-million positions. On four cores, the 16 million positions of duels/blizzard.duel take 1.3 seconds,
-and the largest duels take about 30 seconds and 2.3 GB of memory, or 3 GB with two fighters.
-Those that mix most of eight actions in nearly every position take up to twice as long. The worst
-time measured is 56 seconds, for a duel that came from a search for slow ones.
+Build the program and solve that duel, from the top of this project:
 
-## The report
+    stet build
+    tmp/main solve duels/backyard.duel -o tmp/backyard.table
+
+That saves the table, and prints this report on the backyard duel:
 
     Solved 188,160 positions, and stored each mix in 4 bytes.
     Of those, 126,829 can come up in a duel, and the rest of this is about them.
@@ -71,6 +63,43 @@ time measured is 56 seconds, for a duel that came from a search for slow ones.
       0.008878 at most, from round 7, where
         the table's player has 1 warmth, 5 stamina, 3 snowballs
         the opponent has 2 warmth, 6 stamina, 2 snowballs
+
+To see how to play the first round, ask the table:
+
+    tmp/main show tmp/backyard.table
+
+    Round 1 of 15
+    Me, with 4 warmth, 6 stamina, 1 snowball: throw 142/256, duck 3/256, pack 111/256
+    Rival, with 4 warmth, 6 stamina, 1 snowball: throw 142/256, duck 3/256, pack 111/256
+
+You can also ask about any other position, by giving its round and each player's warmth, stamina and
+snowballs. Or you can play against the table:
+
+    tmp/main show tmp/backyard.table --round 7 --me 1,5,3 --rival 2,6,2
+    tmp/main play tmp/backyard.table
+
+## Describing a duel
+
+A description has these settings:
+
+- `rounds` is the most rounds that the duel can last.
+- `warmth` is what a player starts with, and loses when they're hit.
+- `stamina` is what a player starts with, and the most that they can have.
+- `snowballs` is the most that they can hold.
+- `starting_snowballs` is how many they start with, which is 0 if it's left out.
+
+Each `action` line is followed by what that action `costs` and `gains`, in stamina or snowballs, and
+by the warmth that it takes. `hits for 1` takes 1 whatever the other player does, and a line such as
+`hits duck for 0` makes an exception. A `#` begins a comment.
+
+In each round, both players pick an action that they can pay for, so one action has to be free. They
+pay, keep as much of the gain as they can hold, and are hit, all at once. The duel ends when someone
+has no warmth or the rounds run out. The warmer player wins, and equal warmth is a draw.
+
+## Reading the report
+
+For each action, the report counts the positions in which it's legal, and those whose mix ever
+picks it.
 
 An action is *useless* if there's no position that can come up in which a perfect player would do
 worse without it. The table may still pick it where it makes no difference. If it's the only action
@@ -131,13 +160,13 @@ with these lines added:
 A description has two fighters or none. A fighter's lines run to the next `fighter` or `action`
 line. They may set its `warmth`, `stamina`, `snowballs` and `starting_snowballs`, and it gets the
 rest from the shared settings. `lacks` makes an action illegal for it. Each fighter needs a free
-action, and may have 4,096 combinations. A position counts once from each fighter's side.
+action.
 
     tmp/main solve duels/giant.duel -o tmp/giant.table
     tmp/main show tmp/giant.table --as imp --round 3 --rival 5,2,1
     tmp/main play tmp/giant.table --as imp
 
-`--as` says which fighter you are, and without it you're the first. The report begins:
+`--as` says which fighter you are, and without it you're the first. The report on this duel begins:
 
     Solved 403,200 positions, and stored each mix in 4 bytes.
     Of those, 262,824 can come up in a duel, and the rest of this is about them.
@@ -149,37 +178,59 @@ rest of the report comes once for each fighter, with that fighter as the table's
 the actions that it lacks. Here lob is useless to the imp, since it only hits someone who ducks. The
 giant still needs it, so to drop it, give the imp `lacks lob`.
 
-## The table
+## Files and exit codes
 
-It holds the description, a mix for each position, and a checksum. A mix takes one byte fewer than
-there are actions, and at least two. src/mix_table.stet has the layout, src/numbering.stet the order
-of the positions, and src/mix.stet the bytes of a mix.
+A table holds the description, a mix for each position, and a checksum. A mix takes one byte fewer
+than there are actions, and at least two.
 
-## How it's checked
+`solve` replaces a file only if it's empty or begins as a table does, so a damaged table can be
+solved over. A path that it can't save to, such as a folder or a file in a missing folder, is
+refused before the solving. For the report alone, use `-o /dev/null`.
+
+A table is first written under a hidden name in the same folder, such as
+`.t.af63e94c860202a3.saving~` for `t`. That name belongs to `solve`, which may delete any file that
+has it.
+
+The exit code is 1 for a bad description, table, position or fighter's name, and 2 for a bad command
+line or a file that can't be read, written or replaced.
+
+## Limits
+
+A *combination* is one player's warmth, stamina and snowballs. A duel can have 8 actions, 4,096
+combinations, and 250 million positions. With two fighters, each may have 4,096 combinations, and a
+position counts once from each fighter's side.
+
+On four cores, the 16 million positions of duels/blizzard.duel take 1.3 seconds, and the largest
+duels take about 30 seconds and 2.3 GB of memory, or 3 GB with two fighters. Those that mix most of
+eight actions in nearly every position take up to twice as long. The worst time measured is 56
+seconds, for a duel that came from a search for slow ones.
+
+A description has no limit on its size. Files are read whole, and so is a typed line, so a huge or
+endless one that's named by mistake can use up the memory.
+
+## What's proved, and what's only tested
+
+`stet prove` checks the proofs, and `stet test --scripts` runs the tests.
 
 ### Proved
 
-These rules hold whenever the program gives an answer. That it finishes without crashing is only
-tested, and so is reading the description and the command line.
+These rules hold for every input, whenever the program gives an answer.
 
 The table:
 - Every position has a number of its own, and no number is unused. The start has one, and so does
   each position that legal play leads to, until the duel is over.
 - The solver stores a mix at every number. It adds up to exactly 256, and gives nothing to an action
-  that the player lacks, or can't pay for, in the position with that number. That it's a *good* mix
-  for that position is only tested.
-- Rounding a mix to 256ths changes each action's chance by less than a 256th. An action gets a spare
-  256th in place of an earlier one only if it lost more, by over the margin, and never in place of
-  one that lost a millionth of a 256th more. Handing the rounding the chances that the solver found
-  is only tested.
+  that the player lacks, or can't pay for, in the position with that number.
+- The step that rounds a mix to 256ths changes each chance that it's given by less than a 256th. An
+  action gets a spare 256th in place of an earlier one only if it lost more, by over the margin, and
+  never in place of one that lost a millionth of a 256th more.
 - With `--least N`, every weight that `solve` writes is 0 or at least N.
 - The step that leaves tiny weights out adds no action to a mix, and drops just the weights under N.
   The others grow in proportion, to within a 256th, and none of them shrinks. If all are under N,
-  the first of the heaviest gets all 256. That each stored mix is the usual one after this step is
-  only tested.
-- The mixes that `solve` writes are legal for the description that it writes with them, and both
-  read back unchanged. Looking up any position then gives the mix at its number. That the
-  description is the one you gave, and the bytes' trip to the disk and back, are only tested.
+  the first of the heaviest gets all 256.
+- The mixes that `solve` writes are legal for the description that it writes with them, and the
+  bytes that it writes read back as the same mixes and description. Looking up any position then
+  gives the mix at its number.
 - A table in which any one byte has changed is refused, and so is one that was cut short.
 
 Your other files:
@@ -188,29 +239,25 @@ Your other files:
   file there, or one that's empty or begins as a table does. None of those is refused as not being
   a table. But a file that another program puts there after the second look, while the table is
   being synced and renamed, is replaced.
-- The solving begins only after the check that the table can be saved has passed. That this check
-  refuses the right paths, and leaves nothing behind, is only tested.
+- The solving begins only after the check that the table can be saved has passed.
 
 The report:
 - Of the actions that were found useless, it picks one for you to keep just when that's the player's
-  only free action. So dropping any one of the others leaves them a free action. Finding the useless
-  actions is only tested, and so is printing the line with the right name, under the right fighter.
+  only free action. So dropping any one of the others leaves them a free action.
 
 The rules:
 - A round goes the same way whichever player sees it, and one wins what the other loses. The legal
   actions are just those that a player has and can pay for.
-- The moves that the solver works out ahead are just the legal ones, and lead where the rules do.
-  That the rules do what "Describing a duel" says is only tested, and so is the solver's use of the
-  moves to fill its matrices.
+- The moves that the solver works out ahead are just the legal ones, and lead where the program's
+  rules do.
 
 Speed:
-- A matrix is solved in whole numbers, which is slow, only after floating point has failed at it,
-  first with 16 digits and then with 32. That this is rare is only tested: no generated matrix gets
-  that far.
+- A position's *matrix* says what each pair of actions is worth. It's solved in whole numbers, which
+  is slow, only after floating point has failed at it, first with 16 digits and then with 32.
 
 Playing:
-- `--as` picks the fighter with just that name, or the first if it's left out, and any other name is
-  refused. That `show` and `play` then put you on that side is only tested.
+- The lookup for `--as` gives the fighter with just that name, or the first if it's left out, and
+  refuses any other name.
 - The first round begins at the start, and each other one where the last ended.
 - In each round, the computer draws its action and prints a seal before it reads anything, and then
   plays that action.
@@ -222,11 +269,10 @@ Playing:
   and that SHA-256 is sound.
 - Between the seal and your move, only the code that asks for your move prints, and it's given
   nothing but the rules and your own state.
-- Your move is the one that your last line named, and you have it and can pay for it. You're asked
-  again only after a line that named no move that you could make. Which action a line names is only
-  tested.
+- Your move is the one that your last line was read as, and you have it and can pay for it. You're
+  asked again only after a line that wasn't read as a move that you could make.
 - Unless the input ends first, the duel goes on until the rules say that it's over, and the screen
-  then ends with their verdict. The verdict's wording is only tested.
+  then ends with their verdict.
 
 ### Checked at run time
 - Each matrix's solution is within a billionth of the best for both players. If floating point
@@ -236,23 +282,58 @@ Playing:
   if it gives anything to an action that its player can't afford.
 
 ### Only tested
+
+Nothing else is proved. In particular, it's only tested that the program finishes without crashing,
+and that a stored mix is a *good* one.
+
+Solving:
 - The stored mixes, the gains, the positions that can come up and the useless actions agree with a
   plain solver's, on generated duels with and without fighters. So does who's ahead, and by how
-  much.
+  much. This is what checks that the rules do what "Describing a duel" says, and that the solver
+  fills its matrices from the right moves.
+- The rounding is handed the chances that the solver found. Where only one mix is perfect, it's
+  rounded just as it is in exact fractions, ties included, on tiny generated duels with and without
+  fighters and `--least`.
+- With `--least`, each stored mix is the usual one with its tiny weights left out. The option
+  changes neither what the start is worth nor the useless actions, and the gains and the "picked in"
+  counts are those of the stored mixes, on generated duels with and without fighters.
 - Listing the fighters in the other order changes no mix and no figure, and two identical fighters
   are even. Both are compared exactly, on generated duels.
-- Where only one mix is perfect, it's rounded just as it is in exact fractions, ties included, on
-  tiny generated duels with and without fighters and `--least`.
-- duels/backyard.duel has the table and the report that test/pinned.sh records, also with `--least 1`.
+
+The report:
+- The two gains and the weakest position, as the report prints them, are what the plain solver gets
+  from the saved file, on generated duels and on duels/backyard.duel.
+- The line about an action to keep has the right name, and comes under the right fighter.
+- duels/backyard.duel has the table and the report that test/pinned.sh records, also with
+  `--least 1`.
+
+Files:
+- The description in the table is the one that you gave, and the bytes survive their trip to the
+  disk and back.
+- The check that a table can be saved refuses the right paths. A refusal comes after any mistake in
+  the description, and leaves no new file.
+- A crash or a failing disk leaves the old table or the new one, and Ctrl-C leaves no other file.
+
+Input and output:
+- Descriptions and the command line are read as this page says, and a typed line is read as the
+  action that it names.
+- `show` and `play` make you the fighter that `--as` picks.
+- Each round's screen in `play`, and the wording of the verdict, agree with a plain copy of the
+  rules, on generated duels.
+- The rest of the printed text and the exit codes are tested on examples.
+
+Speed:
+- Whole numbers are rarely needed: no generated matrix gets that far.
 - Two duels that are hard for floating point take less than four times as long as an easy one.
-- `--least` changes neither what the start is worth nor the useless actions, and the gains and the
-  "picked in" counts are those of the stored mixes, on generated duels with and without fighters.
-- The two gains and the weakest position, as the report prints them, are what that solver gets from
-  the saved file, on generated duels and on duels/backyard.duel.
-- Each round's screen in `play`, and the verdict, agree with a plain copy of the rules, on generated
-  duels.
-- Reading descriptions, the rest of the printed text, the exit codes, that a crash or a failing disk
-  leaves the old table or the new one, and that Ctrl-C leaves no other file.
-- That a refusal comes after any mistake in the description, and leaves no new file.
 - slow/largest.sh solves the largest duels, and times the slowest. Run it by hand, with the built
   program in `PROGRAM`.
+
+## Where things are in src/
+
+- main.stet is the command line. It hands over to solver.stet, saving.stet, report.stet and
+  play.stet.
+- description.stet reads a description, and duel.stet has the rules.
+- solver.stet works back from the last round, and division.stet divides each round among the
+  threads. payoffs.stet fills a position's matrix, and minimax.stet solves it.
+- mix_table.stet has the layout of a table, numbering.stet the order of the positions, and mix.stet
+  the bytes of a mix.
