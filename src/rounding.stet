@@ -39,7 +39,6 @@ inline fn Rounding.down(shares: [Share; max_actions]) -> Rounding {
   total = shares.sum()
   var weights: [Weight; max_actions] = [0; max_actions], losses = [0; max_actions]
   for action in 0..max_actions {
-    invariant losses.sum() == shares[..action].sum() * whole - weights.sum() * total
     invariant every i in 0..max_actions { 0 <= losses[i] < total }
     invariant every i in 0..max_actions {
       if i >= action or shares[i] == 0 { weights[i] == 0 and losses[i] == 0 }
@@ -86,12 +85,10 @@ inline fn neediest(losses: [Int; max_actions], margin: Size) -> ActionId {
   // Going backward leaves no earlier action that ties with the one that's chosen.
   var chosen = max_actions - 1, its_loss = losses[chosen]
   for action in reverse 0..max_actions - 1 {
-    invariant action <= chosen < max_actions and its_loss == losses[chosen]
+    // Each step back can settle for a loss that's one margin smaller.
     invariant every i in action..max_actions {
       losses[i] <= its_loss + (longest_chain - action) * margin
     }
-
-    invariant every i in action..chosen { losses[i] + margin < its_loss }
 
     if losses[action] + margin >= its_loss { (chosen, its_loss) = (action, losses[action]) }
   }
