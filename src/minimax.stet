@@ -1,12 +1,13 @@
 // Solves a matrix by the quickest way that works: a saddle point, then the simplex method in F64s,
 // then in wide numbers, and last in whole numbers.
-import hint
 import ./exact
 import ./matrix { Matrix, Solution }
 import ./precision { Real, Wide }
 import ./saddle
 import ./simplex
 
+// Only the saddle point is inlined. With the simplex method in it, the solver's loop gets a version
+// for AVX-512, which measured slower.
 pub inline fn solve(game: Matrix) -> Solution { saddle.solve(game) else solve_mixed(game) }
 
 fn solve_mixed(game: Matrix) -> Solution {
@@ -14,8 +15,6 @@ fn solve_mixed(game: Matrix) -> Solution {
   claim before solve_in<Wide>(_) { last solve_in<F64>(_) returned none }
   claim before exact.solve(_) { last solve_in<Wide>(_) returned none }
 
-  // Inlined, this would give the solver's loop a version for AVX-512, which measured slower.
-  hint.no_inline()
   if solve_in<F64>(game) is some(mixed) { return mixed }
 
   // F64s can go astray when rows or columns are almost the same.
