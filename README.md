@@ -202,8 +202,8 @@ position counts once from each fighter's side.
 
 On four cores, the 16 million positions of duels/blizzard.duel take 1.3 seconds, and the largest
 duels take about 30 seconds and 2.3 GB of memory, or 3 GB with two fighters. Those that mix most of
-eight actions in nearly every position take up to twice as long. The worst time measured is 56
-seconds, for a duel that came from a search for slow ones.
+eight actions in nearly every position take up to twice as long. The slowest duels that a search
+found take about a minute: their worst time was 56 seconds in one measurement, and 66 in another.
 
 A description has no limit on its size. Files are read whole, and so is a typed line, so a huge or
 endless one that's named by mistake can use up the memory.
